@@ -8,3 +8,21 @@ pub fn drawing_of(places: [(Int, Int)]) -> Drawing {
 
 // The drawing that makes Koch's snowflake. Its four segments are each a third of the whole.
 pub fn koch() -> Drawing { drawing_of([(100, 0), (150, 87), (200, 0)]) }
+
+// Any drawing that someone could make, for tests with generated inputs. Most lists of bends are too
+// wild, so these are pulled toward a straight line until they're accepted.
+pub data AnyDrawing { first: Bend, second: Bend, others: List<Bend> }
+
+pub fn AnyDrawing.drawing(self) -> Drawing {
+  bends = [@first, @second] + @others[..min(@others.size, 5)]
+  for tenths in reverse 0..=10 {
+    tamed = List.filled_by(bends.size, i => {
+      even_x = 300 * (i + 1) / (bends.size + 1)
+      Bend { x: even_x + (bends[i].x - even_x) * tenths / 10, y: bends[i].y * tenths / 10 }
+    })
+
+    return Drawing(tamed) catch _ { continue }
+  }
+
+  panic("a straight line is always accepted")
+}
