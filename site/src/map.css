@@ -1,0 +1,7 @@
+canvas {
+  position: absolute;
+  inset: 0;
+  width: 100%;
+  height: 100%;
+  background: radial-gradient(ellipse at center, #0d2c42, #08192a);
+}
