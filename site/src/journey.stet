@@ -1,7 +1,70 @@
-// The state of the walk: where the traveler is, and how far the map has zoomed.
+// The state of the walk: where the traveler is, what's being held, and how far the map has zoomed.
 import ./presets { Preset }
-import ./roles { Zoom }
+import ./roles { Pace, Semitones, Zoom, deepest_zoom }
 import ./traveler { Traveler }
+
+const zoom_easing_seconds = 0.22
+
+// Whatever can keep the traveler walking.
+pub type Holder = keyboard(code: Text) | pointer(id: Int)
+data Hold { holder: Holder, semitones: Semitones }
 
 pub var traveler = Traveler(Preset.headland.drawing())
 pub var zoom: Zoom = 10.0
+pub var wanted_zoom: Zoom = 10.0
+var holds: List<Hold> = []
+
+// This outlasts the key that chose it, so that a note doesn't change pitch as it fades.
+var semitones: Semitones = 0
+
+pub live is_walking = not @holds.is_empty()
+pub live drawing = @traveler.drawing
+pub live pace = Pace { in_drawing: @drawing.segment_count(), zoom: @zoom, semitones: @semitones }
+
+// There's one traveler, so the latest key that's still down sets the pace.
+pub fn hold(holder: Holder, raised_by: Semitones = 0) {
+  release(holder)
+  @holds.push(Hold { holder, semitones: raised_by })
+  @semitones = raised_by
+}
+
+pub fn release(holder: Holder) {
+  @holds.retain(it => it.holder != holder)
+  if @holds.last() is some(latest) { @semitones = latest.semitones }
+}
+
+pub fn release_all() { @holds.clear() }
+
+pub fn zoom_by(octaves: F64) {
+  @wanted_zoom = (@wanted_zoom + octaves).clamp(0.0, deepest_zoom)
+}
+
+task travel {
+  run while @is_walking or @zoom != @wanted_zoom
+
+  var last_frame = await Window.next_frame()
+  loop {
+    now = await Window.next_frame()
+    seconds = min((now - last_frame) / 1000.0, 1.0)
+    last_frame = now
+    if @is_walking { @traveler.walk(@pace, seconds) }
+    ease_zoom(seconds)
+  }
+}
+
+fn ease_zoom(seconds: F64) {
+  gap = (@zoom - @wanted_zoom) * (-seconds / zoom_easing_seconds).exp()
+  @zoom = if gap.abs() < 0.002 {
+    @wanted_zoom
+  } else {
+    (@wanted_zoom + gap).clamp(0.0, deepest_zoom)
+  }
+}
+
+// A key that's let go in another window is never reported.
+task release_on_leaving {
+  loop {
+    await Window.wait_for(["blur", "visibilitychange"])
+    release_all()
+  }
+}

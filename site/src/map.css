@@ -4,4 +4,8 @@ canvas {
   width: 100%;
   height: 100%;
   background: radial-gradient(ellipse at center, #0d2c42, #08192a);
+  cursor: ns-resize;
+  touch-action: none;
+  -webkit-user-select: none;
+  user-select: none;
 }

@@ -1,23 +1,68 @@
-// The map of the coast.
+// The map of the coast. Pressing it walks, and dragging, pinching or scrolling it zooms.
 import browser
+import extra/gestures
 import ./journey
 import ./painting { paint_map }
 import ./point { Point }
 
+const pixels_per_octave = 50.0
+const octaves_per_doubling = 2.0
+
+pub fn zoom_by_wheel(event: PointerEvent) {
+  event.prevent_default()
+  zoom_by_gesture(gestures.wheel(event, always_zooms: true))
+}
+
+fn zoom_by_gesture(motion: gestures.Motion) {
+  if motion.pointer_count == 1 {
+    journey.zoom_by(-motion.dy / pixels_per_octave)
+  } else {
+    journey.zoom_by(motion.scale.log2() * octaves_per_doubling)
+  }
+}
+
 pub view CoastMap() {
   var size: Point? = none
+  var pointers = gestures.Pointers.new()
 
   fn watch_size(canvas: HTMLCanvasElement) {
     ResizeObserver(_ => @size = Point { x: F64(canvas.client_width), y: F64(canvas.client_height) })
       .observe(canvas)
   }
 
-  task paint {
-    restart on @size, journey.traveler, journey.zoom
+  fn press(event: PointerEvent) {
+    if event.button != 0 { return }
+    @pointers.press(event)
 
-    measured = @size else return
-    paint_map(document.element("canvas#map"), measured, journey.traveler, journey.zoom)
+    // A finger that's only here to zoom shouldn't take the pace from a key that's already down.
+    journey.hold(:pointer(event.id), if journey.is_walking { journey.pace.semitones } else { 0 })
   }
 
-  <canvas id="map" role="img" aria-label="Map of the coast" on.mount={watch_size(element)}></canvas>
+  fn lift(event: PointerEvent) {
+    @pointers.cancel(event)
+    journey.release(:pointer(event.id))
+  }
+
+  task paint {
+    restart on @size, journey.traveler, journey.pace
+
+    measured = @size else return
+    paint_map(document.element("canvas#map"), measured, journey.traveler, journey.pace)
+  }
+
+  <canvas
+    id="map"
+    role="img"
+    aria-label="Map of the coast"
+    on.mount={watch_size(element)}
+    on.pointerdown={press(event)}
+    on.pointermove={if @pointers.move(event) is some(motion) { zoom_by_gesture(motion) }}
+    on.pointerup={lift(event)}
+    on.pointercancel={lift(event)}
+    on.contextmenu={if journey.is_walking { event.prevent_default() }}
+    on.wheel={
+      event.stop_propagation()
+      zoom_by_wheel(event)
+    }
+  ></canvas>
 }

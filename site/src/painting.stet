@@ -1,23 +1,25 @@
 // Paints the map on a canvas.
 import browser
+import math { tau }
 import ./measures
 import ./outline { trace_land }
 import ./point { Point }
-import ./roles { Zoom }
+import ./roles { Pace }
 import ./survey { Survey }
 import ./traveler { Traveler }
 
 // The widths of the bands of shallow water, in pixels. They overlap, so the nearest is the palest.
 const shallows = [120.0, 72.0, 38.0, 16.0]
 
-pub fn paint_map(canvas: HTMLCanvasElement, size: Point, traveler: Traveler, zoom: Zoom) {
+pub fn paint_map(canvas: HTMLCanvasElement, size: Point, traveler: Traveler, pace: Pace) {
   pen = fresh_pen(canvas, size) else return
-  survey = Survey(traveler, zoom, min(size.x, size.y) / 2.0)
+  survey = Survey(traveler, pace.zoom, min(size.x, size.y) / 2.0)
 
   // A rougher coast has more segments of any one size, so it's drawn with less detail.
   grain = max(size.length() / 2000.0.pow(1.0 / measures.dimension(traveler.drawing)), 3.5)
   paint_shallows(pen, polygon(trace_land(survey, size + shallows[0], grain * 4.0)))
   paint_land(pen, polygon(trace_land(survey, size + 4.0, grain)))
+  paint_traveler(pen, survey.traveler_place(), pace)
 }
 
 // A pen for a blank canvas, which measures from the middle and has y pointing up.
@@ -60,4 +62,15 @@ fn paint_land(pen: CanvasRenderingContext2D, land: Path2D) {
   pen.stroke_style = "#d5dfc4"
   pen.line_width = 1
   pen.stroke(land)
+}
+
+// A traveler who laps the island several times a second would only flicker, so they fade away.
+fn paint_traveler(pen: CanvasRenderingContext2D, place: Point, pace: Pace) {
+  opacity = ((3.0 - pace.octave(1)) / 2.0).clamp(0.0, 1.0)
+  for (radius, alpha) in [(20.0, 0.1), (12.0, 0.22), (5.5, 1.0)] {
+    pen.fill_style = "rgb(255 250 235 / {(alpha * opacity).to_fixed(3)})"
+    pen.begin_path()
+    pen.arc(place.x, place.y, radius, 0, tau)
+    pen.fill()
+  }
 }

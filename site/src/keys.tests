@@ -1,0 +1,56 @@
+import test_tabs { css }
+import ./page_helpers { lit_keys, open_page }
+
+with test_tabs
+
+test "the latest key that's still down sets the pace" {
+  tab = open_page()
+  tab.key_down("d")
+  tab.key_down("k")
+  tab.key_repeat("d")
+  expect lit_keys(tab) == ["K"]
+  tab.key_up("k")
+  expect lit_keys(tab) == ["D"]
+  tab.key_up("d")
+  expect lit_keys(tab).is_empty()
+}
+
+test "Space and the other letters walk at the lowest pace, but a browser's shortcut doesn't" {
+  tab = open_page()
+  for name in ["space", "m"] {
+    tab.key_down(name)
+    expect lit_keys(tab) == ["A"]
+    tab.key_up(name)
+  }
+
+  tab.key_down("ctrl")
+  tab.key_down("m")
+  expect lit_keys(tab).is_empty()
+}
+
+test "a key doesn't stick when the tab is left" {
+  tab = open_page()
+  tab.key_down("g")
+  tab.hide()
+  tab.show()
+  expect lit_keys(tab).is_empty()
+}
+
+test "a key on the screen is let go even if the pointer has slid off it" {
+  tab = open_page()
+  tab.point_at("F", 10.0, 10.0)
+  tab.pointer_down()
+  tab.point_at("F", 10.0, -200.0)
+  expect lit_keys(tab) == ["F"]
+  tab.pointer_up()
+  expect lit_keys(tab).is_empty()
+}
+
+test "a finger on the map keeps the key's pace, and an interruption lifts both" {
+  tab = open_page()
+  tab.finger_down("H", 10.0, 10.0)
+  tab.finger_down(css("#map"), 400.0, 300.0, finger: 2)
+  expect lit_keys(tab) == ["H"]
+  tab.cancel_touch()
+  expect lit_keys(tab).is_empty()
+}
