@@ -26,3 +26,6 @@ pub fn AnyDrawing.drawing(self) -> Drawing {
 
   panic("a straight line is always accepted")
 }
+
+// Its corners' heights are 1/3, 2/3, 1 and 0, so no two of its four notes are the same.
+pub fn ramp() -> Drawing { drawing_of([(75, 30), (150, 60), (225, -30)]) }

@@ -1,0 +1,59 @@
+import ./helpers { AnyDrawing, drawing_of, ramp }
+import ./roles { Semitones, Zoom }
+
+// Level 1 takes 8 seconds at a zoom of 10, and half as long at each zoom before that.
+fn score_at(zoom: Zoom, seconds: F64, first_level: Level = 1) -> Score {
+  pace = Pace { in_drawing: 4, zoom }
+  var traveler = Traveler(ramp())
+  traveler.walk(pace, seconds - traveler.phase(1) / pace.octave(1).exp2())
+  Score { traveler, pace, first_level }
+}
+
+test "one melody level plays the drawing's corners as notes" {
+  // They're 0, 2, 4 and -2 steps up the scale.
+  expect [0.25, 0.75, 1.25, 1.75].map(seconds => score_at(8.0, seconds).note()) == [0, 4, 9, -5]
+}
+
+test "a slower level moves the whole phrase" {
+  notes = List.filled_by(16, i => score_at(10.0, 0.25 + F64(i) / 2.0).note())
+  expect notes == [0, 4, 9, -5, 2, 7, 12, -3, 4, 9, 14, 0, -3, 2, 7, -8]
+}
+
+test "a level that's left out moves nothing" {
+  notes = List.filled_by(8, i => score_at(10.0, 0.25 + F64(i) / 2.0, first_level: 2).note())
+  expect notes == [0, 4, 9, -5, 0, 4, 9, -5]
+}
+
+test "the tune opens out by steps as a level slows from rhythm to melody" {
+  highest =
+    [6.5, 6.75, 7.0, 7.25, 7.5].map(zoom => score_at(zoom, 0.6 * (zoom - 7.0).exp2()).note())
+  expect highest == [0, 2, 4, 7, 9]
+}
+
+test "a rhythm level strikes at each corner, and hardest at the highest" {
+  strikes = List.filled_by(4, i => score_at(6.0, (F64(i) + 0.07) / 8.0).loudness())
+  expect strikes[3] < strikes[0] < strikes[1] < strikes[2]
+  expect strikes[2] > 0.8 and score_at(6.0, 2.99 / 8.0).loudness() < 0.1
+}
+
+test "while every level is a tone, the note and the loudness are steady" (milliseconds: u8) {
+  score = score_at(2.0, F64(milliseconds) / 1000.0)
+  expect score.note() == 0 and score.loudness() == 0.5
+}
+
+test "a straight line has no heights" {
+  expect heights(drawing_of([(100, 0), (200, 0)])) == [0.0, 0.0, 0.0, 0.0]
+}
+
+test "the note and the loudness stay in range" (
+  sample: AnyDrawing,
+  zoom: Zoom,
+  semitones: Semitones,
+  ticks: u16,
+) {
+  var traveler = Traveler(sample.drawing())
+  pace = Pace { in_drawing: traveler.drawing.segment_count(), zoom, semitones }
+  traveler.walk(pace, F64(ticks) / 997.0)
+  score = Score { traveler, pace }
+  expect -12 <= score.note() <= 24 and 0.0 <= score.loudness() <= 1.0
+}
