@@ -3,6 +3,8 @@
 pub data Point { x: F64 = 0.0, y: F64 = 0.0 }
 pub Point is vector
 
+pub fn Point.at_angle(radians: F64) -> Point { Point { x: radians.cos(), y: radians.sin() } }
+
 pub fn Point.times(self, other: Point) -> Point {
   Point { x: @x * other.x - @y * other.y, y: @x * other.y + @y * other.x }
 }
