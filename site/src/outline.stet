@@ -11,7 +11,7 @@ const most_points = 12_000
 const farthest = 20_000.0
 
 data Tracer {
-  corners: List<Point>,
+  corners: [Point],
   bulge: F64,
   half_size: Point,
   grain: F64,

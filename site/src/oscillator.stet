@@ -1,0 +1,63 @@
+// Turns one level's wave into samples. This is the only code that makes any.
+import math { tau }
+import ./point { Point }
+import ./timbre { SampleRate, Wave, harmonic_count }
+
+// An amplitude that changed at once would click.
+const easing_seconds = 0.006
+
+pub type Oscillator {
+  pub readonly wave: Wave,
+  pub readonly sample_rate: SampleRate,
+  phase: F64 = 0.0,
+  amplitudes: List<Point> = List.filled(harmonic_count, Point {}),
+}
+  claim every partial in @wave.partials { partial.hertz < @sample_rate / 2.0 }
+
+pub fn Oscillator.new(take wave: Wave, sample_rate: SampleRate) -> Oscillator {
+  proved require every partial in wave.partials { partial.hertz < sample_rate / 2.0 }
+
+  Oscillator { wave, sample_rate }
+}
+
+pub fn Oscillator.retune(edit self, take wave: Wave) {
+  proved require every partial in wave.partials { partial.hertz < @sample_rate / 2.0 }
+
+  for dropped in wave.partials.size..@amplitudes.size { @amplitudes[dropped] = Point {} }
+  @wave = wave
+}
+
+pub fn Oscillator.fade_out(edit self) {
+  for edit partial in @wave.partials { partial.amplitude = Point {} }
+}
+
+pub fn Oscillator.is_silent(self) -> Bool { @amplitudes.all(it => it.length() < 1e-6) }
+
+pub fn Oscillator.add_to(edit self, edit samples: [F64]) {
+  seconds = F64(samples.size) / @sample_rate
+  easing = 1.0 - (-seconds / easing_seconds).exp()
+  for index, partial in @wave.partials {
+    from = @amplitudes[index]
+    to = from + (partial.amplitude - from) * easing
+    start = Point.at_angle(tau * @phase * F64(index + 1))
+    add_sine(edit samples, partial.hertz, @sample_rate, from * start, to * start)
+    @amplitudes[index] = to
+  }
+
+  @phase = (@phase + @wave.hertz * seconds).floor_mod(1.0)
+}
+
+// A point that turns by a fixed angle at each sample is much quicker than a call of sin.
+fn add_sine(edit samples: [F64], hertz: F64, sample_rate: F64, from: Point, to: Point) {
+  proved require hertz < sample_rate / 2.0
+
+  turn = Point.at_angle(tau * hertz / sample_rate)
+  change = (to - from) / F64(samples.size)
+  var x = 1.0, y = 0.0
+  for index in 0..samples.size {
+    samples[index] += (from.x + change.x * F64(index)) * x - (from.y + change.y * F64(index)) * y
+    turned_x = x * turn.x - y * turn.y
+    y = x * turn.y + y * turn.x
+    x = turned_x
+  }
+}

@@ -1,0 +1,109 @@
+// The synthesizer, which runs on the audio thread. It walks its own traveler, so that a slow frame
+// can't upset the rhythm, and the page's cues keep that one in step with the one on the map.
+import ./oscillator { Oscillator }
+import ./point { Point }
+import ./roles { Zoom, deepest_zoom }
+import ./score { Score }
+import ./timbre { SampleRate, harmonics, waves }
+
+// The score is read once for this many samples.
+const step_size = 64
+
+// These are how long each thing takes to get most of the way to a new value.
+const glide_seconds = 0.012
+const zoom_seconds = 0.03
+const attack_seconds = 0.008
+const release_seconds = 0.06
+const pulse_seconds = 0.002
+
+// A traveler who's further than this from the page's jumps there, and a nearer one catches up.
+const longest_lag_seconds = 0.25
+
+pub type Volume = Int where 0 <= it <= 100
+pub data Cue { score: Score, is_walking: Bool, volume: Volume }
+
+pub type Synth {
+  sample_rate: SampleRate,
+  cue: Cue,
+  score: Score,
+  series: List<Point>,
+  oscillators: List<Oscillator> = [],
+  hurry: F64 = 1.0,
+  note: F64 = 0.0,
+  volume: F64 = 0.0,
+  gain: F64 = 0.0,
+}
+  claim every oscillator in @oscillators { oscillator.sample_rate == @sample_rate }
+
+pub fn Synth.new(sample_rate: SampleRate, cue: Cue) -> Synth {
+  Synth { sample_rate, cue, score: cue.score, series: harmonics(cue.score.traveler.drawing) }
+}
+
+pub fn Synth.follow(edit self, cue: Cue) {
+  wanted = cue.score
+  is_redrawn = wanted.traveler.drawing != @score.traveler.drawing
+  if is_redrawn { @series = harmonics(wanted.traveler.drawing) }
+  if is_redrawn or @is_silent() { @score = wanted }
+
+  @score.pace.semitones = wanted.pace.semitones
+  @score.first_level = wanted.first_level
+  lag = wanted.traveler.lead_over(@score.traveler, @score.pace)
+  if lag is some(seconds) and seconds.abs() < longest_lag_seconds {
+    @hurry = 1.0 + seconds
+  } else {
+    @score.traveler = wanted.traveler
+    @hurry = 1.0
+  }
+
+  @cue = cue
+}
+
+fn Synth.is_silent(self) -> Bool { not @cue.is_walking and @volume < 1e-5 }
+
+pub fn Synth.fill(edit self, edit block: [F32]) {
+  for start in 0..block.size by step_size {
+    edit part = block[start..min(start + step_size, block.size)]
+    if @is_silent() { part.fill(0.0) } else { @step(edit part) }
+  }
+}
+
+fn Synth.step(edit self, edit output: [F32]) {
+  first_gain = @gain
+  @advance(F64(output.size) / @sample_rate)
+  @retune()
+
+  var samples = List.filled(output.size, 0.0)
+  for edit oscillator in @oscillators { oscillator.add_to(edit samples) }
+  for index, sample in samples {
+    output[index] =
+      F32(sample * (first_gain + (@gain - first_gain) * F64(index) / F64(samples.size)))
+  }
+}
+
+fn Synth.advance(edit self, seconds: F64) {
+  zoom = ease(@score.pace.zoom, @cue.score.pace.zoom, seconds / zoom_seconds)
+  @score.pace.zoom = zoom.clamp(0.0, deepest_zoom)
+  if @cue.is_walking {
+    @score.traveler.walk(@score.pace, seconds * @hurry)
+    @volume = ease(@volume, (F64(@cue.volume) / 100.0).powi(2), seconds / attack_seconds)
+  } else {
+    @volume = ease(@volume, 0.0, seconds / release_seconds)
+  }
+
+  @note = ease(@note, F64(@score.note()), seconds / glide_seconds)
+  @gain = ease(@gain, @volume * @score.loudness(), seconds / pulse_seconds)
+}
+
+// A level keeps its oscillator for as long as it sounds, so its wave never breaks.
+fn Synth.retune(edit self) {
+  @oscillators.retain(oscillator => not oscillator.is_silent())
+  for edit oscillator in @oscillators { oscillator.fade_out() }
+  for wave in waves(@score, @series, @note, @sample_rate) {
+    match @oscillators.find_where(oscillator => oscillator.wave.level == wave.level) {
+      some(index) => @oscillators[index].retune(wave)
+      none => @oscillators.push(Oscillator(wave, @sample_rate))
+    }
+  }
+}
+
+fn ease(from: F64, to: F64, time: F64) -> F64 { to + (from - to) * (-time).exp() }
