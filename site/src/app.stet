@@ -2,15 +2,23 @@ import site
 import ./journey
 import ./keys { Keys }
 import ./map { CoastMap }
+import ./speaker { VolumeSlider }
 
 const config = site.Config { base: "./" }
 
 view Page() {
   <main
     class="dark"
-    on.keydown={keys.press(event)}
+    on.keydown={
+      speaker.wake()
+      keys.press(event)
+    }
     on.keyup={keys.lift(event)}
-    on.pointerdown={keys.notice_pointer()}
+    on.pointerdown={
+      if not event.touch { speaker.wake() }
+      keys.notice_pointer()
+    }
+    on.pointerup={speaker.wake()}
     // While someone is playing, the wheel zooms wherever the pointer happens to be.
     on.wheel={if journey.is_walking { map.zoom_by_wheel(event) }}
   >
@@ -19,6 +27,6 @@ view Page() {
       <p>"One shape, heard at every scale: as a melody, a rhythm and a tone."</p>
     </header>
     <div class="sea"><CoastMap/></div>
-    <div class="controls"><Keys/></div>
+    <div class="controls"><Keys/><VolumeSlider/></div>
   </main>
 }

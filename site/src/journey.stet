@@ -1,6 +1,7 @@
 // The state of the walk: where the traveler is, what's being held, and how far the map has zoomed.
 import ./presets { Preset }
 import ./roles { Pace, Semitones, Zoom, deepest_zoom }
+import ./score { Score }
 import ./traveler { Traveler }
 
 const zoom_easing_seconds = 0.22
@@ -20,6 +21,7 @@ var semitones: Semitones = 0
 pub live is_walking = not @holds.is_empty()
 pub live drawing = @traveler.drawing
 pub live pace = Pace { in_drawing: @drawing.segment_count(), zoom: @zoom, semitones: @semitones }
+pub live score = Score { traveler: @traveler, pace: @pace }
 
 // There's one traveler, so the latest key that's still down sets the pace.
 pub fn hold(holder: Holder, raised_by: Semitones = 0) {

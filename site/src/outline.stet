@@ -10,13 +10,7 @@ const most_points = 12_000
 // A canvas has less precision than we do, so points that are far off the map are pulled in to this.
 const farthest = 20_000.0
 
-data Tracer {
-  corners: [Point],
-  bulge: F64,
-  half_size: Point,
-  grain: F64,
-  points: List<Point> = [],
-}
+data Tracer { corners: [Point], bulge: F64, half_size: Point, grain: F64, points: List<Point> = [] }
 
 // The land as a polygon, for a map of this size. `grain` is the smallest detail wanted, in pixels.
 pub fn trace_land(survey: Survey, size: Point, grain: F64) -> List<Point> {

@@ -1,0 +1,82 @@
+// Connects the synthesizer to the browser's audio.
+import browser
+import icons { Icon }
+import sound
+import ./journey
+import ./reverb
+import ./synth { Cue, Synth, Volume }
+import ./timbre { SampleRate }
+
+const reverb_gain = 0.3
+
+pub type Status = asleep | awake | unavailable
+
+pub var status = Status.asleep
+var audio: AudioContext? = none
+var volume: Volume = 80
+
+live cue = Cue { score: journey.score, is_walking: journey.is_walking, volume: @volume }
+
+// A browser only lets sound start in a click, a key press or the end of a touch.
+pub fn wake() {
+  if @audio is none and window.supports("AudioContext") { @audio = AudioContext() }
+  if @audio is some(context) { resume(context) } else { @status = :unavailable }
+}
+
+action resume(context: AudioContext) {
+  overlap if running
+
+  await context.resume() catch _ { @status = :unavailable }
+  if @status == :asleep { @status = :awake }
+}
+
+task play {
+  run while @audio is not none
+
+  context = @audio else return
+  sample_rate = SampleRate.of(context.sample_rate) else panic("Web Audio has no such sample rate")
+  first_cue = @cue
+  var (node, kept) = await sound.keep(
+    context,
+    () => Synth(sample_rate, first_cue),
+    Synth.fill,
+  ) else {
+    @status = :unavailable
+    return
+  }
+
+  connect(context, node)
+  loop {
+    sent = @cue
+    await kept.run((edit it) => it.follow(sent))
+    await until @cue != sent
+  }
+}
+
+fn connect(context: AudioContext, source: AudioNode) {
+  (left, right) = (reverb.impulse(context.sample_rate, 1), reverb.impulse(context.sample_rate, 2))
+  buffer = AudioBuffer(length: left.size, number_of_channels: 2, sample_rate: context.sample_rate)
+  buffer.copy_to_channel(Float32Array(left), 0)
+  buffer.copy_to_channel(Float32Array(right), 1)
+
+  (cove, echo) = (ConvolverNode(context, buffer: buffer), GainNode(context, gain: reverb_gain))
+  source.connect(context.destination)
+  source.connect(cove)
+  cove.connect(echo)
+  echo.connect(context.destination)
+}
+
+pub view VolumeSlider() {
+  <label>
+    <Icon name={if @volume == 0 { icons.volume_x } else { icons.volume_2 }}/>
+    <input
+      type="range"
+      aria-label="Volume"
+      min="0"
+      max="100"
+      value={edit @volume}
+      // Here the arrows change the volume, and not the zoom.
+      on.keydown={if event.key.starts_with("Arrow") { event.stop_propagation() }}
+    />
+  </label>
+}
