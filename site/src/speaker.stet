@@ -13,7 +13,7 @@ pub type Status = asleep | awake | unavailable
 
 pub var status = Status.asleep
 var audio: AudioContext? = none
-var volume: Volume = 80
+var volume: Volume = 90
 
 live cue = Cue { score: journey.score, is_walking: journey.is_walking, volume: @volume }
 

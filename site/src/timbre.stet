@@ -59,7 +59,7 @@ pub fn waves(score: Score, series: [Point], note: F64, sample_rate: SampleRate) 
 // under the tune, except for the first level, whose buzz has to carry all the way down to a beat.
 fn weight(score: Score, level: Level) -> F64 {
   octave = score.pace.octave(level)
-  low_slope = if level == score.first_level { 0.0 } else { 1.0 }
+  low_slope = if level == score.first_level { 0.0 } else { 2.0 }
   slope = if octave > loudest_octave { -0.75 } else { low_slope }
   shares_at(octave).tone * (slope * (octave - loudest_octave)).exp2()
 }
