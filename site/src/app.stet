@@ -2,6 +2,7 @@ import site
 import ./journey
 import ./keys { Keys }
 import ./map { CoastMap }
+import ./ruler { Measurements, ZoomButtons }
 import ./speaker { VolumeSlider }
 
 const config = site.Config { base: "./" }
@@ -26,7 +27,7 @@ view Page() {
       <h1>"Zoom Along the Coast"</h1>
       <p>"One shape, heard at every scale: as a melody, a rhythm and a tone."</p>
     </header>
-    <div class="sea"><CoastMap/></div>
-    <div class="controls"><Keys/><VolumeSlider/></div>
+    <div class="sea"><CoastMap/><Measurements/></div>
+    <div class="controls"><Keys/><ZoomButtons/><VolumeSlider/></div>
   </main>
 }

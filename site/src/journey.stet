@@ -4,15 +4,21 @@ import ./roles { Pace, Semitones, Zoom, deepest_zoom }
 import ./score { Score }
 import ./traveler { Traveler }
 
+// Here the whole island shows, and all three roles have a level to play them.
+pub const first_zoom = 10.5
+
 const zoom_easing_seconds = 0.22
+
+// A flight through more octaves than this would only be a flicker.
+const longest_flight = 16.0
 
 // Whatever can keep the traveler walking.
 pub type Holder = keyboard(code: Text) | pointer(id: Int)
 data Hold { holder: Holder, semitones: Semitones }
 
 pub var traveler = Traveler(Preset.headland.drawing())
-pub var zoom: Zoom = 10.0
-pub var wanted_zoom: Zoom = 10.0
+pub var zoom: Zoom = first_zoom
+pub var wanted_zoom: Zoom = first_zoom
 var holds: List<Hold> = []
 
 // This outlasts the key that chose it, so that a note doesn't change pitch as it fades.
@@ -39,6 +45,11 @@ pub fn release_all() { @holds.clear() }
 
 pub fn zoom_by(octaves: F64) {
   @wanted_zoom = (@wanted_zoom + octaves).clamp(0.0, deepest_zoom)
+}
+
+pub fn zoom_to(wanted: Zoom) {
+  @wanted_zoom = wanted
+  @zoom = min(@zoom, wanted + longest_flight)
 }
 
 task travel {

@@ -5,19 +5,26 @@ import ./journey
 import ./painting { paint_map }
 import ./point { Point }
 
-const pixels_per_octave = 50.0
-const octaves_per_doubling = 2.0
+// These two are in pixels.
+const drag_per_octave = 50.0
+const scroll_per_octave = 200.0
+
+const octaves_per_pinch = 2.0  // This is for a pinch that doubles the gap between the fingers.
 
 pub fn zoom_by_wheel(event: PointerEvent) {
   event.prevent_default()
-  zoom_by_gesture(gestures.wheel(event, always_zooms: true))
+
+  // A pinch on a trackpad has a scale, and a scroll has a distance. That's geared well below a
+  // map's usual speed, or one swipe would pass from the buzz to the tune before either was heard.
+  motion = gestures.wheel(event)
+  journey.zoom_by(motion.scale.log2() * octaves_per_pinch + motion.dy / scroll_per_octave)
 }
 
 fn zoom_by_gesture(motion: gestures.Motion) {
   if motion.pointer_count == 1 {
-    journey.zoom_by(-motion.dy / pixels_per_octave)
+    journey.zoom_by(-motion.dy / drag_per_octave)
   } else {
-    journey.zoom_by(motion.scale.log2() * octaves_per_doubling)
+    journey.zoom_by(motion.scale.log2() * octaves_per_pinch)
   }
 }
 

@@ -10,3 +10,9 @@ pub fn open_page(address: Str = "/") -> BrowserTab {
 }
 
 pub fn lit_keys(tab: BrowserTab) -> List<Text> { tab.texts(css(".keys [aria-pressed=true]")) }
+
+// The ruler, the length of the coast and its dimension.
+pub fn measurements(tab: BrowserTab) -> List<Text> { tab.texts(css(".sea dd")) }
+
+// Waits for the map to finish zooming.
+pub fn settle() { wait(2500ms) }

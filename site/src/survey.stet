@@ -21,9 +21,9 @@ pub type Survey {
 pub fn Survey.new(traveler: Traveler, zoom: Zoom, radius: F64) -> Survey {
   var survey = unframed(traveler, Pace { in_drawing: traveler.drawing.segment_count(), zoom })
 
-  // Up to a zoom of 10 the whole island shows, and grows. Then the map closes in on the traveler.
-  fill = 0.5 + 0.028 * min(zoom, 10.0)
-  (middle, extent) = survey.bounds(seconds: 22.0 - 5.0 * (zoom - 10.0).clamp(0.0, 3.0))
+  // Up to a zoom of 10.5 the whole island shows, and grows. Then the map closes in on the traveler.
+  fill = 0.5 + 0.028 * min(zoom, 10.5)
+  (middle, extent) = survey.bounds(seconds: 32.0 / (1.0 + (zoom - 10.5).clamp(0.0, 3.5)))
   scale = radius * fill / extent
   for edit side in survey.sides {
     side.start = (side.start - middle) * scale
