@@ -1,6 +1,8 @@
 import site
+import widgets/tooltips
 import ./journey
 import ./keys { Keys }
+import ./ladder { Ladder }
 import ./map { CoastMap }
 import ./ruler { Measurements, ZoomButtons }
 import ./speaker { VolumeSlider }
@@ -29,5 +31,7 @@ view Page() {
     </header>
     <div class="sea"><CoastMap/><Measurements/></div>
     <div class="controls"><Keys/><ZoomButtons/><VolumeSlider/></div>
+    <Ladder/>
+    <tooltips.Tooltips/>
   </main>
 }

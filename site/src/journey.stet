@@ -1,6 +1,6 @@
 // The state of the walk: where the traveler is, what's being held, and how far the map has zoomed.
 import ./presets { Preset }
-import ./roles { Pace, Semitones, Zoom, deepest_zoom }
+import ./roles { Level, Pace, Semitones, Zoom, deepest_zoom, main_role }
 import ./score { Score }
 import ./traveler { Traveler }
 
@@ -20,6 +20,7 @@ pub var traveler = Traveler(Preset.headland.drawing())
 pub var zoom: Zoom = first_zoom
 pub var wanted_zoom: Zoom = first_zoom
 var holds: List<Hold> = []
+var first_level: Level = 1
 
 // This outlasts the key that chose it, so that a note doesn't change pitch as it fades.
 var semitones: Semitones = 0
@@ -27,7 +28,7 @@ var semitones: Semitones = 0
 pub live is_walking = not @holds.is_empty()
 pub live drawing = @traveler.drawing
 pub live pace = Pace { in_drawing: @drawing.segment_count(), zoom: @zoom, semitones: @semitones }
-pub live score = Score { traveler: @traveler, pace: @pace }
+pub live score = Score { traveler: @traveler, pace: @pace, first_level: @first_level }
 
 // There's one traveler, so the latest key that's still down sets the pace.
 pub fn hold(holder: Holder, raised_by: Semitones = 0) {
@@ -50,6 +51,16 @@ pub fn zoom_by(octaves: F64) {
 pub fn zoom_to(wanted: Zoom) {
   @wanted_zoom = wanted
   @zoom = min(@zoom, wanted + longest_flight)
+}
+
+// Silences the levels above this one, so that it can be heard on its way from role to role.
+pub fn follow(level: Level) { @first_level = level }
+
+// Otherwise a level that had slid out of hearing could silence the page, with nothing to say why.
+task stop_following {
+  run while @first_level > 1 and main_role(@pace.octave(@first_level)) is :too_slow | :too_fast
+
+  @first_level = 1
 }
 
 task travel {
