@@ -1,6 +1,7 @@
 // The levels, along an axis of their rates. Zooming slides them all from role to role.
 import ./journey
 import ./roles { Level, Role, fade_begins, main_role, melody_begins, rhythm_begins, tone_begins }
+import ./scope { Scope }
 import ./wording { count_text, rate_text }
 
 const slowest_octave = -7.5
@@ -23,6 +24,7 @@ pub view Ladder() {
       for role in Role.all {
         <div class="band {role.name}" style.width="{percent_of_axis(octaves_in(role))}%">
           <h2>{role.label}</h2>
+          if role is :melody | :rhythm | :tone { <Scope role={role}/> }
         </div>
       }
     </div>

@@ -16,3 +16,12 @@ pub fn measurements(tab: BrowserTab) -> List<Text> { tab.texts(css(".sea dd")) }
 
 // Waits for the map to finish zooming.
 pub fn settle() { wait(2500ms) }
+
+// The points of an SVG polyline or polygon, as (x, y).
+pub fn points_of(tab: BrowserTab, selector: Str) -> List<(F64, F64)> {
+  points = tab.attribute(css(selector), "points") else panic("{selector} has no points")
+  points.split(' ').list().map(point => {
+    (x, some(y)) = point.cut(',') else panic("{point} isn't a point")
+    (x.to_float() else panic("x isn't a number"), y.to_float() else panic("y isn't a number"))
+  })
+}
