@@ -12,7 +12,19 @@
   --rhythm: #ff8a80;
   --tone: #6fe3e1;
   --unheard: #8599ab;
-  --halo: 0 0 3px #08192a, 0 0 8px #08192a, 0 0 16px #08192a;
+  --glass: rgb(9 24 39 / 0.82);
+}
+
+/* The look's grays are tinted to match the sea. */
+:root, .dark {
+  --background: #0a1622;
+  --card: #112233;
+  --popover: #16293c;
+  --muted: #16293c;
+  --secondary: #16293c;
+  --accent: #1d344a;
+  --border: #22374a;
+  --muted-foreground: #a3b4c3;
 }
 
 body { background: var(--night) }

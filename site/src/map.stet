@@ -51,10 +51,10 @@ pub view CoastMap() {
   }
 
   task paint {
-    restart on @size, journey.traveler, journey.pace
+    restart on @size, journey.score
 
     measured = @size else return
-    paint_map(document.element("canvas#map"), measured, journey.traveler, journey.pace)
+    paint_map(document.element("canvas#map"), measured, journey.score)
   }
 
   <canvas

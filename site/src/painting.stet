@@ -1,25 +1,28 @@
 // Paints the map on a canvas.
 import browser
 import math { tau }
-import ./measures
+import ./glow { paint_levels }
+import ./measures { dimension }
 import ./outline { trace_land }
 import ./point { Point }
-import ./roles { Pace }
+import ./score { Score }
 import ./survey { Survey }
-import ./traveler { Traveler }
 
-// The widths of the bands of shallow water, in pixels. They overlap, so the nearest is the palest.
-const shallows = [120.0, 72.0, 38.0, 16.0]
+// The widths of the contours on each side of the shore, in pixels. They overlap, so the nearest is
+// the palest.
+const contours = [120.0, 72.0, 38.0, 16.0]
 
-pub fn paint_map(canvas: HTMLCanvasElement, size: Point, traveler: Traveler, pace: Pace) {
+pub fn paint_map(canvas: HTMLCanvasElement, size: Point, score: Score) {
   pen = fresh_pen(canvas, size) else return
-  survey = Survey(traveler, pace.zoom, min(size.x, size.y) / 2.0)
+  survey = Survey(score.traveler, score.pace.zoom, min(size.x, size.y) / 2.0)
 
   // A rougher coast has more segments of any one size, so it's drawn with less detail.
-  grain = max(size.length() / 2000.0.pow(1.0 / measures.dimension(traveler.drawing)), 3.5)
-  paint_shallows(pen, polygon(trace_land(survey, size + shallows[0], grain * 4.0)))
-  paint_land(pen, polygon(trace_land(survey, size + 4.0, grain)))
-  paint_traveler(pen, survey.traveler_place(), pace)
+  grain = max(size.length() / 2000.0.pow(1.0 / dimension(score.traveler.drawing)), 3.5)
+  rough_shore = polygon(trace_land(survey, size + contours[0], grain * 4.0))
+  paint_contours(pen, rough_shore, "rgb(58 168 196 / 0.11)")
+  paint_land(pen, polygon(trace_land(survey, size + 4.0, grain)), rough_shore)
+  paint_levels(pen, survey, score)
+  paint_traveler(pen, survey.traveler_place(), score)
 }
 
 // A pen for a blank canvas, which measures from the middle and has y pointing up.
@@ -47,27 +50,32 @@ fn polygon(points: [Point]) -> Path2D {
   path
 }
 
-fn paint_shallows(pen: CanvasRenderingContext2D, shore: Path2D) {
-  pen.stroke_style = "rgb(58 168 196 / 0.09)"
-  for width in shallows {
+fn paint_contours(pen: CanvasRenderingContext2D, shore: Path2D, color: Str) {
+  pen.stroke_style = color
+  for width in contours {
     pen.line_width = width
     pen.stroke(shore)
   }
 }
 
-fn paint_land(pen: CanvasRenderingContext2D, land: Path2D) {
+fn paint_land(pen: CanvasRenderingContext2D, land: Path2D, rough_shore: Path2D) {
   // Where the coast crosses itself, this rule still leaves land on one side and sea on the other.
   pen.fill_style = "#22392f"
   pen.fill(land, :evenodd)
+  pen.save()
+  pen.clip(land, :evenodd)
+  paint_contours(pen, rough_shore, "rgb(140 170 96 / 0.1)")
+  pen.restore()
+
   pen.stroke_style = "#d5dfc4"
   pen.line_width = 1
   pen.stroke(land)
 }
 
 // A traveler who laps the island several times a second would only flicker, so they fade away.
-fn paint_traveler(pen: CanvasRenderingContext2D, place: Point, pace: Pace) {
-  opacity = ((3.0 - pace.octave(1)) / 2.0).clamp(0.0, 1.0)
-  for (radius, alpha) in [(20.0, 0.1), (12.0, 0.22), (5.5, 1.0)] {
+fn paint_traveler(pen: CanvasRenderingContext2D, place: Point, score: Score) {
+  opacity = ((3.0 - score.pace.octave(1)) / 2.0).clamp(0.0, 1.0)
+  for (radius, alpha) in [(7.0 + 12.0 * score.loudness(), 0.22), (5.0, 1.0)] {
     pen.fill_style = "rgb(255 250 235 / {(alpha * opacity).to_fixed(3)})"
     pen.begin_path()
     pen.arc(place.x, place.y, radius, 0, tau)

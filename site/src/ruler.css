@@ -1,13 +1,15 @@
 dl {
   position: absolute;
-  top: 1rem;
-  right: 1.25rem;
+  top: 0.75rem;
+  right: 0.75rem;
   display: grid;
   grid-template-columns: auto;
   gap: 0.5rem;
   margin: 0;
+  padding: 0.6rem 0.8rem;
+  border-radius: 8px;
+  background: var(--glass);
   text-align: right;
-  text-shadow: var(--halo);
   pointer-events: none;
 }
 
@@ -29,7 +31,9 @@ dd {
 
 @media (width < 56rem) {
   dl {
-    inset: 0.5rem 1rem auto;
+    inset: 0 0 auto;
+    padding: 0.3rem 1rem;
+    border-radius: 0;
     display: flex;
     justify-content: space-between;
     text-align: center;

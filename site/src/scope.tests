@@ -28,9 +28,9 @@ test "the graphs move by the time that a key is held, and stop when it's let go"
   tab.key_up("space")
   wait(1s)
 
-  // Two seconds is 50 samples, less the first frame, which only starts the clock.
+  // Two seconds is 50 samples.
   after = graph(tab, :melody)
-  for x in [54, 65, 77, 88, 99] { expect after[x] == before[x + 47] }
+  expect after[..150] == before[50..200]
   expect after != before
 }
 

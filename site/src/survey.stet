@@ -67,7 +67,7 @@ fn Survey.bounds(self, seconds: F64) -> (Point, F64) {
   while segments.size < 150 { segments = @split_within(segments, seconds) }
 
   weighted = segments.map(segment => {
-    distance = min(@seconds_away(segment) / seconds, 1.0)
+    distance = min(@seconds_ahead(segment).abs() / seconds, 1.0)
     (segment.place(Point { x: 0.5 }), (1.0 - distance.powi(4)).powi(2))
   })
 
@@ -78,16 +78,17 @@ fn Survey.bounds(self, seconds: F64) -> (Point, F64) {
   (middle, spread.pow(1.0 / 8.0))
 }
 
-// How long a walk it is to the middle of a segment, by the shorter way round the island.
-pub fn Survey.seconds_away(self, segment: Segment) -> F64 {
+// How long a walk it is to the middle of a segment, by the shorter way round the island. It's
+// negative for one that's behind.
+pub fn Survey.seconds_ahead(self, segment: Segment) -> F64 {
   lap = F64(side_count) * @sides[0].lasts
   ahead = segment.begins + segment.lasts / 2.0
-  (ahead - lap * (ahead / lap).round()).abs()
+  ahead - lap * (ahead / lap).round()
 }
 
 fn Survey.split_within(self, segments: [Segment], seconds: F64) -> List<Segment> {
   parts = segments.flat_map(segment => segment.split(@corners))
-  parts.filter(part => @seconds_away(part) - part.lasts / 2.0 <= seconds)
+  parts.filter(part => @seconds_ahead(part).abs() - part.lasts / 2.0 <= seconds)
 }
 
 // The segments of one level that are within some seconds' walk, either way.

@@ -1,0 +1,51 @@
+import test_tabs { BrowserTab, TestColor, css, wait }
+import ./page_helpers { open_page, settle }
+import ./presets { Preset }
+import ./roles { Pace, Zoom }
+import ./survey { Survey }
+import ./traveler { Traveler }
+
+with test_tabs
+
+const land = TestColor { r: 34, g: 57, b: 47, a: 255 }
+const lantern = TestColor { r: 255, g: 250, b: 235, a: 255 }
+
+fn color_near_middle(tab: BrowserTab, offset: Point) -> TestColor {
+  box = tab.bounding_box(css("#map"))
+  tab.color_at(css("#map"), box.width / 2.0 + offset.x, box.height / 2.0 - offset.y)
+}
+
+fn survey_after(tab: BrowserTab, zoom: Zoom, seconds: F64) -> Survey {
+  var traveler = Traveler(Preset.headland.drawing())
+  traveler.walk(Pace { in_drawing: 5, zoom }, seconds)
+  Survey(traveler, zoom, tab.bounding_box(css("#map")).height / 2.0)
+}
+
+test "the page opens on an island, with open sea around it" {
+  tab = open_page()
+  expect color_near_middle(tab, Point {}) == land
+  expect color_near_middle(tab, Point { x: -450.0 }).a == 0
+}
+
+test "the traveler is drawn where the walk has got to" {
+  tab = open_page()
+  later = survey_after(tab, 10.5, 2.0).traveler_place()
+  expect color_near_middle(tab, later) != lantern
+  tab.key_down("space")
+  wait(2s)
+  expect color_near_middle(tab, later) == lantern
+}
+
+test "level 1 is lit in the color of its role" {
+  tab = open_page()
+
+  // On a sharp screen, even the thinnest line covers whole pixels.
+  tab.resize(1280, 800, pixel_ratio: 2.0)
+  stops: List<(Text, Zoom, Int)> = [("Beat", 6.5, 138), ("Buzz", 0.0, 227)]
+  for (stop, zoom, green) in stops {
+    tab.click(stop)
+    settle()
+    middle = survey_after(tab, zoom, 0.0).nearby(1, 0.0)[0].place(Point { x: 0.5 })
+    expect (color_near_middle(tab, middle).g - green).abs() < 10
+  }
+}
