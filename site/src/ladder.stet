@@ -4,16 +4,16 @@ import ./roles { Level, Role, fade_begins, main_role, melody_begins, rhythm_begi
 import ./scope { Scope }
 import ./wording { count_text, rate_text }
 
-const slowest_octave = -7.5
+const slowest_octave = -8.0
 const fastest_octave = 16.0
 
-// A role's band runs from the middle of one handover to the middle of the next.
+// Two roles' bands meet in the middle of their handover.
 table octaves_in(role: Role) -> F64 {
-  :too_slow => melody_begins + 0.5 - slowest_octave
-  :melody   => rhythm_begins - melody_begins
+  :too_slow => melody_begins - slowest_octave
+  :melody   => rhythm_begins + 0.5 - melody_begins
   :rhythm   => tone_begins - rhythm_begins
-  :tone     => fade_begins - tone_begins
-  :too_fast => fastest_octave - (fade_begins + 0.5)
+  :tone     => fade_begins + 0.5 - tone_begins
+  :too_fast => fastest_octave - (fade_begins + 1.0)
 }
 
 fn percent_of_axis(octaves: F64) -> F64 { 100.0 * octaves / (fastest_octave - slowest_octave) }

@@ -50,7 +50,7 @@ test "following a level silences the larger ones, until it's clicked again or is
   expect tab.count(css(".silenced")) == 0
   tab.click(rung(8))
   expect tab.count(css(".silenced")) == 7
-  tab.click("Zoom out")
+  for _ in 0..2 { tab.click("Zoom out") }
   settle()
   expect tab.count(css(".silenced")) == 0
 }

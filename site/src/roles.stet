@@ -43,7 +43,7 @@ pub fn Pace.levels_between(self, slowest: F64, limit: F64) -> List<Level> {
 }
 
 // How much of a level goes to each role.
-pub data Shares { melody: F64, rhythm: F64, tone: F64 }
+pub data Shares { melody: F64 = 0.0, rhythm: F64 = 0.0, tone: F64 = 0.0 }
 
 pub fn shares_at(octave: F64) -> Shares {
   (rhythm, tone) = (handed_over(octave, rhythm_begins), handed_over(octave, tone_begins))
@@ -58,12 +58,10 @@ fn handed_over(octave: F64, begins: F64) -> F64 { (octave - begins).clamp(0.0, 1
 
 pub proof fn the_rate_chooses_the_role(octave: F64) {
   spec shares = shares_at(octave)
-  claim if -5.0 <= octave <= -0.5 { shares == Shares { melody: 1.0, rhythm: 0.0, tone: 0.0 } }
-  claim if 0.5 <= octave <= 4.0 { shares == Shares { melody: 0.0, rhythm: 1.0, tone: 0.0 } }
-  claim if 5.0 <= octave <= 13.0 { shares == Shares { melody: 0.0, rhythm: 0.0, tone: 1.0 } }
-  claim if octave <= -6.0 or octave >= 14.0 {
-    shares == Shares { melody: 0.0, rhythm: 0.0, tone: 0.0 }
-  }
+  claim if -5.0 <= octave <= -0.5 { shares == Shares { melody: 1.0 } }
+  claim if 0.5 <= octave <= 4.0 { shares == Shares { rhythm: 1.0 } }
+  claim if 5.0 <= octave <= 13.0 { shares == Shares { tone: 1.0 } }
+  claim if octave <= -6.0 or octave >= 14.0 { shares == Shares {} }
 }
 
 // What one role gives up, the next one takes.
@@ -95,8 +93,11 @@ pub table Role | label: Str {
 
 // The role that has most of a level at this rate, which is what the page calls it.
 pub fn main_role(octave: F64) -> Role {
-  if octave < melody_begins + 0.5 { return :too_slow }
+  // A level that the page calls too slow or too fast really does play no part.
+  claim if octave.is_finite() and result is :too_slow | :too_fast { shares_at(octave) == Shares {} }
+
+  if octave < melody_begins { return :too_slow }
   if octave < rhythm_begins + 0.5 { return :melody }
   if octave < tone_begins + 0.5 { return :rhythm }
-  if octave < fade_begins + 0.5 { :tone } else { :too_fast }
+  if octave < fade_begins + 1.0 { :tone } else { :too_fast }
 }

@@ -14,7 +14,10 @@ test "a level is shared between two roles during a handover" {
   expect main_role(4.25) == :rhythm and main_role(4.75) == :tone
   expect shares_at(-0.25) == Shares { melody: 0.75, rhythm: 0.25, tone: 0.0 }
   expect main_role(-0.25) == :melody and main_role(0.25) == :rhythm
-  expect main_role(-5.75) == :too_slow and main_role(13.75) == :too_fast
+}
+
+test "a level keeps its role's name until it has faded out" {
+  expect [-6.25, -5.75, 13.75, 14.25].map(main_role) == [:too_slow, :melody, :tone, :too_fast]
 }
 
 test "the levels between two rates are all found, at any zoom" (pace: Pace) {
