@@ -1,21 +1,45 @@
 import site
+import widgets/shortcuts
 import widgets/tooltips
+import ./desk
 import ./journey
 import ./keys { Keys }
 import ./ladder { Ladder }
 import ./map { CoastMap }
+import ./panel { Panel }
 import ./ruler { Measurements, ZoomButtons }
 import ./speaker { VolumeSlider }
 
 const config = site.Config { base: "./" }
 
+type Shortcut = undo | redo | cancel
+
+const commands = [
+  shortcuts.Command { id: Shortcut.undo, label: "Undo", keys: "mod+z" },
+  shortcuts.Command { id: Shortcut.redo, label: "Redo", keys: "mod+shift+z" },
+  shortcuts.Command { id: Shortcut.cancel, label: "Cancel", keys: "escape" },
+]
+
+var listener = shortcuts.Listener()
+
+fn press_key(event: KeyEvent) {
+  match @listener.press(event, commands) {
+    some(:undo) => desk.undo_change()
+    some(:redo) => desk.redo_change()
+    some(:cancel) => {
+      desk.cancel()
+      journey.release_all()
+    }
+    none => keys.press(event)
+  }
+
+  if journey.is_walking and not event.repeat { speaker.wake() }
+}
+
 view Page() {
   <main
     class="dark"
-    on.keydown={
-      speaker.wake()
-      keys.press(event)
-    }
+    on.keydown={press_key(event)}
     on.keyup={keys.lift(event)}
     on.pointerdown={
       if not event.touch { speaker.wake() }
@@ -32,6 +56,7 @@ view Page() {
     <div class="sea"><CoastMap/><Measurements/></div>
     <div class="controls"><Keys/><ZoomButtons/><VolumeSlider/></div>
     <Ladder/>
+    <Panel/>
     <tooltips.Tooltips/>
   </main>
 }

@@ -1,4 +1,5 @@
 // The state of the walk: where the traveler is, what's being held, and how far the map has zoomed.
+import ./drawing { Drawing }
 import ./presets { Preset }
 import ./roles { Level, Pace, Semitones, Zoom, deepest_zoom, main_role }
 import ./score { Score }
@@ -29,6 +30,8 @@ pub live is_walking = not @holds.is_empty()
 pub live drawing = @traveler.drawing
 pub live pace = Pace { in_drawing: @drawing.segment_count(), zoom: @zoom, semitones: @semitones }
 pub live score = Score { traveler: @traveler, pace: @pace, first_level: @first_level }
+
+pub fn redraw(changed: Drawing) { @traveler.move_to(changed) }
 
 // There's one traveler, so the latest key that's still down sets the pace.
 pub fn hold(holder: Holder, raised_by: Semitones = 0) {

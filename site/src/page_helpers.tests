@@ -25,3 +25,22 @@ pub fn points_of(tab: BrowserTab, selector: Str) -> List<(F64, F64)> {
     (x.to_float() else panic("x isn't a number"), y.to_float() else panic("y isn't a number"))
   })
 }
+
+// The bends on the paper, with y pointing up.
+pub fn bends_shown(tab: BrowserTab) -> List<(Int, Int)> {
+  corners = points_of(tab, "#paper .shape")
+  corners[1..corners.size - 1].map(((x, y)) => (x.to_int_clamped(), (-y).to_int_clamped()))
+}
+
+// Presses the paper at the first place and drags through the others, without letting go.
+pub fn press_along(tab: BrowserTab, places: [(Int, Int)]) {
+  for index, (x, y) in places {
+    tab.point_at(css("#paper"), F64(x), F64(-y))
+    if index == 0 { tab.pointer_down() }
+  }
+}
+
+pub fn draw_along(tab: BrowserTab, places: [(Int, Int)]) {
+  press_along(tab, places)
+  tab.pointer_up()
+}

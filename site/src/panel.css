@@ -1,0 +1,32 @@
+aside {
+  grid-area: desk;
+  justify-self: center;
+  width: min(100%, 28rem);
+  padding: 0 1.25rem 1rem;
+  overflow-y: auto;
+  scrollbar-width: thin;
+}
+
+.heading {
+  display: flex;
+  align-items: center;
+  min-height: 2.25rem;
+}
+
+h2 {
+  flex: 1;
+  margin: 0;
+  color: var(--paper);
+  font-size: 1.1rem;
+  font-weight: 500;
+}
+
+.hint {
+  min-height: 2lh;
+  margin: 0.5rem 0;
+  color: var(--muted-foreground);
+  font-size: 0.8rem;
+  line-height: 1.35;
+}
+
+.complaint { color: var(--rhythm) }

@@ -1,0 +1,25 @@
+// The panel beside the map, which has the paper and its tools.
+import icons { Icon }
+import ./desk
+import ./paper { Paper }
+
+const hint = "Sketch a line across the paper, or drag the dots. Tap to add a dot, and double-tap one to remove it."
+
+pub view Panel() {
+  <aside>
+    <div class="heading">
+      <h2>"Draw a few bends"</h2>
+      <button class="ghost icon small" aria-label="Add a bend" data-tip="Add a bend" on.click={desk.add_bend()}>
+        <Icon name={icons.plus}/>
+      </button>
+      <button class="ghost icon small" aria-label="Undo" data-tip="Undo" disabled={not desk.history.can_undo()} on.click={desk.undo_change()}>
+        <Icon name={icons.undo_2}/>
+      </button>
+      <button class="ghost icon small" aria-label="Redo" data-tip="Redo" disabled={not desk.history.can_redo()} on.click={desk.redo_change()}>
+        <Icon name={icons.redo_2}/>
+      </button>
+    </div>
+    <Paper/>
+    <p class="hint" class.complaint={desk.complaint is not none} role="status">{desk.complaint else hint}</p>
+  </aside>
+}
