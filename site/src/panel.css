@@ -30,3 +30,36 @@ h2 {
 }
 
 .complaint { color: var(--rhythm) }
+
+.presets, .growth {
+  display: grid;
+  grid-auto-columns: minmax(0, 1fr);
+  grid-auto-flow: column;
+  gap: 2px;
+  margin: 0 0 0.75rem;
+  padding: 0;
+  color: var(--muted-foreground);
+  font-size: 0.72rem;
+  list-style: none;
+}
+
+.presets button {
+  display: block;
+  padding: 0.3rem 0.2rem;
+  border-radius: 8px;
+  color: inherit;
+  font: inherit;
+  text-align: center;
+}
+
+.presets button:hover { background: var(--muted) }
+
+.presets button[aria-pressed="true"] {
+  background: var(--accent);
+  color: var(--melody);
+}
+
+.growth li {
+  margin: 0;
+  text-align: center;
+}

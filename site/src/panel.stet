@@ -1,7 +1,12 @@
 // The panel beside the map, which has the paper and its tools.
 import icons { Icon }
+import ./coast { side_count }
 import ./desk
+import ./journey
 import ./paper { Paper }
+import ./presets { Preset }
+import ./thumbnail { Thumbnail }
+import ./wording { count_text }
 
 const hint = "Sketch a line across the paper, or drag the dots. Tap to add a dot, and double-tap one to remove it."
 
@@ -9,17 +14,70 @@ pub view Panel() {
   <aside>
     <div class="heading">
       <h2>"Draw a few bends"</h2>
-      <button class="ghost icon small" aria-label="Add a bend" data-tip="Add a bend" on.click={desk.add_bend()}>
+      <button
+        class="ghost icon small"
+        aria-label="Add a bend"
+        data-tip="Add a bend"
+        on.click={desk.add_bend()}
+      >
         <Icon name={icons.plus}/>
       </button>
-      <button class="ghost icon small" aria-label="Undo" data-tip="Undo" disabled={not desk.history.can_undo()} on.click={desk.undo_change()}>
+      <button
+        class="ghost icon small"
+        aria-label="Undo"
+        data-tip="Undo"
+        disabled={not desk.history.can_undo()}
+        on.click={desk.undo_change()}
+      >
         <Icon name={icons.undo_2}/>
       </button>
-      <button class="ghost icon small" aria-label="Redo" data-tip="Redo" disabled={not desk.history.can_redo()} on.click={desk.redo_change()}>
+      <button
+        class="ghost icon small"
+        aria-label="Redo"
+        data-tip="Redo"
+        disabled={not desk.history.can_redo()}
+        on.click={desk.redo_change()}
+      >
         <Icon name={icons.redo_2}/>
       </button>
     </div>
     <Paper/>
-    <p class="hint" class.complaint={desk.complaint is not none} role="status">{desk.complaint else hint}</p>
+    <p class="hint" class.complaint={desk.complaint is not none} role="status">
+      {desk.complaint else hint}
+    </p>
+    <Presets/>
+    <Growth/>
   </aside>
+}
+
+view Presets() {
+  <div class="presets" role="group" aria-label="Coasts to start from">
+    for preset in Preset.all {
+      <button
+        class="plain"
+        aria-pressed={journey.drawing == preset.drawing()}
+        on.click={desk.choose(preset.drawing())}
+      >
+        <Thumbnail drawing={preset.drawing()} level={2}/>
+        {preset.label}
+      </button>
+    }
+  </div>
+}
+
+view Growth() {
+  <div class="heading"><h2>"Each segment becomes a copy"</h2></div>
+  <ol class="growth">
+    for level in 0..=3 {
+      <li>
+        <Thumbnail drawing={journey.drawing} level={level}/>
+        if level == 0 {
+          "{side_count} segments"
+        } else {
+          count = journey.drawing.segment_count()
+          "× {count} = {count_text(count, level)}"
+        }
+      </li>
+    }
+  </ol>
 }
