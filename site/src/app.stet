@@ -1,5 +1,6 @@
 import site
 import widgets/shortcuts
+import widgets/toasts
 import widgets/tooltips
 import ./desk
 import ./journey
@@ -57,6 +58,7 @@ view Page() {
     <div class="controls"><Keys/><ZoomButtons/><VolumeSlider/></div>
     <Ladder/>
     <Panel/>
+    <toasts.ToastList/>
     <tooltips.Tooltips/>
   </main>
 }

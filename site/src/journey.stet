@@ -31,6 +31,8 @@ pub live drawing = @traveler.drawing
 pub live pace = Pace { in_drawing: @drawing.segment_count(), zoom: @zoom, semitones: @semitones }
 pub live score = Score { traveler: @traveler, pace: @pace, first_level: @first_level }
 
+pub fn start_on(first: Drawing) { @traveler = Traveler(first) }
+
 pub fn redraw(changed: Drawing) { @traveler.move_to(changed) }
 
 // There's one traveler, so the latest key that's still down sets the pace.

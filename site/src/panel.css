@@ -63,3 +63,5 @@ h2 {
   margin: 0;
   text-align: center;
 }
+
+.share { width: 100% }

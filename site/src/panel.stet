@@ -5,6 +5,7 @@ import ./desk
 import ./journey
 import ./paper { Paper }
 import ./presets { Preset }
+import ./sharing
 import ./thumbnail { Thumbnail }
 import ./wording { count_text }
 
@@ -47,6 +48,7 @@ pub view Panel() {
     </p>
     <Presets/>
     <Growth/>
+    <button class="share" on.click={sharing.copy_link()}><Icon name={icons.link}/>"Copy a link to this coast"</button>
   </aside>
 }
 

@@ -1,0 +1,18 @@
+// A drawing as text for an address, such as "100_0_150_87_200_0".
+import ./drawing { Bend, Drawing }
+
+pub fn write(drawing: Drawing) -> Text { drawing.bends.map(bend => "{bend.x}_{bend.y}").join("_") }
+
+pub fn parse(text: Str) -> Drawing? {
+  words = text.split('_').list()
+  if words.size % 2 != 0 { return none }
+
+  var bends = List<Bend>()
+  for index in 0..words.size by 2 {
+    (x, y) = (try words[index].to_int(), try words[index + 1].to_int())
+    if not (0 <= x <= drawing.width and -drawing.reach <= y <= drawing.reach) { return none }
+    bends.push(Bend { x, y })
+  }
+
+  Drawing(bends) catch _ { return none }
+}
