@@ -3,6 +3,7 @@ import widgets/shortcuts
 import widgets/toasts
 import widgets/tooltips
 import ./desk
+import ./guide { Guide }
 import ./journey
 import ./keys { Keys }
 import ./ladder { Ladder }
@@ -55,6 +56,7 @@ view Page() {
       <p>"One shape, heard at every scale: as a melody, a rhythm and a tone."</p>
     </header>
     <div class="sea"><CoastMap/><Measurements/></div>
+    <Guide/>
     <div class="controls"><Keys/><ZoomButtons/><VolumeSlider/></div>
     <Ladder/>
     <Panel/>

@@ -9,12 +9,13 @@ import ./traveler { Traveler }
 pub const first_zoom = 10.5
 
 const zoom_easing_seconds = 0.22
+const dive_octaves_per_second = 0.4
 
 // A flight through more octaves than this would only be a flicker.
 const longest_flight = 16.0
 
 // Whatever can keep the traveler walking.
-pub type Holder = keyboard(code: Text) | pointer(id: Int)
+pub type Holder = keyboard(code: Text) | pointer(id: Int) | dive
 data Hold { holder: Holder, semitones: Semitones }
 
 pub var traveler = Traveler(Preset.headland.drawing())
@@ -27,6 +28,7 @@ var first_level: Level = 1
 var semitones: Semitones = 0
 
 pub live is_walking = not @holds.is_empty()
+pub live is_diving = @holds.any(it => it.holder == :dive)
 pub live drawing = @traveler.drawing
 pub live pace = Pace { in_drawing: @drawing.segment_count(), zoom: @zoom, semitones: @semitones }
 pub live score = Score { traveler: @traveler, pace: @pace, first_level: @first_level }
@@ -58,6 +60,12 @@ pub fn zoom_to(wanted: Zoom) {
   @zoom = min(@zoom, wanted + longest_flight)
 }
 
+// Walks and zooms with no key held, starting from the buzz.
+pub fn dive() {
+  (@zoom, @wanted_zoom, @first_level) = (0.0, 0.0, 1)
+  hold(:dive)
+}
+
 // Silences the levels above this one, so that it can be heard on its way from role to role.
 pub fn follow(level: Level) { @first_level = level }
 
@@ -77,6 +85,7 @@ task travel {
     seconds = min((now - last_frame) / 1000.0, 1.0)
     last_frame = now
     if @is_walking { @traveler.walk(@pace, seconds) }
+    if @is_diving { zoom_by(dive_octaves_per_second * seconds) }
     ease_zoom(seconds)
   }
 }

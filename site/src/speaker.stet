@@ -26,8 +26,8 @@ pub fn wake() {
 action resume(context: AudioContext) {
   overlap if running
 
-  await context.resume() catch _ { @status = :unavailable }
   if @status == :asleep { @status = :awake }
+  await context.resume() catch _ { @status = :unavailable }
 }
 
 task play {

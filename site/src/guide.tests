@@ -1,0 +1,50 @@
+import test_tabs { BrowserTab, css, open_blank_tab, wait }
+import ./page_helpers { lit_keys, open_page }
+
+with test_tabs
+
+fn title(tab: BrowserTab) -> Text { tab.texts(css(".caption h2"))[0] }
+
+test "played hands-free, a buzz slows into a beat and opens out into a tune" {
+  tab = open_page()
+  tab.set_frame_rate(2)
+  tab.click("Play it for me")
+  for expected in ["A buzz", "A beat", "A tune"] {
+    expect title(tab) == expected
+    wait(12s)
+  }
+
+  expect title(tab) == "And so on"
+  tab.click("Stop")
+  expect title(tab) == "Hold Space" and lit_keys(tab).is_empty()
+}
+
+test "a key can be played along with it, and Escape stops it" {
+  tab = open_page()
+  tab.click("Play it for me")
+  tab.press("g")
+  expect tab.is_visible("Stop") and lit_keys(tab) == ["A"]
+  tab.press("escape")
+  expect tab.is_visible("Play it for me") and lit_keys(tab).is_empty()
+}
+
+test "a straight coast says why it's silent" {
+  tab = open_page("/?coast=100_0_200_0")
+  tab.key_down("space")
+  expect title(tab) == "Silence"
+  tab.press_in("Bend 1", "up")
+  expect title(tab) == "A tune"
+}
+
+test "on a phone, the first hold says why it's silent, and the second plays" {
+  tab = open_blank_tab()
+  tab.add_touch_screen()
+  tab.resize(360, 740)
+  tab.visit("/")
+  expect title(tab) == "Hold the map" and not tab.overflows_horizontally(css("html"))
+  for expected in ["Once more", "A tune"] {
+    tab.finger_down(css("#map"), 200.0, 200.0)
+    expect title(tab) == expected
+    tab.finger_up()
+  }
+}
