@@ -27,4 +27,5 @@
   --muted-foreground: #a3b4c3;
 }
 
+h2 { font-family: var(--font-heading) }
 body { background: var(--night) }

@@ -50,7 +50,7 @@ header p {
 
 @media (width < 56rem) {
   main {
-    grid-template: "title" auto "sea" max(46svh, 16rem) "guide" auto "controls" auto "levels" auto "desk" auto / minmax(0, 1fr);
+    grid-template: "title" auto "sea" max(52svh, 16rem) "guide" auto "controls" auto "levels" auto "desk" auto / minmax(0, 1fr);
     height: auto;
   }
 

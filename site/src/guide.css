@@ -30,6 +30,12 @@ p {
 
 button { pointer-events: auto }
 
+@media (width < 75rem) {
+  .guide { width: 11rem }
+  h2 { font-size: 1.25rem }
+  p { font-size: 0.75rem }
+}
+
 @media (width < 56rem) {
   .guide {
     grid-area: guide;
@@ -40,6 +46,5 @@ button { pointer-events: auto }
     padding: 0.5rem 1rem;
   }
 
-  h2 { font-size: 1.15rem }
-  p { min-height: 3lh; font-size: 0.78rem }
+  p { min-height: 3lh }
 }

@@ -1,6 +1,7 @@
 .keys {
   display: flex;
-  flex: 0 1 21rem;
+  flex: 1 1 14rem;
+  max-width: 22rem;
   gap: 3px;
 }
 

@@ -120,3 +120,7 @@ small {
   small { display: none }
   .rail { height: 2.3rem }
 }
+
+@media (width < 56rem) {
+  .ladder { border-left: 0 }
+}

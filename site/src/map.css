@@ -9,3 +9,11 @@ canvas {
   -webkit-user-select: none;
   user-select: none;
 }
+
+/* On a phone, the measurements get a row above the map. */
+@media (width < 56rem) {
+  canvas {
+    top: 2.75rem;
+    height: calc(100% - 2.75rem);
+  }
+}

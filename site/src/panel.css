@@ -17,7 +17,7 @@ h2 {
   flex: 1;
   margin: 0;
   color: var(--paper);
-  font-size: 1.1rem;
+  font-size: 1.2rem;
   font-weight: 500;
 }
 
@@ -65,3 +65,14 @@ h2 {
 }
 
 .share { width: 100% }
+
+.legend {
+  margin: 1rem 0;
+  color: var(--muted-foreground);
+  font-size: 0.85rem;
+  line-height: 1.45;
+}
+
+.melody { color: var(--melody) }
+.rhythm { color: var(--rhythm) }
+.tone { color: var(--tone) }

@@ -48,7 +48,10 @@ pub view Panel() {
     </p>
     <Presets/>
     <Growth/>
-    <button class="share" on.click={sharing.copy_link()}><Icon name={icons.link}/>"Copy a link to this coast"</button>
+    <Legend/>
+    <button class="share" on.click={sharing.copy_link()}>
+      <Icon name={icons.link}/>"Copy a link to this coast"
+    </button>
   </aside>
 }
 
@@ -82,4 +85,13 @@ view Growth() {
       </li>
     }
   </ol>
+}
+
+view Legend() {
+  <p class="legend">
+    "Large bends steer the " <b class="melody">"melody"</b>
+    ", smaller ones pulse the " <b class="rhythm">"rhythm"</b>
+    ", and the finest form the " <b class="tone">"tone"</b>
+    ". A higher dot is a higher note and a harder beat. The keys from A to K quicken the pace."
+  </p>
 }
