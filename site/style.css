@@ -16,7 +16,7 @@
 }
 
 /* The look's grays are tinted to match the sea. */
-:root, .dark {
+.dark {
   --background: #0a1622;
   --card: #112233;
   --popover: #16293c;

@@ -21,11 +21,11 @@ pub var history = undo.History<Drawing>.new()
 pub var complaint: Text? = none
 
 table explain(flaw: Flaw) -> Str {
-  :too_few => "A coast needs at least two bends."
-  :too_many => "Seven bends is the most. Remove one to add another."
+  :too_few   => "A coast needs at least two bends."
+  :too_many  => "Seven bends is the most. Remove one to add another."
   :too_close => "Two corners can't be that close together."
-  :too_long => "That segment would be too long. Each copy has to be well short of the whole."
-  :too_wild => "Any wilder, and the coast would all but fill the map."
+  :too_long  => "That segment would be too long. Each copy has to be well short of the whole."
+  :too_wild  => "Any wilder, and the coast would all but fill the map."
 }
 
 pub fn press(place: Point) {

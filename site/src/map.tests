@@ -7,7 +7,7 @@ import ./traveler { Traveler }
 
 with test_tabs
 
-const land = TestColor { r: 34, g: 57, b: 47, a: 255 }
+const land = TestColor { r: 70, g: 90, b: 20, a: 153 }
 const lantern = TestColor { r: 255, g: 250, b: 235, a: 255 }
 
 fn color_near_middle(tab: BrowserTab, offset: Point) -> TestColor {

@@ -17,10 +17,10 @@ pub fn paint_map(canvas: HTMLCanvasElement, size: Point, score: Score) {
   survey = Survey(score.traveler, score.pace.zoom, min(size.x, size.y) / 2.0)
 
   // A rougher coast has more segments of any one size, so it's drawn with less detail.
-  grain = max(size.length() / 2000.0.pow(1.0 / dimension(score.traveler.drawing)), 3.5)
-  rough_shore = polygon(trace_land(survey, size + contours[0], grain * 4.0))
-  paint_contours(pen, rough_shore, "rgb(58 168 196 / 0.11)")
-  paint_land(pen, polygon(trace_land(survey, size + 4.0, grain)), rough_shore)
+  roughness = dimension(score.traveler.drawing)
+  grain = max(size.length() / 2000.0.pow(1.0 / roughness), 3.5)
+  paint_contours(pen, survey, size, grain)
+  paint_land(pen, polygon(trace_land(survey, size + 4.0, grain)), roughness)
   paint_levels(pen, survey, score)
   paint_traveler(pen, survey.traveler_place(), score)
 }
@@ -50,26 +50,26 @@ fn polygon(points: [Point]) -> Path2D {
   path
 }
 
-fn paint_contours(pen: CanvasRenderingContext2D, shore: Path2D, color: Str) {
-  pen.stroke_style = color
-  for width in contours {
-    pen.line_width = width
-    pen.stroke(shore)
-  }
-}
+fn paint_land(pen: CanvasRenderingContext2D, land: Path2D, roughness: F64) {
+  // The contours show through the land.
+  pen.fill_style = "rgb(70 90 20 / 0.6)"
 
-fn paint_land(pen: CanvasRenderingContext2D, land: Path2D, rough_shore: Path2D) {
   // Where the coast crosses itself, this rule still leaves land on one side and sea on the other.
-  pen.fill_style = "#22392f"
   pen.fill(land, :evenodd)
-  pen.save()
-  pen.clip(land, :evenodd)
-  paint_contours(pen, rough_shore, "rgb(140 170 96 / 0.1)")
-  pen.restore()
 
-  pen.stroke_style = "#d5dfc4"
+  // A shore that covers most of the map is drawn faintly, or it would hide everything else.
+  pen.stroke_style = "rgb(232 232 196 / {(2.1 - roughness).to_fixed(2)})"
   pen.line_width = 1
   pen.stroke(land)
+}
+
+// Wide lines are the slowest thing to paint, so they follow a simpler outline.
+fn paint_contours(pen: CanvasRenderingContext2D, survey: Survey, size: Point, grain: F64) {
+  pen.stroke_style = "rgb(50 170 215 / 0.13)"
+  for width in contours {
+    pen.line_width = width
+    pen.stroke(polygon(trace_land(survey, size + width, grain * (2.5 + width / 25.0))))
+  }
 }
 
 // A traveler who laps the island several times a second would only flicker, so they fade away.
