@@ -8,11 +8,11 @@ const smallest_bend = 0.035
 const least_spacing = 0.08
 const longest_gap = 0.6
 
-// The stroke is turned and stretched so that its ends are the drawing's. There's no drawing if they
-// are too close together, as in a loop.
+// The stroke is turned and stretched so that its ends are the drawing's. There's no drawing unless
+// it goes across the paper, which rules out a loop, and a swipe that was meant to scroll the page.
 pub fn drawing_from(stroke: [Point]) -> Drawing? {
   (first, last) = (try stroke.first(), try stroke.last())
-  if (last - first).length() < shortest_stroke { return none }
+  if (last.x - first.x).abs() < shortest_stroke { return none }
   if last.x < first.x { return drawing_from(stroke.reversed()) }
 
   // If the bends are all crowded into one part, some have to go to leave room for the rest.

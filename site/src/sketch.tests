@@ -40,8 +40,9 @@ test "a stroke whose bends are all crowded at one end still makes a drawing" {
   expect drawing_from(stroke_through([(0, 0)] + crowded + [(300, 0)])) is not none
 }
 
-test "a loop or an empty stroke isn't a drawing" {
+test "a loop, a swipe down the page or an empty stroke isn't a drawing" {
   expect drawing_from(stroke_through([(100, 0), (150, 80), (200, 0), (110, 0)])) is none
+  expect drawing_from(stroke_through([(150, 100), (160, -100)])) is none
   expect drawing_from([]) is none
 }
 
