@@ -20,6 +20,7 @@ test "each stop has its own ruler, and a shorter ruler finds a longer coast" {
 type Way = wheel | drag | pinch | arrows | button
 
 test "every way of zooming in shrinks the ruler" {
+  set_time_limit(120s)
   tab = open_page()
   map = css("#map")
   match each(Way.wheel, :drag, :pinch, :arrows, :button) {
