@@ -1,3 +1,4 @@
+import ./drawing { Bend }
 import ./helpers { AnyDrawing, koch }
 import ./roles { Zoom }
 import ./traveler { Traveler }
@@ -17,4 +18,12 @@ test "the traveler is on the line that's drawn, at any zoom" (sample: AnyDrawing
   points = trace_land(survey, map_size, 8.0)
   expect points.any(point => (point - place).length() < 16.0)
   expect points.size <= 12_000
+}
+
+test "a coast that lies on top of itself keeps its detail around the traveler" {
+  start = Bend { x: 0, y: 0 }
+  folded = AnyDrawing { first: start, second: Bend { x: 254, y: 0 }, others: [start, start] }
+  survey = Survey(Traveler(folded.drawing()), 130.0, 150.0)
+  place = survey.traveler_place()
+  expect trace_land(survey, map_size, 8.0).any(point => (point - place).length() < 16.0)
 }

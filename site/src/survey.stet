@@ -24,13 +24,20 @@ pub fn Survey.new(traveler: Traveler, zoom: Zoom, radius: F64) -> Survey {
   // Up to a zoom of 10.5 the whole island shows, and grows. Then the map closes in on the traveler.
   fill = 0.5 + 0.028 * min(zoom, 10.5)
   (middle, extent) = survey.bounds(seconds: 32.0 / (1.0 + (zoom - 10.5).clamp(0.0, 3.5)))
-  scale = radius * fill / extent
-  for edit side in survey.sides {
+  survey.look_at(middle, scale: radius * fill / extent)
+
+  // One very long segment can carry the traveler out of that frame, so then it's pulled along.
+  place = survey.traveler_place()
+  overshoot = place.length() - 0.95 * radius
+  if overshoot > 0.0 { survey.look_at(place * (overshoot / place.length())) }
+  survey
+}
+
+fn Survey.look_at(edit self, middle: Point, scale: F64 = 1.0) {
+  for edit side in @sides {
     side.start = (side.start - middle) * scale
     side.span = side.span * scale
   }
-
-  survey
 }
 
 fn unframed(traveler: Traveler, pace: Pace) -> Survey {

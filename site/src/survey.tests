@@ -1,3 +1,4 @@
+import ./drawing { Bend }
 import ./helpers { AnyDrawing, koch }
 
 fn after_walking(sample: AnyDrawing, zoom: Zoom, tenths: u8) -> Traveler {
@@ -26,4 +27,11 @@ test "the map doesn't jump as the zoom passes from level to level" {
   from = each(8.0, 41.0, 995.0)
   places = List.filled_by(250, i => Survey(traveler, from + F64(i) / 50.0, 300.0).traveler_place())
   for i in 1..places.size { expect (places[i] - places[i - 1]).length() < 8.0 }
+}
+
+test "one very long segment doesn't carry the traveler off the map" {
+  start = Bend { x: 0, y: 0 }
+  sample = AnyDrawing { first: start, second: Bend { x: 240, y: 0 }, others: List.filled(5, start) }
+  expect Survey(after_walking(sample, 12.0867, 85), 12.0867, 300.0).traveler_place().length()
+    < 290.0
 }
