@@ -57,3 +57,10 @@ test "the note and the loudness stay in range" (
   score = Score { traveler, pace }
   expect -12 <= score.note() <= 24 and 0.0 <= score.loudness() <= 1.0
 }
+
+test "a level's pulse fades in as it's handed over from the tone" {
+  // These are all at the lowest corner, where a full pulse takes away 85% of the loudness.
+  dips =
+    [2.0, 2.5, 3.0].map(zoom => score_at(zoom, 0.75 * (zoom - 7.0).exp2()).loudness().round_to(4))
+  expect dips == [0.5, 0.2875, 0.075]
+}

@@ -120,3 +120,19 @@ test "no drawing or zoom is loud enough to clip" (
   synth.follow(walking(second.drawing(), to))
   expect synth.record(0.08).all(sample => sample.abs() < 0.9)
 }
+
+test "a new key, or a level to follow, changes the pitch of a buzz that's already playing" {
+  var cue = walking(ramp(), 0.0)
+  var synth = Synth(8000.0, cue)
+  expect strength(synth.record(0.25), 128.0, 8000.0) > 0.1
+
+  cue.score.pace.semitones = 12
+  synth.follow(cue)
+  raised = synth.record(0.25)
+  expect strength(raised, 256.0, 8000.0) > 0.1 and strength(raised, 128.0, 8000.0) < 0.01
+
+  cue.score.first_level = 2
+  synth.follow(cue)
+  followed = synth.record(0.25)
+  expect strength(followed, 1024.0, 8000.0) > 0.05 and strength(followed, 256.0, 8000.0) < 0.01
+}

@@ -38,3 +38,11 @@ test "a partial has faded to nothing by the time it's dropped" {
 
   expect levels == [1.0, 0.5, 0.001]
 }
+
+test "a level's tone fades out as it's handed over to the rhythm" {
+  strengths = [2.0, 2.5, 2.99].map(zoom => {
+    weight(Score { traveler: Traveler(ramp()), pace: Pace { in_drawing: 4, zoom } }, 1).round_to(6)
+  })
+
+  expect strengths == [1.0, 0.5, 0.01]
+}
