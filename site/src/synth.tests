@@ -1,31 +1,11 @@
 // These tests listen to the samples themselves.
-import math { tau }
-import ./drawing { Drawing }
 import ./helpers { AnyDrawing, drawing_of, koch, ramp }
-import ./roles { Pace }
-import ./traveler { Traveler }
-
-fn walking(drawing: Drawing, zoom: Zoom) -> Cue {
-  pace = Pace { in_drawing: drawing.segment_count(), zoom }
-  Cue { score: Score { traveler: Traveler(drawing), pace }, is_walking: true, volume: 100 }
-}
+import ./listening { Player, peak, pitch, strength, walking }
 
 fn Synth.record(edit self, seconds: F64) -> List<F64> {
   var block = List.filled((seconds * @sample_rate).round().to_int_clamped(0, 999_999), F32(0.0))
   @fill(edit block)
   block.map(sample => F64(sample))
-}
-
-fn peak(samples: [F64]) -> F64 { samples.map(it => it.abs()).max() else panic("no samples") }
-
-// The amplitude of one frequency in the samples.
-fn strength(samples: [F64], hertz: F64, sample_rate: F64) -> F64 {
-  var sum = Point {}
-  for i, sample in samples {
-    sum = sum + Point.at_angle(tau * hertz * F64(i) / sample_rate) * sample
-  }
-
-  2.0 * sum.length() / F64(samples.size)
 }
 
 test "a buzz has no false tones: all of its power is in harmonics of 128 Hz that can be heard" {
@@ -53,11 +33,58 @@ test "the buzz slows into a beat, which follows the drawing's heights" {
 
 test "the beat opens out into a tune, whose notes are in the sound" {
   var synth = Synth(8000.0, walking(ramp(), 8.0))
-  for note in [0, 4, 9, -5] {
-    samples = synth.record(0.5)
-    pitches = List.filled_by(25, i => i - 12)
-    expect pitches.max_by(it => strength(samples, 128.0 * (F64(it) / 12.0).exp2(), 8000.0)) == note
+  for note in [0, 4, 9, -5] { expect pitch(synth.record(0.5), 8000.0) == note }
+}
+
+// The pitch of level 1, which is two octaves under level 2's.
+fn buzz_pitch(samples: [F64]) -> Int { pitch(samples, 8000.0, highest: 6) }
+
+// What's heard on each of the ramp's four segments, the next time that level 1 goes through them.
+fn next_phrase(edit player: Player) -> List<List<F64>> {
+  seconds = 1.0 / player.cue.score.pace.octave(1).exp2()
+  wait = (1.0 - player.cue.score.traveler.phase(1)) * seconds
+  samples = player.play(wait + seconds + 0.1)
+  start = (wait * player.sample_rate).to_int_clamped()
+  size = (seconds / 4.0 * player.sample_rate).to_int_clamped()
+  List.filled_by(4, i => samples[start + i * size..start + (i + 1) * size].list())
+}
+
+test "scrolling while playing slows one sound from a buzz to a beat to a tune, and back" {
+  var player = Player(8000.0, ramp(), 0.0)
+  expect buzz_pitch(player.play(0.25)) == 0
+
+  _ = player.scroll_to(6.0, 0.5)
+  _ = player.play(2.0)
+  beats = next_phrase(edit player)
+  strikes = beats.map(beat => peak(beat[..400]))
+  expect strikes[3] < strikes[0] < strikes[1] < strikes[2]
+  for beat in beats { expect peak(beat[850..930]) < peak(beat[..400]) / 2.0 }
+  expect beats.map(beat => pitch(beat, 8000.0)) == [0, 0, 0, 0]
+
+  _ = player.scroll_to(8.0, 0.5)
+  expect next_phrase(edit player).map(note => pitch(note, 8000.0)) == [0, 4, 9, -5]
+
+  _ = player.scroll_to(1.0, 0.5)
+  _ = player.play(0.2)
+  expect buzz_pitch(player.play(0.25)) == -12
+}
+
+test "the pitch is within a semitone of the map's zoom, while that moves an octave a second" {
+  var player = Player(8000.0, ramp(), 0.0)
+  for semitones in [2, 4, 6, 8, 10, 12] {
+    heard = buzz_pitch(player.scroll_to(F64(semitones) / 12.0, 1.0 / 6.0))
+
+    // Halfway through this stretch, the map was a semitone short of its end.
+    expect 0 <= heard + (semitones - 1) <= 1
   }
+}
+
+test "a jump of the zoom is heard as a glide, which is over in a fifth of a second" {
+  var player = Player(8000.0, ramp(), 0.0)
+  _ = player.play(0.1)
+  expect -10 < buzz_pitch(player.scroll_to(1.0, 0.0) + player.play(0.016)) < -2
+  _ = player.play(0.16)
+  expect buzz_pitch(player.play(0.1)) == -12
 }
 
 test "the sound dies away when the key is let go, and at no volume" {

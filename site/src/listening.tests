@@ -1,0 +1,64 @@
+// Plays the synthesizer as the page does, and measures its samples, for the tests that listen.
+import math { tau }
+import ./drawing { Drawing }
+import ./point { Point }
+import ./roles { Pace, Zoom }
+import ./score { Score }
+import ./synth { Cue, Synth }
+import ./timbre { SampleRate }
+import ./traveler { Traveler }
+
+const frame_seconds = 1.0 / 62.5
+
+pub fn walking(drawing: Drawing, zoom: Zoom) -> Cue {
+  pace = Pace { in_drawing: drawing.segment_count(), zoom }
+  Cue { score: Score { traveler: Traveler(drawing), pace }, is_walking: true, volume: 100 }
+}
+
+// Stands in for the page, which walks its own traveler and sends a cue at each frame.
+pub data Player { sample_rate: SampleRate, cue: Cue, synth: Synth }
+
+pub fn Player.new(sample_rate: SampleRate, drawing: Drawing, zoom: Zoom) -> Player {
+  cue = walking(drawing, zoom)
+  Player { sample_rate, cue, synth: Synth(sample_rate, cue) }
+}
+
+pub fn Player.play(edit self, seconds: F64) -> List<F64> {
+  @scroll_to(@cue.score.pace.zoom, seconds)
+}
+
+// Scrolls at a steady speed, and returns what's heard on the way.
+pub fn Player.scroll_to(edit self, zoom: Zoom, seconds: F64) -> List<F64> {
+  frames = (seconds / frame_seconds).round().to_int_clamped(1, 9999)
+  per_frame = (zoom - @cue.score.pace.zoom) / F64(frames)
+  var samples = List<F64>()
+  for frames_left in reverse 0..frames {
+    @cue.score.pace.zoom = zoom - per_frame * F64(frames_left)
+    @synth.follow(@cue)
+    var block = List.filled((frame_seconds * @sample_rate).round().to_int_clamped(), F32(0.0))
+    @synth.fill(edit block)
+    samples.append(block.map(sample => F64(sample)))
+    if @cue.is_walking { @cue.score.traveler.walk(@cue.score.pace, F64(block.size) / @sample_rate) }
+  }
+
+  samples
+}
+
+pub fn peak(samples: [F64]) -> F64 { samples.map(it => it.abs()).max() else panic("no samples") }
+
+// The amplitude of one frequency in the samples.
+pub fn strength(samples: [F64], hertz: F64, sample_rate: F64) -> F64 {
+  var sum = Point {}
+  for i, sample in samples {
+    sum = sum + Point.at_angle(tau * hertz * F64(i) / sample_rate) * sample
+  }
+
+  2.0 * sum.length() / F64(samples.size)
+}
+
+// The strongest pitch from 64 Hz up to `highest`. Both are in semitones above 128 Hz.
+pub fn pitch(samples: [F64], sample_rate: F64, highest: Int = 12) -> Int {
+  List.filled_by(highest + 13, i => i - 12)
+    .max_by(it => strength(samples, 128.0 * (F64(it) / 12.0).exp2(), sample_rate))
+    else panic("no pitch is that low")
+}
