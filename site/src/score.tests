@@ -64,3 +64,24 @@ test "a level's pulse fades in as it's handed over from the tone" {
     [2.0, 2.5, 3.0].map(zoom => score_at(zoom, 0.75 * (zoom - 7.0).exp2()).loudness().round_to(4))
   expect dips == [0.5, 0.2875, 0.075]
 }
+
+// Level 1's pulse at one of the ramp's corners, and halfway to the next.
+fn pulses_from(corner: Int, zoom: Zoom) -> List<F64> {
+  [1e-6, 0.5].map(along => {
+    score_at(zoom, (F64(corner) + along) / 4.0 * (zoom - 7.0).exp2()).pulse(1).round_to(3)
+  })
+}
+
+test "strikes merge into a swell between 16 and 32 a second" {
+  // A strike starts from nothing, and on this long segment it's down to 0.5^(1 / 1.562) by halfway.
+  expect pulses_from(2, each(6.0, 5.0)) == [0.0, 0.642]
+  expect pulses_from(2, 4.5) == [0.5, 0.571]
+  expect pulses_from(2, 4.0) == [1.0, 0.5]
+}
+
+test "a swell has no gaps between its corners, and traces the drawing's heights" {
+  // Here level 1 is the whole rhythm, with 64 corners a second.
+  heard = List.filled_by(12, i => score_at(3.0, (F64(i) + 1e-6) / 12.0 / 16.0).loudness())
+  ninths = heard.map(loudness => (9.0 * (loudness - 0.075) / 0.85).round_to(3))
+  expect ninths == [3.0, 4.0, 5.0, 6.0, 7.0, 8.0, 9.0, 6.0, 3.0, 0.0, 1.0, 2.0]
+}
