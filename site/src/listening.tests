@@ -62,3 +62,16 @@ pub fn pitch(samples: [F64], sample_rate: F64, highest: Int = 12) -> Int {
     .max_by(it => strength(samples, 128.0 * (F64(it) / 12.0).exp2(), sample_rate))
     else panic("no pitch is that low")
 }
+
+pub fn power(samples: [F64]) -> F64 { samples.sum(it => it * it) / F64(samples.size) }
+
+// The power of whatever doesn't repeat after this many samples. Every level's rate is a multiple of
+// the slowest's, so all that belongs in the sound repeats with that level, and a false tone doesn't.
+pub fn stray_power(samples: [F64], period: Int) -> F64 {
+  power(List.filled_by(samples.size - period, i => samples[i + period] - samples[i])) / 2.0
+}
+
+// The zoom at which level 1 takes this many samples.
+pub fn zoom_for_period(period: Int, sample_rate: F64) -> Zoom {
+  7.0 - (sample_rate / F64(period)).log2()
+}

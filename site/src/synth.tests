@@ -1,6 +1,6 @@
 // These tests listen to the samples themselves.
 import ./helpers { AnyDrawing, drawing_of, koch, ramp }
-import ./listening { Player, peak, pitch, strength, walking }
+import ./listening { Player, peak, pitch, power, stray_power, strength, walking, zoom_for_period }
 
 fn Synth.record(edit self, seconds: F64) -> List<F64> {
   var block = List.filled((seconds * @sample_rate).round().to_int_clamped(0, 999_999), F32(0.0))
@@ -162,4 +162,46 @@ test "a new key, or a level to follow, changes the pitch of a buzz that's alread
   synth.follow(cue)
   followed = synth.record(0.25)
   expect strength(followed, 1024.0, 8000.0) > 0.05 and strength(followed, 256.0, 8000.0) < 0.01
+}
+
+// Waits for the sound's zoom to arrive. Its traveler would hurry for some seconds more to meet the
+// map's, and bend the beat, so the map's is moved instead, and the loudness is left to ease.
+fn settle(edit player: Player) {
+  _ = player.play(0.8)
+  player.cue.score.traveler = player.synth.score.traveler
+  _ = player.play(0.05)
+}
+
+test "after any zoom, just the levels from 16 Hz to 16 kHz are sounding" (
+  sample: AnyDrawing,
+  from: Zoom,
+  eighths: u8,
+) {
+  var player = Player(8000.0, sample.drawing(), from)
+  _ = player.play(0.05)
+  _ = player.scroll_to(0.01 + F64(eighths) / 8.0, 0.05)
+  settle(edit player)
+  pace = player.cue.score.pace
+  in_tone = List.filled_by(30, i => i + 1).filter(level => 4.0 < pace.octave(level) < 14.0)
+  expect player.synth.oscillators.map(it => Int(it.wave.level)).sorted() == in_tone
+}
+
+test "nothing is heard of the levels that a zoom has made too fast" (
+  sample: AnyDrawing,
+  sixteenths: u8,
+) {
+  var player = Player(8000.0, sample.drawing(), F64(sixteenths) / 16.0)
+  _ = player.play(0.05)
+  _ = player.scroll_to(zoom_for_period(101, 8000.0), 0.05)
+  settle(edit player)
+  expect stray_power(player.play(0.05), 101) < 1e-14
+}
+
+test "nothing is heard of a level's tone once a zoom has made it a beat" {
+  var player = Player(8000.0, ramp(), 0.0)
+  _ = player.play(0.05)
+  _ = player.scroll_to(zoom_for_period(1024, 8000.0), each(0.0, 0.5))
+  settle(edit player)
+  samples = player.play(0.3)
+  expect power(samples) > 0.001 and stray_power(samples, 1024) < 1e-14
 }
