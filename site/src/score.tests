@@ -1,4 +1,4 @@
-import ./helpers { AnyDrawing, drawing_of, ramp }
+import ./helpers { AnyDrawing, AnyMoment, drawing_of, largest_step, ramp }
 import ./roles { Semitones, Zoom }
 
 // Level 1 takes 8 seconds at a zoom of 10, and half as long at each zoom before that.
@@ -84,4 +84,34 @@ test "a swell has no gaps between its corners, and traces the drawing's heights"
   heard = List.filled_by(12, i => score_at(3.0, (F64(i) + 1e-6) / 12.0 / 16.0).loudness())
   ninths = heard.map(loudness => (9.0 * (loudness - 0.075) / 0.85).round_to(3))
   expect ninths == [3.0, 4.0, 5.0, 6.0, 7.0, 8.0, 9.0, 6.0, 3.0, 0.0, 1.0, 2.0]
+}
+
+// How many steps of the scale one level adds to the note, which is what leaving it out takes away.
+fn steps_from(level: Level, score: Score) -> Int {
+  degrees = [level, level + 1].map(first_level => {
+    note = Score { ..score, first_level }.note()
+    5 * note.floor_div(12) + ([0, 2, 4, 7, 9].find(note.floor_mod(12)) else panic("off the scale"))
+  })
+
+  degrees[0] - degrees[1]
+}
+
+// Two levels can take their steps at the same zoom, as the snowflake's do.
+test "no level's part of the note skips a step as the zoom hands levels over" (moment: AnyMoment) {
+  scores = moment.handover(each(melody_begins, rhythm_begins))
+  for level in scores[0].pace.levels_between(-7.0, 2.0) {
+    expect largest_step(scores.map(score => F64(steps_from(level, score)))) <= 1.0
+  }
+}
+
+test "a level that has barely joined the melody leaves the slower one's tune as it was" {
+  // Level 2 begins to join at a zoom of 8.5.
+  zoom = each(8.49, 8.51)
+  notes = List.filled_by(4, i => score_at(zoom, (F64(i) + 0.5) / 4.0 * (zoom - 7.0).exp2()).note())
+  expect notes == [0, 4, 9, -5]
+}
+
+test "the loudness never jumps as the zoom hands levels over" (moment: AnyMoment) {
+  scores = moment.handover(each(rhythm_begins, tone_begins))
+  expect largest_step(scores.map(score => score.loudness())) <= 0.04
 }

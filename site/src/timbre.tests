@@ -1,4 +1,4 @@
-import ./helpers { AnyDrawing, ramp }
+import ./helpers { AnyDrawing, AnyMoment, largest_step, ramp }
 import ./roles { Pace }
 import ./traveler { Traveler }
 
@@ -45,4 +45,18 @@ test "a level's tone fades out as it's handed over to the rhythm" {
   })
 
   expect strengths == [1.0, 0.5, 0.01]
+}
+
+// How strong a level's first harmonic is, if the drawing's has a strength of 1.
+fn gain_of(level: Level, score: Score) -> F64 {
+  waves(score, [Point { x: 1.0 }], 0.0, 48_000.0)
+    .filter(wave => wave.level == level)
+    .sum(wave => wave.partials.sum(partial => partial.amplitude.x))
+}
+
+test "no level's tone jumps as the zoom hands levels over" (moment: AnyMoment) {
+  scores = moment.handover(each(tone_begins, fade_begins))
+  for level in scores[0].pace.levels_between(3.0, 16.0) {
+    expect largest_step(scores.map(score => gain_of(level, score))) <= 0.04
+  }
 }
