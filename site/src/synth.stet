@@ -6,8 +6,10 @@ import ./roles { Zoom, deepest_zoom }
 import ./score { Score }
 import ./timbre { SampleRate, harmonics, waves }
 
-// The score is read once for this many samples.
-const step_size = 64
+// The score is read once a step. The rhythm is only sampled that often, so with fewer steps its
+// sharp corners would fold down into false tones.
+const fewest_steps_a_second = 680.0
+const longest_step = 64
 
 // These are how long each thing takes to get most of the way to a new value.
 const glide_seconds = 0.012
@@ -61,10 +63,20 @@ pub fn Synth.follow(edit self, cue: Cue) {
 fn Synth.is_silent(self) -> Bool { not @cue.is_walking and @volume < 1e-5 }
 
 pub fn Synth.fill(edit self, edit block: [F32]) {
+  step_size = step_size_at(@sample_rate)
   for start in 0..block.size by step_size {
     edit part = block[start..min(start + step_size, block.size)]
     if @is_silent() { part.fill(0.0) } else { @step(edit part) }
   }
+}
+
+// How many samples a step has. A power of two divides the browser's blocks evenly.
+fn step_size_at(sample_rate: SampleRate) -> Int {
+  claim result >= 1 and F64(result) / sample_rate <= 0.0015
+
+  var size = longest_step
+  while F64(size) * fewest_steps_a_second > sample_rate { size /= 2 }
+  size
 }
 
 fn Synth.step(edit self, edit output: [F32]) {

@@ -54,7 +54,7 @@ test "scrolling while playing slows one sound from a buzz to a beat to a tune, a
   expect buzz_pitch(player.play(0.25)) == 0
 
   _ = player.scroll_to(6.0, 0.5)
-  _ = player.play(2.0)
+  _ = player.play(5.0)  // The sound can take this long to fall exactly in step with the map.
   beats = next_phrase(edit player)
   strikes = beats.map(beat => peak(beat[..400]))
   expect strikes[3] < strikes[0] < strikes[1] < strikes[2]

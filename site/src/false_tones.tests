@@ -1,0 +1,39 @@
+// These tests listen for anything in the samples that isn't in the coast.
+import ./drawing { Drawing }
+import ./helpers { AnyDrawing, drawing_of }
+import ./listening { Player, power, stray_power, zoom_for_period }
+import ./presets { Preset }
+import ./timbre { SampleRate }
+
+fn decibels(number: F64) -> F64 { 10.0.pow(number / 10.0) }
+
+// The power of the false tones and of the whole sound, with level 1 beating at about this rate.
+fn powers_of_beat(drawing: Drawing, hertz: F64, sample_rate: SampleRate) -> (F64, F64) {
+  // The period is far from a whole number of the synthesizer's steps, at any size that those have.
+  // Otherwise its errors would repeat too.
+  period = (sample_rate / hertz).to_int_clamped() / 64 * 64 + 21
+  var player = Player(sample_rate, drawing, zoom_for_period(period, sample_rate))
+  _ = player.play(0.15)
+  samples = player.play(3.0 / hertz)
+  (stray_power(samples, period), power(samples))
+}
+
+// A wireless headset can run at 8 or 16 kHz while its microphone is on.
+test "a preset's beat has false tones 45 dB under it at most, whatever the sample rate" {
+  sample_rate: SampleRate = each(8000.0, 16_000.0, 44_100.0, 48_000.0)
+  preset = Preset.all[each(0..Preset.all.size)]
+  (stray, whole) = powers_of_beat(preset.drawing(), each(2.0, 4.0, 6.0, 16.0, 24.0), sample_rate)
+  expect whole > 0.001 and stray <= whole * decibels(-45.0)
+}
+
+test "any drawing's beat has false tones 35 dB under it at most" (sample: AnyDrawing, slowing: u8) {
+  (stray, whole) = powers_of_beat(sample.drawing(), 32.0 - F64(slowing) / 8.5, 11_025.0)
+  expect stray <= whole * decibels(-35.0)
+}
+
+test "so has a zigzag's, which is the quickest swell there is" {
+  zigzag = drawing_of([(37, 40), (75, 0), (112, 40), (150, 0), (187, 40), (225, 0), (262, 40)])
+  sample_rate: SampleRate = each(3000.0, 8000.0, 16_000.0, 44_100.0, 96_000.0)
+  (stray, whole) = powers_of_beat(zigzag, each(16.0, 19.0, 22.0, 26.0), sample_rate)
+  expect whole > 0.0001 and stray <= whole * decibels(-35.0)
+}
