@@ -1,8 +1,10 @@
 // These tests listen for anything in the samples that isn't in the coast.
+import math { pi }
 import ./drawing { Drawing }
 import ./helpers { AnyDrawing, drawing_of }
-import ./listening { Player, power, stray_power, zoom_for_period }
+import ./listening { Player, power, stray_power, strength, zoom_for_period }
 import ./presets { Preset }
+import ./roles { Semitones }
 import ./timbre { SampleRate }
 
 fn decibels(number: F64) -> F64 { 10.0.pow(number / 10.0) }
@@ -36,4 +38,40 @@ test "so has a zigzag's, which is the quickest swell there is" {
   sample_rate: SampleRate = each(3000.0, 8000.0, 16_000.0, 44_100.0, 96_000.0)
   (stray, whole) = powers_of_beat(zigzag, each(16.0, 19.0, 22.0, 26.0), sample_rate)
   expect whole > 0.0001 and stray <= whole * decibels(-35.0)
+}
+
+test "no drawing's buzz has a false tone, at any key or zoom" (
+  sample: AnyDrawing,
+  semitones: Semitones,
+  slowing: u8,
+) {
+  // These rates are multiples of 8 Hz, and 8,004 isn't, so a tone that's folded down misses them.
+  sample_rate = 8004.0
+  hertz = 128.0 - 8.0 * F64(slowing % 13)
+  var player = Player(sample_rate, sample.drawing(), 7.0 + F64(semitones) / 12.0 - hertz.log2())
+  player.cue.score.pace.semitones = semitones
+  _ = player.play(0.2)
+  samples = player.play(0.26)[..2001].list()
+  harmonics = List.filled_by((0.45 * sample_rate / hertz).to_int_clamped(), i => hertz * F64(i + 1))
+  in_harmonics = harmonics.sum(it => strength(samples, it, sample_rate).powi(2) / 2.0)
+  expect (power(samples) - in_harmonics).abs() < 1e-9
+}
+
+test "a zoom leaves the gaps between a buzz's harmonics empty" (sample: AnyDrawing) {
+  sample_rate = 11_025.0
+  var player = Player(sample_rate, sample.drawing(), 0.0)
+  _ = player.scroll_to(0.1, 0.25)  // This is the speed of the dive.
+  for zoom in [0.2, 0.3, 0.4] {
+    samples = faded_at_ends(player.scroll_to(zoom, 0.25))
+    hertz = 128.0 / (zoom - 0.05).exp2()
+    for harmonic in 0..8 {
+      gap = strength(samples, hertz * (F64(harmonic) + 0.5), sample_rate)
+      expect gap * gap / 2.0 <= power(samples) * decibels(-60.0)
+    }
+  }
+}
+
+// The cut ends of a recording would be heard at every frequency.
+fn faded_at_ends(samples: [F64]) -> List<F64> {
+  List.filled_by(samples.size, i => samples[i] * (pi * F64(i) / F64(samples.size)).sin().powi(4))
 }

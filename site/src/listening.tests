@@ -75,3 +75,13 @@ pub fn stray_power(samples: [F64], period: Int) -> F64 {
 pub fn zoom_for_period(period: Int, sample_rate: F64) -> Zoom {
   7.0 - (sample_rate / F64(period)).log2()
 }
+
+// A click has every frequency, and at 48 kHz, repeated differences keep only those above the highest
+// partial.
+pub fn loudest_click(take samples: List<F64>) -> F64 {
+  for _ in 0..60 {
+    samples = List.filled_by(samples.size - 1, i => (samples[i + 1] - samples[i]) / 2.0)
+  }
+
+  peak(samples)
+}

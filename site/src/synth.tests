@@ -1,6 +1,8 @@
 // These tests listen to the samples themselves.
 import ./helpers { AnyDrawing, drawing_of, koch, ramp }
-import ./listening { Player, peak, pitch, power, stray_power, strength, walking, zoom_for_period }
+import ./listening {
+  Player, loudest_click, peak, pitch, power, stray_power, strength, walking, zoom_for_period,
+}
 
 fn Synth.record(edit self, seconds: F64) -> List<F64> {
   var block = List.filled((seconds * @sample_rate).round().to_int_clamped(0, 999_999), F32(0.0))
@@ -113,13 +115,20 @@ test "nothing clicks while the levels are handed from role to role" {
     cue.score.traveler.walk(cue.score.pace, 1.0 / 60.0)
   }
 
-  // A click has every frequency, and repeated differences keep only those above the highest
-  // partial.
-  for _ in 0..60 {
-    samples = List.filled_by(samples.size - 1, i => (samples[i + 1] - samples[i]) / 2.0)
+  expect loudest_click(samples) < 1e-4
+}
+
+test "nothing clicks as a key goes down or comes up, a note changes, or a level is followed" {
+  var player = Player(48_000.0, ramp(), 8.0)
+  var samples = List.filled(100, 0.0) + player.play(1.6)
+  player.cue.score.first_level = 6
+  samples.append(player.play(0.1))
+  for is_walking in [false, true] {
+    player.cue.is_walking = is_walking
+    samples.append(player.play(0.2))
   }
 
-  expect peak(samples) < 1e-4
+  expect loudest_click(samples) < 1e-4
 }
 
 test "the sound catches up with the map's traveler, or jumps there if they're far ahead" {
