@@ -42,7 +42,10 @@ pub fn AnyMoment.handover(self, begins: F64) -> List<Score> {
   var pace = Pace { in_drawing: traveler.drawing.segment_count(), zoom: 0.0, semitones: @semitones }
   pace.zoom = pace.octave(Int(@depth) + 15) - (begins + 1.01)
   traveler.walk(pace, F64(@ticks) / 997.0)
-  List.filled_by(52, i => Score { traveler, pace: Pace { ..pace, zoom: pace.zoom + F64(i) / 50.0 } })
+  List.filled_by(52, i => Score {
+    traveler,
+    pace: Pace { ..pace, zoom: pace.zoom + F64(i) / 50.0 },
+  })
 }
 
 pub fn largest_step(values: [F64]) -> F64 {

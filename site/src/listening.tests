@@ -38,7 +38,9 @@ pub fn Player.scroll_to(edit self, zoom: Zoom, seconds: F64) -> List<F64> {
     var block = List.filled((frame_seconds * @sample_rate).round().to_int_clamped(), F32(0.0))
     @synth.fill(edit block)
     samples.append(block.map(sample => F64(sample)))
-    if @cue.is_walking { @cue.score.traveler.walk(@cue.score.pace, F64(block.size) / @sample_rate) }
+    if @cue.is_walking {
+      @cue.score.traveler.walk(@cue.score.pace, F64(block.size) / @sample_rate)
+    }
   }
 
   samples
@@ -58,15 +60,17 @@ pub fn strength(samples: [F64], hertz: F64, sample_rate: F64) -> F64 {
 
 // The strongest pitch from 64 Hz up to `highest`. Both are in semitones above 128 Hz.
 pub fn pitch(samples: [F64], sample_rate: F64, highest: Int = 12) -> Int {
-  List.filled_by(highest + 13, i => i - 12)
-    .max_by(it => strength(samples, 128.0 * (F64(it) / 12.0).exp2(), sample_rate))
+  List
+      .filled_by(highest + 13, i => i - 12)
+      .max_by(it => strength(samples, 128.0 * (F64(it) / 12.0).exp2(), sample_rate))
     else panic("no pitch is that low")
 }
 
 pub fn power(samples: [F64]) -> F64 { samples.sum(it => it * it) / F64(samples.size) }
 
 // The power of whatever doesn't repeat after this many samples. Every level's rate is a multiple of
-// the slowest's, so all that belongs in the sound repeats with that level, and a false tone doesn't.
+// the slowest's, so all that belongs in the sound repeats with that level, and a false tone
+// doesn't.
 pub fn stray_power(samples: [F64], period: Int) -> F64 {
   power(List.filled_by(samples.size - period, i => samples[i + period] - samples[i])) / 2.0
 }
@@ -76,8 +80,8 @@ pub fn zoom_for_period(period: Int, sample_rate: F64) -> Zoom {
   7.0 - (sample_rate / F64(period)).log2()
 }
 
-// A click has every frequency, and at 48 kHz, repeated differences keep only those above the highest
-// partial.
+// A click has every frequency, and at 48 kHz, repeated differences keep only those above the
+// highest partial.
 pub fn loudest_click(take samples: List<F64>) -> F64 {
   for _ in 0..60 {
     samples = List.filled_by(samples.size - 1, i => (samples[i + 1] - samples[i]) / 2.0)

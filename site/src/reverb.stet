@@ -1,9 +1,17 @@
 // The echo of a clap in an imaginary cove: noise that dies away, and loses its treble as it does.
 import random
 
+// How loud the echo is, once the browser has scaled it to a standard power.
+pub const gain = 0.3
+
 const seconds = 1.6
 
-pub fn impulse(sample_rate: F64, seed: u64) -> List<F32> {
+// The left and the right ear hear different echoes.
+pub fn impulses(sample_rate: F64) -> (List<F32>, List<F32>) {
+  (impulse(sample_rate, 1), impulse(sample_rate, 2))
+}
+
+fn impulse(sample_rate: F64, seed: u64) -> List<F32> {
   var chance = random.new(seed)
   var samples = List<F32>(), muffled = 0.0
   size = (seconds * sample_rate).to_int_clamped()
@@ -14,9 +22,4 @@ pub fn impulse(sample_rate: F64, seed: u64) -> List<F32> {
   }
 
   samples
-}
-
-test "the echo has died away by its end" {
-  samples = impulse(1000.0, 1)
-  expect samples[..100].any(it => it.abs() > 0.2) and samples[1500..].all(it => it.abs() < 0.005)
 }

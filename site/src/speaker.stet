@@ -7,8 +7,6 @@ import ./reverb
 import ./synth { Cue, Synth, Volume }
 import ./timbre { SampleRate }
 
-const reverb_gain = 0.3
-
 pub type Status = asleep | awake | unavailable
 
 pub var status = Status.asleep
@@ -54,12 +52,12 @@ task play {
 }
 
 fn connect(context: AudioContext, source: AudioNode) {
-  (left, right) = (reverb.impulse(context.sample_rate, 1), reverb.impulse(context.sample_rate, 2))
+  (left, right) = reverb.impulses(context.sample_rate)
   buffer = AudioBuffer(length: left.size, number_of_channels: 2, sample_rate: context.sample_rate)
   buffer.copy_to_channel(Float32Array(left), 0)
   buffer.copy_to_channel(Float32Array(right), 1)
 
-  (cove, echo) = (ConvolverNode(context, buffer: buffer), GainNode(context, gain: reverb_gain))
+  (cove, echo) = (ConvolverNode(context, buffer: buffer), GainNode(context, gain: reverb.gain))
   source.connect(context.destination)
   source.connect(cove)
   cove.connect(echo)
