@@ -1,0 +1,178 @@
+#!/usr/bin/env node
+// Plays the built page with real keys, and listens to what it sends to the speakers. A page test
+// can't, since it has no audio thread. This runs in real time, so each step waits for what it
+// should hear, and a slow machine only makes it take longer.
+import assert from "node:assert/strict"
+import { setTimeout as sleep } from "node:timers/promises"
+import { openTab, serve } from "./support/chromium.mjs"
+
+const patienceMs = 30_000
+
+// The ramp's corners are the notes 0, 4, 9 and -5. The notch is the loudest drawing that's known.
+const ramp = "75_30_150_60_225_-30"
+const notch = "37_-30_74_-30_111_0_148_0_185_0_222_0_259_0"
+
+// This runs in the page, before its own code. It copies whatever is connected to the speakers.
+function tapSpeakers() {
+  const connect = AudioNode.prototype.connect
+  let tap, ears
+  AudioNode.prototype.connect = function (target, ...rest) {
+    if (target instanceof AudioDestinationNode) {
+      if (!tap) {
+        tap = new GainNode(this.context, { channelCount: 2, channelCountMode: "explicit" })
+        const splitter = connect.call(tap, new ChannelSplitterNode(this.context))
+        ears = [0, 1].map(side =>
+          connect.call(splitter, new AnalyserNode(this.context, { fftSize: 32768 }), side))
+      }
+      connect.call(this, tap)
+    }
+    return connect.call(this, target, ...rest)
+  }
+
+  const peak = samples => samples.reduce((most, it) => Math.max(most, Math.abs(it)), 0)
+
+  function strength(samples, semitones) {
+    const turn = 2 * Math.PI * 128 * 2 ** (semitones / 12) / tap.context.sampleRate
+    const along = wave => samples.reduce((sum, it, i) => sum + it * wave(turn * i), 0)
+    return Math.hypot(along(Math.cos), along(Math.sin))
+  }
+
+  // Measures the last tenth of a second. The pitch is in semitones above 128 Hz.
+  window.listen = () => {
+    if (!tap) return { peak: 0, echo: 0, pitch: null }
+    const [left, right] = ears.map(ear => {
+      const samples = new Float32Array(ear.fftSize)
+      ear.getFloatTimeDomainData(samples)
+      return samples.slice(-tap.context.sampleRate / 10)
+    })
+    const strengths = Array.from({ length: 25 }, (_, i) => strength(left, i - 12))
+    return {
+      peak: Math.max(peak(left), peak(right)),
+      echo: peak(left.map((it, i) => it - right[i])),  // Only the echo differs between the ears.
+      pitch: peak(left) > 0.05 ? strengths.indexOf(Math.max(...strengths)) - 12 : null,
+    }
+  }
+}
+
+const site = await serve(process.env.SITE)
+const tab = await openTab()
+
+async function evaluate(expression) {
+  const reply = await tab.send("Runtime.evaluate", { expression, returnByValue: true })
+  assert.equal(reply.exceptionDetails, undefined)
+  return reply.result.value
+}
+
+async function until(what, expression, isRight) {
+  const deadline = Date.now() + patienceMs
+  for (let value; !isRight(value = await evaluate(expression)); await sleep(20)) {
+    assert(Date.now() < deadline, `not ok: ${what}. It ended with ${JSON.stringify(value)}`)
+  }
+  console.log(`ok: ${what}`)
+}
+
+const hear = (what, isRight) => until(what, "listen()", isRight)
+
+async function visit(coast) {
+  await tab.send("Page.navigate", { url: `${site}?coast=${coast}` })
+  await until("the page opens", "document.querySelector('#map') !== null", Boolean)
+}
+
+const keys = {
+  space: { key: " ", code: "Space" },
+  g: { key: "g", code: "KeyG" },
+  home: { key: "Home", code: "Home", windowsVirtualKeyCode: 36 },
+  end: { key: "End", code: "End", windowsVirtualKeyCode: 35 },
+}
+const keyDown = key => tab.send("Input.dispatchKeyEvent", { type: "keyDown", ...key })
+const keyUp = key => tab.send("Input.dispatchKeyEvent", { type: "keyUp", ...key })
+
+async function pressOnVolume(key) {
+  await evaluate("document.querySelector('[aria-label=Volume]').focus({ preventScroll: true })")
+  await keyDown(key)
+  await keyUp(key)
+}
+
+async function scrollIn(octaves) {
+  const box = await evaluate("document.querySelector('#map').getBoundingClientRect().toJSON()")
+  const place = { x: box.x + box.width / 2, y: box.y + box.height / 2 }
+  const wheel = { type: "mouseWheel", deltaX: 0, deltaY: -200 * octaves }
+  await tab.send("Input.dispatchMouseEvent", { ...wheel, ...place })
+}
+
+async function zoomToBuzz() {
+  const buttons = "[...document.querySelectorAll('button')]"
+  await evaluate(`${buttons}.find(it => it.innerText === "Buzz").click()`)
+  await levelOneReaches("128 Hz")
+}
+
+const levelOneReaches = rate => until(
+  `level 1 reaches ${rate}`,
+  "document.querySelector('.rung small').textContent",
+  shown => shown === rate,
+)
+
+// Gives a check that passes once the sound has sunk and then doubled this many times.
+function struck(times) {
+  let lowest = Infinity
+  return ({ peak }) => {
+    lowest = Math.min(lowest, peak)
+    if (peak > 2 * lowest) [lowest, times] = [Infinity, times - 1]
+    return times === 0
+  }
+}
+
+async function playTheRamp() {
+  await visit(ramp)
+  await zoomToBuzz()
+  await keyDown(keys.space)
+  await hear("Space plays a buzz at 128 Hz", it => it.pitch === 0 && it.peak > 0.12)
+  await sleep(1000)  // The echo builds up.
+  await hear("it has a quieter echo", it => 0.02 * it.peak < it.echo && it.echo < it.peak / 2)
+  await keyDown(keys.g)
+  await hear("G raises it by a fifth", it => it.pitch === 7)
+  await keyUp(keys.g)
+  await hear("it falls back when G is let go", it => it.pitch === 0)
+
+  await pressOnVolume(keys.home)
+  await hear("the volume slider silences it", it => it.peak < 1e-4)
+  await pressOnVolume(keys.end)
+  await hear("and brings it back", it => it.peak > 0.15)
+
+  await scrollIn(6.5)
+  await levelOneReaches("1.41 Hz")
+  await hear("scrolling makes it a beat", struck(3))
+
+  await scrollIn(1.5)
+  await levelOneReaches("2.00 s")
+  for (const note of [4, 9, -5, 0]) {
+    await hear(`scrolling on makes it a tune, with the note ${note}`, it => it.pitch === note)
+  }
+
+  await keyUp(keys.space)
+  await hear("it dies away when Space is let go", it => it.peak < 1e-4)
+}
+
+async function playTheNotch() {
+  await visit(notch)
+  await zoomToBuzz()
+  await pressOnVolume(keys.end)
+  await scrollIn(4.8)
+  await levelOneReaches("4.59 Hz")
+  await keyDown(keys.space)
+  let loudMoments = 0
+  await hear("the loudest drawing doesn't clip at full volume", it => {
+    assert(it.peak < 0.95, `not ok: the loudest drawing reached ${it.peak}`)
+    return it.peak > 0.5 && ++loudMoments === 10
+  })
+}
+
+try {
+  await tab.send("Page.enable")
+  await tab.send("Emulation.setFocusEmulationEnabled", { enabled: true })
+  await tab.send("Page.addScriptToEvaluateOnNewDocument", { source: `(${tapSpeakers})()` })
+  await playTheRamp()
+  await playTheNotch()
+} finally {
+  await tab.close()
+}
