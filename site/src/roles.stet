@@ -3,6 +3,7 @@
 // A level's rate is how many of its copies of the drawing are walked in a second. It's written as
 // an octave, which is its logarithm: octave 0 is once a second, and octave 7 is 128 times a second.
 import ./drawing { SegmentCount }
+import ./stairs { Stairs }
 
 // Each handover takes one octave, and these are the octaves where they begin.
 pub const melody_begins = -6.0
@@ -26,20 +27,81 @@ pub type Level = Int where it >= 1
 
 pub data Pace { in_drawing: SegmentCount, zoom: Zoom, semitones: Semitones = 0 }
 
-pub fn Pace.octave(self, level: Level) -> F64 {
-  first_octave + F64(@semitones) / 12.0 - @zoom + F64(level - 1) * F64(@in_drawing).log2()
+pub fn Pace.octave(self, level: Level) -> F64 { @stairs().height(level - 1) }
+
+fn Pace.stairs(self) -> Stairs {
+  proof levels_are_octaves_apart(@in_drawing)
+  Stairs { bottom: first_octave + F64(@semitones) / 12.0 - @zoom, rise: F64(@in_drawing).log2() }
+}
+
+// Adding to an octave multiplies the rate, so each level's rate is the one before times the number
+// in the drawing. No zoom reaches level 1,000.
+pub proof fn each_level_multiplies_the_rate(pace: Pace, level: Level) {
+  require level <= 1000
+
+  spec apart = F64(pace.in_drawing).log2()
+  claim (apart.exp2() - F64(pace.in_drawing)).abs() <= 1e-9
+  claim (pace.octave(level + 1) - pace.octave(level) - apart).abs() <= 1e-9
+
+  levels_are_octaves_apart(pace.in_drawing)
+  stairs.each_step_adds_the_rise(pace.stairs(), level - 1)
+}
+
+// Level 1 starts at 128 Hz. Each unit of zoom halves every rate, and a key raises them all alike.
+pub proof fn the_zoom_and_the_key_move_every_rate(pace: Pace, level: Level) {
+  require level <= 1000
+
+  spec top = Pace { in_drawing: pace.in_drawing, zoom: 0.0 }
+  spec moved = pace.octave(level) - top.octave(level)
+  claim (top.octave(1) - 7.0).abs() <= 1e-9
+  claim (moved - (F64(pace.semitones) / 12.0 - pace.zoom)).abs() <= 1e-9
+
+  levels_are_octaves_apart(pace.in_drawing)
+  stairs.every_step_moves_with_the_bottom(top.stairs(), pace.stairs(), level - 1)
+}
+
+proof fn levels_are_octaves_apart(in_drawing: SegmentCount) {
+  claim 1.5 <= F64(in_drawing).log2() <= 3.0
+  claim (F64(in_drawing).log2().exp2() - F64(in_drawing)).abs() <= 1e-9
 }
 
 // The coarsest level that's at least this fast.
-pub fn Pace.level_at(self, octave: F64) -> Level {
-  1 + ((octave - @octave(1)) / F64(@in_drawing).log2()).ceil().to_int_clamped(0, 10_000)
-}
+pub fn Pace.level_at(self, octave: F64) -> Level { 1 + @stairs().steps_to(octave) }
 
 // The levels that are at least as fast as `slowest`, and slower than `limit`.
 pub fn Pace.levels_between(self, slowest: F64, limit: F64) -> List<Level> {
+  require -100.0 <= slowest <= 100.0 and -100.0 <= limit <= 100.0
+  claim every level in result {
+    level <= 1000 and slowest - 1e-9 < @octave(level) < limit + 1e-9
+  }
+
+  claim every level in 1..=1000 {
+    if slowest + 1e-9 <= @octave(level) <= limit - 1e-9 { result.has(level) }
+  }
+
+  claim every index in 1..result.size { result[index] == result[index - 1] + 1 }
+
+  proof level_at_divides_the_levels(self, slowest)
+  proof level_at_divides_the_levels(self, limit)
+  (first, end) = (@level_at(slowest), @level_at(limit))
   var levels = List<Level>()
-  for level in @level_at(slowest)..@level_at(limit) { levels.push(level) }
+  for level in first..end { levels.push(level) }
   levels
+}
+
+proof fn level_at_divides_the_levels(pace: Pace, octave: F64) {
+  require -100.0 <= octave <= 100.0
+
+  claim pace.level_at(octave) <= 1000
+  claim every level in 1..=1000 {
+    if level < pace.level_at(octave) {
+      pace.octave(level) < octave + 1e-9
+    } else {
+      pace.octave(level) > octave - 1e-9
+    }
+  } by {
+    stairs.steps_to_divides_them(pace.stairs(), octave, level - 1)
+  }
 }
 
 // How much of a level goes to each role.
