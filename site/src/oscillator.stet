@@ -27,7 +27,14 @@ pub fn Oscillator.retune(edit self, take wave: Wave) {
   @wave = wave
 }
 
+// The amplitudes ease toward those of the wave, so this is when those are all zero.
+pub spec fn Oscillator.is_fading(self) -> Bool {
+  every partial in @wave.partials { partial.amplitude == Point {} }
+}
+
 pub fn Oscillator.fade_out(edit self) {
+  claim @is_fading() and @sample_rate == old @sample_rate
+
   for edit partial in @wave.partials { partial.amplitude = Point {} }
 }
 

@@ -163,3 +163,26 @@ pub fn main_role(octave: F64) -> Role {
   if octave < tone_begins + 0.5 { return :rhythm }
   if octave < fade_begins + 1.0 { :tone } else { :too_fast }
 }
+
+// Whether a rate is one of a role's, when those reach this many octaves further at each end.
+pub spec fn is_rate_of(role: Role, octave: F64, margin: F64) -> Bool {
+  match role {
+    :melody => -6.0 - margin < octave < 0.5 + margin
+    :rhythm => -0.5 - margin < octave < 5.0 + margin
+    :tone => 4.0 - margin < octave < 14.0 + margin
+    :too_slow | :too_fast => false
+  }
+}
+
+// A role's rates are those at which it has a share, give or take a billionth of an octave.
+pub proof fn a_role_has_a_share_at_just_its_rates(octave: F64) {
+  require octave.is_finite()
+
+  spec shares = shares_at(octave)
+  claim if is_rate_of(:melody, octave, -1e-9) { shares.melody > 0.0 }
+  claim if is_rate_of(:rhythm, octave, -1e-9) { shares.rhythm > 0.0 }
+  claim if is_rate_of(:tone, octave, -1e-9) { shares.tone > 0.0 }
+  claim is_rate_of(:melody, octave, 0.0) or shares.melody == 0.0
+  claim is_rate_of(:rhythm, octave, 0.0) or shares.rhythm == 0.0
+  claim is_rate_of(:tone, octave, 0.0) or shares.tone == 0.0
+}

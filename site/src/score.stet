@@ -1,6 +1,8 @@
 // The melody and the rhythm at one moment of the walk.
 import ./drawing { Drawing }
-import ./roles { Level, Pace, melody_begins, rhythm_begins, shares_at, tone_begins }
+import ./roles {
+  Level, Pace, Role, is_rate_of, melody_begins, rhythm_begins, shares_at, tone_begins,
+}
 import ./traveler { Traveler }
 
 // No two notes of a pentatonic scale clash, whatever is drawn.
@@ -26,6 +28,16 @@ pub fn heights(drawing: Drawing) -> List<F64> {
   corners.map(corner => (corner.y - lowest) / max(highest - lowest, least_relief))
 }
 
+// A level plays a role if it has a share in it, and isn't left out. Rounding can put one that's
+// within a billionth of an octave of the role's edge on either side.
+pub spec fn Score.may_play(self, role: Role, level: Level) -> Bool {
+  level >= @first_level and is_rate_of(role, @pace.octave(level), 1e-9)
+}
+
+pub spec fn Score.must_play(self, role: Role, level: Level) -> Bool {
+  level >= @first_level and is_rate_of(role, @pace.octave(level), -1e-9)
+}
+
 // The levels that have some share in a role, from its own handover to the end of the next one.
 pub fn Score.levels_in(self, role_begins: F64, next_begins: F64) -> List<Level> {
   @pace.levels_between(role_begins, next_begins + 1.0).filter(level => level >= @first_level)
@@ -34,9 +46,22 @@ pub fn Score.levels_in(self, role_begins: F64, next_begins: F64) -> List<Level> 
 // The note, in semitones. The quickest melody level plays the drawing's corners as a phrase, and
 // each slower one moves that whole phrase up and down, half as far.
 pub fn Score.note(self) -> Int {
+  // It reads the traveler's place on every level that plays the melody, and on no other.
+  claim before Traveler.segment(_, level) { @may_play(:melody, level) }
+  claim every wanted in 1..=1000 {
+    if @must_play(:melody, wanted) { Traveler.segment(level: wanted) called }
+  }
+
   profile = heights(@traveler.drawing)
+  levels = @levels_in(melody_begins, rhythm_begins)
+  prove every level in 1..=1000 {
+    if @must_play(:melody, level) { levels.has(level) }
+  }
+
   var degree = 0, steps = melody_steps
-  for level in reverse @levels_in(melody_begins, rhythm_begins) {
+  for at, level in reverse levels {
+    invariant every done in at..levels.size { Traveler.segment(level: levels[done]) called }
+
     share = shares_at(@pace.octave(level)).melody
 
     // Only the lowest third of the drawing goes below the keynote, since small speakers lose bass.
@@ -51,8 +76,21 @@ pub fn Score.note(self) -> Int {
 // The loudness, from 0 to 1. The slowest rhythm level has most of the say, so that the quicker ones
 // ruffle its beat and don't bury it.
 pub fn Score.loudness(self) -> F64 {
+  // It takes a pulse from every level that plays the rhythm, and from no other.
+  claim before Score.pulse(_, level) { @may_play(:rhythm, level) }
+  claim every wanted in 1..=1000 {
+    if @must_play(:rhythm, wanted) { Score.pulse(level: wanted) called }
+  }
+
+  levels = @levels_in(rhythm_begins, tone_begins)
+  prove every level in 1..=1000 {
+    if @must_play(:rhythm, level) { levels.has(level) }
+  }
+
   var loudness = 0.0, unclaimed = 1.0
-  for level in @levels_in(rhythm_begins, tone_begins) {
+  for at, level in levels {
+    invariant every done in 0..at { Score.pulse(level: levels[done]) called }
+
     weight = 0.85 * unclaimed * shares_at(@pace.octave(level)).rhythm
     loudness += weight * @pulse(level)
     unclaimed -= weight

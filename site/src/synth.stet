@@ -108,6 +108,11 @@ fn Synth.advance(edit self, seconds: F64) {
 
 // A level keeps its oscillator for as long as it sounds, so its wave never breaks.
 fn Synth.retune(edit self) {
+  // A level that has left the tone is on its way to silence.
+  claim every oscillator in @oscillators {
+    @score.may_play(:tone, oscillator.wave.level) or oscillator.is_fading()
+  }
+
   @oscillators.retain(oscillator => not oscillator.is_silent())
   for edit oscillator in @oscillators { oscillator.fade_out() }
   for wave in waves(@score, @series, @note, @sample_rate) {

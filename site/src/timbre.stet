@@ -44,6 +44,14 @@ pub fn waves(score: Score, series: [Point], note: F64, sample_rate: SampleRate) 
     every partial in wave.partials { partial.hertz < sample_rate / 2.0 }
   }
 
+  // There's a wave for every level that plays the tone, and for no other.
+  claim every wave in result { score.may_play(:tone, wave.level) }
+  claim every level in 1..=1000 {
+    if score.must_play(:tone, level) {
+      any wave in result { wave.level == level }
+    }
+  }
+
   levels = score.levels_in(tone_begins, fade_begins)
 
   // The levels share one volume, but a lone whistle isn't turned up to fill it.
