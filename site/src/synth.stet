@@ -72,7 +72,7 @@ pub fn Synth.fill(edit self, edit block: [F32]) {
 
 // How many samples a step has. A power of two divides the browser's blocks evenly.
 fn step_size_at(sample_rate: SampleRate) -> Int {
-  claim result >= 1 and F64(result) / sample_rate <= 0.0015
+  claim result >= 1 and F64(result) <= 0.0015 * sample_rate
 
   var size = longest_step
   while F64(size) * fewest_steps_a_second > sample_rate { size /= 2 }
@@ -80,6 +80,9 @@ fn step_size_at(sample_rate: SampleRate) -> Int {
 }
 
 fn Synth.step(edit self, edit output: [F32]) {
+  // A step lasts 1.5 ms at most.
+  proved require F64(output.size) <= 0.0015 * @sample_rate
+
   first_gain = @gain
   @advance(F64(output.size) / @sample_rate)
   @retune()
