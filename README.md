@@ -4,10 +4,11 @@ Draw a few bends, and the page makes an island of them, by replacing each segmen
 
 It's written in Stet, whose pages are experimental. It has only been tried in Chromium.
 
-    stet run --watch    # serves the page, with Node 22.15 or later
-    stet prove          # proves the claims
-    stet test           # runs the tests, some of them in Chromium
-    stet release        # writes the site to site/dist, which needs https for its sound
+    stet run --watch     # serves the page, with Node 22.15 or later
+    stet prove           # proves the claims
+    stet test            # runs the tests, some of them in Chromium
+    stet test --scripts  # also plays the built page in Chromium, and listens to it
+    stet release         # writes the site to site/dist, which needs https for its sound
 
 ## Playing it
 
@@ -33,16 +34,26 @@ A drawing has two to seven bends, and can't be so wild that its coast would near
 | 1.4 to 16 Hz | Rhythm: a corner's height is how hard it strikes |
 | 32 Hz to 8 kHz | Tone: the heights are the waveform |
 
-- Proved: at those rates a level has just that role, and it has none once it's an octave past either end. Between two roles, its shares add up to the whole. No share ever jumps: a hundredth of an octave moves it by a hundredth at most. The last two allow a billionth for rounding.
-- Only tested: working out each level's rate, turning the shares into notes and loudness, and that a zoom through the handovers makes no click.
+- Proved, with a billionth allowed for rounding, down to level 1,000, which no zoom reaches:
+  - Each level's rate is the one before times the number in the drawing. Level 1 starts at 128 Hz, and the zoom and the keys scale every rate alike. These proofs are about a rate's logarithm.
+  - At the rates above a level has just that role, and it has none once it's an octave past either end. Between two roles, its shares add up to the whole. No share ever jumps: a hundredth of an octave moves it by a hundredth at most.
+  - The note, the loudness and the waves each read every level that has a share in them, and no other. Following a level leaves out the larger ones.
+  - Each time that the synthesizer retunes, every level that has left the tone is set to fade to nothing.
+- Only tested:
+  - Turning a logarithm into a pitch, or into the traveler's speed.
+  - How much say each level gets. Through a handover, no level's part of the note skips a step of the scale, and neither the loudness nor a level's tone jumps. Two levels can take their steps at once. Strikes merge into a swell between 16 and 32 a second.
+  - That scrolling slows a playing sound from a buzz to a beat to a tune, that its pitch keeps up with the map, that a faded level does fall silent, and that a zoom through the handovers makes no click.
 
 **Detail that's too fast to hear is dropped before it can cause false tones.** The tone is a sum of sine waves.
-- Proved: the synthesizer never starts on a sine at or above half the sample rate. A level's harmonics stop short of 16 kHz, and none of its 24 is left out unless it reaches that, or 45% of the sample rate.
-- Only tested: that a harmonic fades before it's dropped, that the samples of a steady buzz hold nothing but its harmonics, and that they don't clip. The pulses and the glides between notes add faint sidebands, which the proof doesn't cover.
+- Proved: the synthesizer never starts on a sine at or above half the sample rate. A level's harmonics stop short of 16 kHz, and none of its 24 is left out unless it reaches that, or 45% of the sample rate. The sound is made in steps of 1.5 ms at most, at any sample rate.
+- Only tested: that a harmonic fades as it nears that limit, that a steady buzz of any drawing holds nothing but its harmonics, and that a zoom at the dive's speed leaves the gaps between them empty. A jump in pitch, as from a new key, drops the harmonics that it pushes over the limit at once.
+- The loudness is worked out once a step, so a beat does have faint false tones, which no proof covers. Tests hold them at least 45 dB under the sound for the presets, and 35 dB for generated drawings and a sharp zigzag. The glides between notes are only tested for clicks.
 
-It's also proved that every copy is smaller than the whole, and that the traveler is always on a real segment of every level.
+**The sound doesn't clip.** That's only tested, with and without the echo, on generated drawings and on the loudest that a search found. That one reaches 0.91 of full scale at 8 kHz, and 0.78 at 44.1 kHz. Nothing limits the output as it plays, and the echo isn't tested below 8 kHz, where it gets louder.
 
-The controls, the figures, the graphs and the map are tested in a browser. Those tests don't run the audio thread, so the wiring from the synthesizer to the speakers, with its echo, has no automatic test.
+It's also proved that every copy is smaller than the whole, and that the traveler is always on a real segment of every level. The ranges of the zoom, the keys, the volume and the sample rate are in their types, and are checked at run time wherever the compiler can't prove them.
+
+The controls, the figures, the graphs and the map are only tested, in a browser, and so is the page's giving the right drawing, zoom and key to the rules. Those tests have no audio thread, so test/speakers.mjs plays the built page and listens to what it sends to the speakers: a held key, a higher one, the volume, scrolling, the echo, the silence after letting go, and the loudest drawing. It doesn't try walking by mouse or touch.
 
 ## The code
 
@@ -51,7 +62,7 @@ It's all in site/src.
 | Part | Files |
 |-|-|
 | The shape | drawing, editing, sketch, presets, link, coast, measures, point |
-| The music | roles, traveler, score, timbre, oscillator, synth, reverb |
+| The music | stairs, roles, traveler, score, timbre, oscillator, synth, reverb |
 | What to show | survey, outline, traces, wording |
 | State | journey, desk, speaker, sharing |
 | Views | app, map, painting, glow, guide, keys, ruler, ladder, scope, panel, paper, thumbnail |
