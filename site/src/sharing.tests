@@ -1,5 +1,5 @@
 import test_tabs { wait }
-import ./page_helpers { bends_shown, open_page }
+import ./page_helpers { bends_shown, draw_along, open_page }
 
 with test_tabs
 
@@ -22,4 +22,11 @@ test "a damaged link says so, and opens the usual coast" {
   tab = open_page("/?coast=100_50_200")
   expect tab.is_visible("That link's coast couldn't be read, so here's another.")
   expect bends_shown(tab).size == 4
+}
+
+test "a sketch survives a reload that comes straight after it" {
+  tab = open_page()
+  draw_along(tab, [(0, 0), (100, 60), (200, -40), (300, 0)])
+  tab.reload()
+  expect bends_shown(tab) == [(100, 60), (200, -40)]
 }
