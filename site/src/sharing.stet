@@ -3,21 +3,28 @@
 import browser
 import router
 import widgets/toasts
+import ./desk
 import ./journey
 import ./link
+
+// Safari lets the address change 100 times in 30 seconds, which a held arrow key would pass. So
+// only this many changes in a row are saved at once, and one more is allowed after each interval.
+const longest_burst = 20
+const save_interval = 400ms
 
 task follow_address {
   if router.query("coast") is some(text) { open(text) }
 
-  var saved = copy journey.drawing
+  var saved = copy journey.drawing, rested_at = Clock.monotonic()
   loop {
-    await until journey.drawing != saved
-
-    // Browsers limit how often the address can change, and a drag changes the drawing at each
-    // frame.
-    await sleep(400ms)
+    await until journey.drawing != saved and desk.gesture is none
     saved = journey.drawing
     save()
+
+    now = Clock.monotonic()
+    rested_at = max(rested_at, now) + save_interval
+    excess = rested_at - now - save_interval * longest_burst
+    if excess > 0s { await sleep(excess) }
   }
 }
 
