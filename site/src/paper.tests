@@ -33,6 +33,19 @@ test "a tap adds a bend, and a double tap removes one" {
   expect bends_shown(tab) == [(62, 34), (132, 68), (226, -30), (270, 30)]
 }
 
+test "a double tap removes a bend even if the finger slips, and is one step to undo" {
+  tab = open_page()
+  for slip in each([2.0, 0.0], [0.0, 2.0]) {
+    tab.finger_down(css("#paper"), 178.0, -14.0)
+    tab.finger_move(css("#paper"), 178.0 + slip, -14.0)
+    tab.finger_up()
+  }
+
+  expect bends_shown(tab) == [(62, 34), (132, 68), (226, -30)]
+  tab.click("Undo")
+  expect bends_shown(tab) == first_bends and tab.is_disabled("Undo")
+}
+
 test "the keyboard moves and removes bends, and doesn't zoom as it does" {
   tab = open_page()
   tab.press_in("Bend 2", "up")
