@@ -24,6 +24,7 @@ pub fn svg_points(points: [Point]) -> Text {
 pub view Paper() {
   // A second finger is ignored, so that it can't take over the first one's gesture.
   var pointer: Int? = none
+  var contact = gestures.Pointers.new()
   var taps = gestures.Taps.new()
 
   live corners = journey.drawing.corners()
@@ -33,13 +34,17 @@ pub view Paper() {
   fn press(event: PointerEvent) {
     if event.button != 0 or (desk.gesture is not none and @pointer != event.id) { return }
     @pointer = event.id
+
+    // A finger whose gesture was abandoned may still be down, and mustn't make this a pinch.
+    @contact = gestures.Pointers.new()
+    @contact.press(event)
     desk.cancel()
     desk.press(place_of(event))
   }
 
   fn lift(event: PointerEvent) {
     if @pointer != event.id { return }
-    if desk.gesture is some(:dragging(index, _, before)) and before == journey.drawing {
+    if @contact.lift(event) and desk.gesture is some(:dragging(index, _, _)) {
       if @taps.is_double(event) { desk.remove_bend(index) }
     }
 
@@ -53,7 +58,7 @@ pub view Paper() {
     role="group"
     aria-label="Your drawing"
     on.pointerdown={press(event)}
-    on.pointermove={if @pointer == event.id { desk.drag(place_of(event)) }}
+    on.pointermove={if @contact.move(event) is not none { desk.drag(place_of(event)) }}
     on.pointerup={lift(event)}
     on.pointercancel={if @pointer == event.id { desk.cancel() }}
   >
