@@ -28,6 +28,14 @@ test "Space and the other letters walk at the lowest pace, but a browser's short
   expect lit_keys(tab).is_empty()
 }
 
+test "Space walks after a bend has been tabbed to and moved" {
+  tab = open_page()
+  tab.press_in("Bend 1", "tab")
+  tab.press("up")
+  tab.key_down("space")
+  expect tab.is_focused("Bend 2") and lit_keys(tab) == ["A"]
+}
+
 test "a key doesn't stick when the tab is left" {
   tab = open_page()
   tab.key_down("g")
