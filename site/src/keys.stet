@@ -1,4 +1,5 @@
 // The keys that send the traveler, both on the keyboard and on the screen.
+import browser
 import ./journey
 import ./roles { Semitones }
 
@@ -52,7 +53,10 @@ pub fn lift(event: KeyEvent) {
 }
 
 fn is_for_walking(event: KeyEvent) -> Bool {
-  if event.code == "Space" { return event.target_is_self or not @is_tabbing }
+  if event.code == "Space" {
+    return not @is_tabbing or document.query_selector("button:focus") is none
+  }
+
   event.code.starts_with("Key")
 }
 
