@@ -28,6 +28,13 @@ test "a key can be played along with it, and Escape stops it" {
   expect tab.is_visible("Play it for me") and lit_keys(tab).is_empty()
 }
 
+test "it plays on through an Undo by a Mac's Command key" {
+  tab = open_page()
+  tab.click("Play it for me")
+  tab.press("meta+z")
+  expect tab.is_visible("Stop") and lit_keys(tab) == ["A"]
+}
+
 test "a straight coast says why it's silent" {
   tab = open_page("/?coast=100_0_200_0")
   tab.key_down("space")
