@@ -63,6 +63,22 @@ test "a key doesn't stick when the tab is left" {
   expect lit_keys(tab).is_empty()
 }
 
+type OtherHold = map | screen_key | dive
+
+test "Command lets go of the keyboard's keys, and of nothing else" {
+  tab = open_page()
+  match each(OtherHold.map, :screen_key, :dive) {
+    :map => tab.finger_down(css("#map"), 400.0, 300.0)
+    :screen_key => tab.finger_down("A", 10.0, 10.0)
+    :dive => tab.click("Play it for me")
+  }
+
+  tab.key_down("g")
+  expect lit_keys(tab) == ["G"]
+  tab.key_down("meta")
+  expect lit_keys(tab) == ["A"]
+}
+
 test "a key on the screen is let go even if the pointer has slid off it" {
   tab = open_page()
   tab.point_at("F", 10.0, 10.0)
