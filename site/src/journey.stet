@@ -44,12 +44,16 @@ pub fn hold(holder: Holder, raised_by: Semitones = 0) {
   @semitones = raised_by
 }
 
-pub fn release(holder: Holder) {
-  @holds.retain(it => it.holder != holder)
-  if @holds.last() is some(latest) { @semitones = latest.semitones }
-}
+pub fn release(holder: Holder) { release_where(it => it == holder) }
+
+pub fn release_keyboard() { release_where(it => it is :keyboard(_)) }
 
 pub fn release_all() { @holds.clear() }
+
+fn release_where(is_let_go: fn(Holder) -> Bool) {
+  @holds.retain(it => not is_let_go(it.holder))
+  if @holds.last() is some(latest) { @semitones = latest.semitones }
+}
 
 pub fn zoom_by(octaves: F64) {
   @wanted_zoom = (@wanted_zoom + octaves).clamp(0.0, deepest_zoom)

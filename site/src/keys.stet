@@ -27,7 +27,7 @@ pub fn press(event: KeyEvent) {
   if event.key == "Tab" { @is_tabbing = true }
 
   // A Mac doesn't report the keys that are let go while Command is down.
-  if event.meta { journey.release_all() }
+  if event.meta { journey.release_keyboard() }
   if event.ctrl or event.meta or event.alt { return }
 
   match event.key {
