@@ -35,3 +35,10 @@ test "one very long segment doesn't carry the traveler off the map" {
   expect Survey(after_walking(sample, 12.0867, 85), 12.0867, 300.0).traveler_place().length()
     < 290.0
 }
+
+test "a followed level that's too fine to make out isn't built, segment by segment" {
+  // Here level 9 is a tone of 11.6 kHz, and the map lights half a second of it either way.
+  survey = Survey(Traveler(koch()), 9.5, 300.0)
+  expect survey.nearby(9, 0.5).size == 0
+  expect survey.nearby(4, 0.5).size == 46
+}
