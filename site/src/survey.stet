@@ -11,11 +11,15 @@ import ./traveler { Traveler }
 // island, and small enough that its parts don't get lost in rounding.
 const largest_ratio = 1e10
 
+// More segments than this can't be made out, and would slow the map down.
+const most_segments = 700
+
 pub type Survey {
   pub readonly corners: List<Point>,
   pub readonly sides: List<Segment>,
   level: Int,  // The level that `sides` belong to, which is 0 if they're the island's own.
 }
+  claim @sides.size == side_count
 
 // Frames the coast so that the stretch around the traveler fits in a circle of this radius.
 pub fn Survey.new(traveler: Traveler, zoom: Zoom, radius: F64) -> Survey {
@@ -94,6 +98,8 @@ pub fn Survey.seconds_ahead(self, segment: Segment) -> F64 {
 }
 
 fn Survey.split_within(self, segments: [Segment], seconds: F64) -> List<Segment> {
+  proved require segments.size <= most_segments
+
   parts = segments.flat_map(segment => segment.split(@corners))
   parts.filter(part => @seconds_ahead(part).abs() - part.lasts / 2.0 <= seconds)
 }
