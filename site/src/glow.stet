@@ -9,9 +9,8 @@ import ./survey { Survey }
 // A quick level stays lit for this long, so that it glows steadily and doesn't flash.
 const afterglow_seconds = 0.5
 
-// A level isn't lit if its segments are too small or too many to make out.
+// A level isn't lit if its segments are too small to make out.
 const least_pixels = 2.0
-const most_segments = 700
 
 // A level's line fades toward its ends in this many steps.
 const shade_count = 8
@@ -24,8 +23,9 @@ pub fn paint_levels(pen: CanvasRenderingContext2D, survey: Survey, score: Score)
     octave = score.pace.octave(level)
     seconds = max(1.25 / octave.exp2(), afterglow_seconds)
     segments = survey.nearby(level, seconds)
+    if segments.is_empty() { break }
     pixels = segments.sum(segment => segment.span.length()) / F64(segments.size)
-    if pixels < least_pixels or segments.size > most_segments { break }
+    if pixels < least_pixels { break }
 
     pen.stroke_style = color_of(shares_at(octave))
     paint_ripples(pen, survey, segments, shares_at(octave).melody)

@@ -104,10 +104,15 @@ fn Survey.split_within(self, segments: [Segment], seconds: F64) -> List<Segment>
   parts.filter(part => @seconds_ahead(part).abs() - part.lasts / 2.0 <= seconds)
 }
 
-// The segments of one level that are within some seconds' walk, either way.
+// The segments of one level that are within some seconds' walk, either way. It's empty if there
+// are too many to make out.
 pub fn Survey.nearby(self, level: Level, seconds: F64) -> List<Segment> {
   var segments = copy @sides
-  for _ in @level..level { segments = @split_within(segments, seconds) }
+  for _ in @level..level {
+    segments = @split_within(segments, seconds)
+    if segments.size > most_segments { return [] }
+  }
+
   segments
 }
 
