@@ -105,6 +105,15 @@ test "a straight coast is silent until it's redrawn" {
   expect peak(synth.record(0.1)) > 0.1
 }
 
+test "a coast that's straightened during a rest is silent from the start" {
+  var player = Player(8000.0, koch(), 0.0)
+  _ = player.play(0.2)
+  player.cue.is_walking = false
+  _ = player.play(1.0)
+  player.cue = walking(drawing_of([(100, 0), (200, 0)]), 0.0)
+  expect peak(player.play(0.1)) == 0.0
+}
+
 test "nothing clicks while the levels are handed from role to role" {
   var cue = walking(ramp(), 0.0)
   var synth = Synth(48_000.0, cue), samples = List<F64>()
