@@ -114,6 +114,23 @@ test "a coast that's straightened during a rest is silent from the start" {
   expect peak(player.play(0.1)) == 0.0
 }
 
+test "after a rest, a walk sounds just as it would on a fresh page" (
+  first: AnyDrawing,
+  second: AnyDrawing,
+  from: Zoom,
+  to: Zoom,
+) {
+  var synth = Synth(4000.0, walking(first.drawing(), from))
+  _ = synth.record(0.05)
+  synth.follow(Cue { ..synth.cue, is_walking: false })
+  _ = synth.record(0.8)
+
+  cue = walking(second.drawing(), to)
+  synth.follow(cue)
+  var fresh = Synth(4000.0, cue)
+  expect synth.record(0.05) == fresh.record(0.05)
+}
+
 test "nothing clicks while the levels are handed from role to role" {
   var cue = walking(ramp(), 0.0)
   var synth = Synth(48_000.0, cue), samples = List<F64>()
