@@ -38,14 +38,18 @@ pub type Synth {
   claim every oscillator in @oscillators { oscillator.sample_rate == @sample_rate }
 
 pub fn Synth.new(sample_rate: SampleRate, cue: Cue) -> Synth {
-  Synth { sample_rate, cue, score: cue.score, series: harmonics(cue.score.traveler.drawing) }
+  series = harmonics(cue.score.traveler.drawing)
+  Synth { sample_rate, cue, score: cue.score, series, note: F64(cue.score.note()) }
 }
 
 pub fn Synth.follow(edit self, cue: Cue) {
+  // Nothing eases during a rest, so whatever is left would be heard when the next walk began.
+  if @is_silent() { self = Synth(@sample_rate, cue) }
+
   wanted = cue.score
-  is_redrawn = wanted.traveler.drawing != @score.traveler.drawing
-  if is_redrawn { @series = harmonics(wanted.traveler.drawing) }
-  if is_redrawn or @is_silent() { @score = wanted }
+  if wanted.traveler.drawing != @score.traveler.drawing {
+    (@score, @series) = (wanted, harmonics(wanted.traveler.drawing))
+  }
 
   @score.pace.semitones = wanted.pace.semitones
   @score.first_level = wanted.first_level
