@@ -2,7 +2,8 @@
 import math { tau }
 import ./drawing { Drawing }
 import ./point { Point }
-import ./roles { Pace, Zoom }
+import ./presets { Preset }
+import ./roles { Pace, Semitones, Zoom }
 import ./score { Score }
 import ./synth { Cue, Synth }
 import ./timbre { SampleRate }
@@ -21,6 +22,20 @@ pub data Player { sample_rate: SampleRate, cue: Cue, synth: Synth }
 pub fn Player.new(sample_rate: SampleRate, drawing: Drawing, zoom: Zoom) -> Player {
   cue = walking(drawing, zoom)
   Player { sample_rate, cue, synth: Synth(sample_rate, cue) }
+}
+
+// What someone can do to the pitch, all at once, as it plays.
+pub type Change = key(Semitones) | preset(Preset) | zoom(Zoom)
+
+pub fn Player.change(edit self, change: Change) {
+  match change {
+    :key(semitones) => @cue.score.pace.semitones = semitones
+    :preset(preset) => {
+      @cue.score.traveler.move_to(preset.drawing())
+      @cue.score.pace.in_drawing = preset.drawing().segment_count()
+    }
+    :zoom(zoom) => @cue.score.pace.zoom = zoom
+  }
 }
 
 pub fn Player.play(edit self, seconds: F64) -> List<F64> {

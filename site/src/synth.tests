@@ -1,8 +1,10 @@
 // These tests listen to the samples themselves.
 import ./helpers { AnyDrawing, drawing_of, koch, ramp }
 import ./listening {
-  Player, loudest_click, peak, pitch, power, stray_power, strength, walking, zoom_for_period,
+  Change, Player, loudest_click, peak, pitch, power, stray_power, strength, walking,
+  zoom_for_period,
 }
+import ./presets { Preset }
 
 fn Synth.record(edit self, seconds: F64) -> List<F64> {
   var block = List.filled((seconds * @sample_rate).round().to_int_clamped(0, 999_999), F32(0.0))
@@ -155,6 +157,13 @@ test "nothing clicks as a key goes down or comes up, a note changes, or a level 
   }
 
   expect loudest_click(samples) < 1e-4
+}
+
+test "nothing clicks when a higher key takes over, or another coast is chosen" {
+  var player = Player(48_000.0, Preset.breakers.drawing(), 10.5)
+  before = player.play(0.1)
+  player.change(each(Change.key(12), :preset(:fjords)))
+  expect loudest_click(before + player.play(0.05)) < 1e-4
 }
 
 test "the sound catches up with the map's traveler, or jumps there if they're far ahead" {
