@@ -166,6 +166,21 @@ test "nothing clicks when a higher key takes over, or another coast is chosen" {
   expect loudest_click(before + player.play(0.05)) < 1e-4
 }
 
+test "no change of key, coast or zoom makes any drawing click" (
+  sample: AnyDrawing,
+  eighths: u8,
+  changes: (Change, Change),
+) {
+  var player = Player(48_000.0, sample.drawing(), F64(eighths) / 8.0)
+  var samples = player.play(0.032)
+  for change in [changes.0, changes.1] {
+    player.change(change)
+    samples.append(player.play(0.016))
+  }
+
+  expect loudest_click(samples) < 1e-4
+}
+
 test "the sound catches up with the map's traveler, or jumps there if they're far ahead" {
   var cue = walking(koch(), 12.0)
   var synth = Synth(3000.0, cue)
