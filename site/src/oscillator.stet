@@ -1,18 +1,23 @@
 // Turns one level's wave into samples. This is the only code that makes any.
 import math { tau }
 import ./point { Point }
-import ./timbre { SampleRate, Wave, harmonic_count }
+import ./timbre { Partial, SampleRate, Wave, harmonic_count }
 
 // An amplitude that changed at once would click.
 const easing_seconds = 0.006
+
+// So would a level's rate, if it changed by more than this many octaves. The note always glides.
+const widest_glide = 0.05
 
 pub type Oscillator {
   pub readonly wave: Wave,
   pub readonly sample_rate: SampleRate,
   phase: F64 = 0.0,
   amplitudes: List<Point> = List.filled(harmonic_count, Point {}),
+  dropped: List<Partial> = [],  // These have got too fast, and take a step to fade at their old pitch.
 }
   claim every partial in @wave.partials { partial.hertz < @sample_rate / 2.0 }
+  claim every partial in @dropped { partial.hertz < @sample_rate / 2.0 }
 
 pub fn Oscillator.new(take wave: Wave, sample_rate: SampleRate) -> Oscillator {
   proved require every partial in wave.partials { partial.hertz < sample_rate / 2.0 }
@@ -20,10 +25,19 @@ pub fn Oscillator.new(take wave: Wave, sample_rate: SampleRate) -> Oscillator {
   Oscillator { wave, sample_rate }
 }
 
+pub fn Oscillator.can_glide_to(self, wave: Wave) -> Bool {
+  wave.level == @wave.level and (wave.octave - @wave.octave).abs() <= widest_glide
+}
+
 pub fn Oscillator.retune(edit self, take wave: Wave) {
   proved require every partial in wave.partials { partial.hertz < @sample_rate / 2.0 }
+  proved require @can_glide_to(wave)
 
-  for dropped in wave.partials.size..@amplitudes.size { @amplitudes[dropped] = Point {} }
+  for index in wave.partials.size..@wave.partials.size {
+    amplitude = replace(edit @amplitudes[index], Point {}) * @rotation_of(index)
+    @dropped.push(Partial { hertz: @wave.partials[index].hertz, amplitude })
+  }
+
   @wave = wave
 }
 
@@ -46,13 +60,21 @@ pub fn Oscillator.add_to(edit self, edit samples: [F64]) {
   for index, partial in @wave.partials {
     from = @amplitudes[index]
     to = from + (partial.amplitude - from) * easing
-    start = Point.at_angle(tau * @phase * F64(index + 1))
+    start = @rotation_of(index)
     add_sine(edit samples, partial.hertz, @sample_rate, from * start, to * start)
     @amplitudes[index] = to
   }
 
+  for partial in @dropped {
+    add_sine(edit samples, partial.hertz, @sample_rate, partial.amplitude, Point {})
+  }
+
+  @dropped.clear()
   @phase = (@phase + @wave.hertz * seconds).floor_mod(1.0)
 }
+
+// How far round its cycle a harmonic has got.
+fn Oscillator.rotation_of(self, index: Int) -> Point { Point.at_angle(tau * @phase * F64(index + 1)) }
 
 // A point that turns by a fixed angle at each sample is much quicker than a call of sin.
 fn add_sine(edit samples: [F64], hertz: F64, sample_rate: F64, from: Point, to: Point) {

@@ -113,7 +113,8 @@ fn Synth.advance(edit self, seconds: F64) {
   @gain = ease(@gain, @volume * @score.loudness(), seconds / pulse_seconds)
 }
 
-// A level keeps its oscillator for as long as it sounds, so its wave never breaks.
+// A level keeps its oscillator for as long as its pitch glides, so its wave never breaks. If the
+// pitch leaps, that oscillator fades out as a new one fades in.
 fn Synth.retune(edit self) {
   // A level that has left the tone is on its way to silence.
   claim every oscillator in @oscillators {
@@ -123,7 +124,7 @@ fn Synth.retune(edit self) {
   @oscillators.retain(oscillator => not oscillator.is_silent())
   for edit oscillator in @oscillators { oscillator.fade_out() }
   for wave in waves(@score, @series, @note, @sample_rate) {
-    match @oscillators.find_where(oscillator => oscillator.wave.level == wave.level) {
+    match @oscillators.find_where(oscillator => oscillator.can_glide_to(wave)) {
       some(index) => @oscillators[index].retune(wave)
       none => @oscillators.push(Oscillator(wave, @sample_rate))
     }

@@ -19,8 +19,9 @@ pub type SampleRate = F64 where 3000.0 <= it <= 768_000.0
 // One sine wave. Its amplitude is a complex number, so that gives its phase too.
 pub data Partial { hertz: F64, amplitude: Point }
 
-// One level's part of the tone. Its partials are its harmonics, from the first.
-pub data Wave { level: Level, hertz: F64, partials: List<Partial> }
+// One level's part of the tone. `octave` is the level's rate, and `hertz` is that raised by the note.
+// Its partials are its harmonics, from the first.
+pub data Wave { level: Level, octave: F64, hertz: F64, partials: List<Partial> }
 
 // The Fourier series of the drawing's heights, when those are joined by straight lines.
 pub fn harmonics(drawing: Drawing) -> List<Point> {
@@ -57,9 +58,10 @@ pub fn waves(score: Score, series: [Point], note: F64, sample_rate: SampleRate) 
   // The levels share one volume, but a lone whistle isn't turned up to fill it.
   total = max(levels.sum(level => weight(score, level)), 0.5)
   levels.map(level => {
-    hertz = (score.pace.octave(level) + note / 12.0).exp2()
+    octave = score.pace.octave(level)
+    hertz = (octave + note / 12.0).exp2()
     partials = audible_partials(series, hertz, weight(score, level) / total, sample_rate)
-    Wave { level, hertz, partials }
+    Wave { level, octave, hertz, partials }
   })
 }
 
