@@ -40,6 +40,13 @@ test "so has a zigzag's, which is the quickest swell there is" {
   expect whole > 0.0001 and stray <= whole * decibels(-35.0)
 }
 
+// This is the worst that a search found. A long segment's strike ends abruptly.
+test "the beat of a coast with two long segments has false tones 60 dB under it at most" {
+  spike = drawing_of([(148, 78), (0, 0), (112, 0), (133, 0), (187, 0), (225, 0), (262, 0)])
+  (stray, whole) = powers_of_beat(spike, 2.2, 11_025.0)
+  expect 10.0 * (stray / whole).log10() <= -60.0
+}
+
 test "no drawing's buzz has a false tone, at any key or zoom" (
   sample: AnyDrawing,
   semitones: Semitones,

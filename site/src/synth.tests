@@ -181,6 +181,16 @@ test "no change of key, coast or zoom makes any drawing click" (
   expect loudest_click(samples) < 1e-4
 }
 
+test "nothing clicks when another coast cuts a strike short" {
+  var player =
+    Player(48_000.0, drawing_of([(20, 0), (40, 0), (60, 0), (80, 14), (100, 14)]), 15.125)
+  _ = player.play(0.032)
+  player.change(:key(2))
+  before = player.play(0.016)
+  player.change(:preset(:snowflake))
+  expect loudest_click(before + player.play(0.016)) < 1e-4
+}
+
 test "the sound catches up with the map's traveler, or jumps there if they're far ahead" {
   var cue = walking(koch(), 12.0)
   var synth = Synth(3000.0, cue)
