@@ -21,23 +21,23 @@ fn powers_of_beat(drawing: Drawing, hertz: F64, sample_rate: SampleRate) -> (F64
 }
 
 // A wireless headset can run at 8 or 16 kHz while its microphone is on.
-test "a preset's beat has false tones 45 dB under it at most, whatever the sample rate" {
+test "a preset's beat has false tones 75 dB under it at most, whatever the sample rate" {
   sample_rate: SampleRate = each(8000.0, 16_000.0, 44_100.0, 48_000.0)
   preset = Preset.all[each(0..Preset.all.size)]
   (stray, whole) = powers_of_beat(preset.drawing(), each(2.0, 4.0, 6.0, 16.0, 24.0), sample_rate)
-  expect whole > 0.001 and stray <= whole * decibels(-45.0)
+  expect whole > 0.001 and stray <= whole * decibels(-75.0)
 }
 
-test "any drawing's beat has false tones 35 dB under it at most" (sample: AnyDrawing, slowing: u8) {
+test "any drawing's beat has false tones 55 dB under it at most" (sample: AnyDrawing, slowing: u8) {
   (stray, whole) = powers_of_beat(sample.drawing(), 32.0 - F64(slowing) / 8.5, 11_025.0)
-  expect stray <= whole * decibels(-35.0)
+  expect stray <= whole * decibels(-55.0)
 }
 
-test "so has a zigzag's, which is the quickest swell there is" {
+test "a zigzag, the quickest swell there is, has false tones 70 dB under it at most" {
   zigzag = drawing_of([(37, 40), (75, 0), (112, 40), (150, 0), (187, 40), (225, 0), (262, 40)])
   sample_rate: SampleRate = each(3000.0, 8000.0, 16_000.0, 44_100.0, 96_000.0)
   (stray, whole) = powers_of_beat(zigzag, each(16.0, 19.0, 22.0, 26.0), sample_rate)
-  expect whole > 0.0001 and stray <= whole * decibels(-35.0)
+  expect whole > 0.0001 and stray <= whole * decibels(-70.0)
 }
 
 // This is the worst that a search found. A long segment's strike ends abruptly.
