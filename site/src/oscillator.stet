@@ -14,7 +14,8 @@ pub type Oscillator {
   pub readonly sample_rate: SampleRate,
   phase: F64 = 0.0,
   amplitudes: List<Point> = List.filled(harmonic_count, Point {}),
-  dropped: List<Partial> = [],  // These have got too fast, and take a step to fade at their old pitch.
+  // These have got too fast, and take a step to fade at their old pitch.
+  dropped: List<Partial> = [],
 }
   claim every partial in @wave.partials { partial.hertz < @sample_rate / 2.0 }
   claim every partial in @dropped { partial.hertz < @sample_rate / 2.0 }
@@ -74,7 +75,9 @@ pub fn Oscillator.add_to(edit self, edit samples: [F64]) {
 }
 
 // How far round its cycle a harmonic has got.
-fn Oscillator.rotation_of(self, index: Int) -> Point { Point.at_angle(tau * @phase * F64(index + 1)) }
+fn Oscillator.rotation_of(self, index: Int) -> Point {
+  Point.at_angle(tau * @phase * F64(index + 1))
+}
 
 // A point that turns by a fixed angle at each sample is much quicker than a call of sin.
 fn add_sine(edit samples: [F64], hertz: F64, sample_rate: F64, from: Point, to: Point) {

@@ -6,17 +6,20 @@ import ./roles { Zoom, deepest_zoom }
 import ./score { Score }
 import ./timbre { SampleRate, harmonics, waves }
 
-// The score is read once a step. The rhythm is only sampled that often, so with fewer steps its
-// sharp corners would fold down into false tones.
+// The waves are retuned once a step.
 const fewest_steps_a_second = 680.0
 const longest_step = 64
+
+// The loudness is read once a tick. With fewer ticks, its sharp corners would fold down into false
+// tones.
+const ticks_in_step = 8
 
 // These are how long each thing takes to get most of the way to a new value.
 const glide_seconds = 0.012
 const zoom_seconds = 0.03
 const attack_seconds = 0.008
 const release_seconds = 0.06
-const pulse_seconds = 0.002
+const pulse_seconds = 0.0013
 
 // A traveler who's further than this from the page's jumps there, and a nearer one catches up.
 const longest_lag_seconds = 0.25
@@ -33,6 +36,7 @@ pub type Synth {
   hurry: F64 = 1.0,
   note: F64 = 0.0,
   volume: F64 = 0.0,
+  rough_gain: F64 = 0.0,
   gain: F64 = 0.0,
 }
   claim every oscillator in @oscillators { oscillator.sample_rate == @sample_rate }
@@ -87,21 +91,28 @@ fn Synth.step(edit self, edit output: [F32]) {
   // A step lasts 1.5 ms at most.
   proved require F64(output.size) <= 0.0015 * @sample_rate
 
-  first_gain = @gain
-  @advance(F64(output.size) / @sample_rate)
+  seconds = F64(output.size) / @sample_rate
+  zoom = ease(@score.pace.zoom, @cue.score.pace.zoom, seconds / zoom_seconds)
+  @score.pace.zoom = zoom.clamp(0.0, deepest_zoom)
+  @note = ease(@note, F64(@score.note()), seconds / glide_seconds)
   @retune()
 
   var samples = List.filled(output.size, 0.0)
   for edit oscillator in @oscillators { oscillator.add_to(edit samples) }
-  for index, sample in samples {
-    output[index] =
-      F32(sample * (first_gain + (@gain - first_gain) * F64(index) / F64(samples.size)))
+
+  tick_size = max(samples.size / ticks_in_step, 1)
+  for start in 0..samples.size by tick_size {
+    @apply_loudness(edit samples[start..min(start + tick_size, samples.size)])
   }
+
+  for index, sample in samples { output[index] = F32(sample) }
 }
 
-fn Synth.advance(edit self, seconds: F64) {
-  zoom = ease(@score.pace.zoom, @cue.score.pace.zoom, seconds / zoom_seconds)
-  @score.pace.zoom = zoom.clamp(0.0, deepest_zoom)
+fn Synth.apply_loudness(edit self, edit samples: [F64]) {
+  // The loudness is read every 0.2 ms, or else at every sample.
+  proved require samples.size <= 1 or F64(samples.size) <= 0.0002 * @sample_rate
+
+  seconds = F64(samples.size) / @sample_rate
   if @cue.is_walking {
     @score.traveler.walk(@score.pace, seconds * @hurry)
     @volume = ease(@volume, (F64(@cue.volume) / 100.0).powi(2), seconds / attack_seconds)
@@ -109,8 +120,13 @@ fn Synth.advance(edit self, seconds: F64) {
     @volume = ease(@volume, 0.0, seconds / release_seconds)
   }
 
-  @note = ease(@note, F64(@score.note()), seconds / glide_seconds)
-  @gain = ease(@gain, @volume * @score.loudness(), seconds / pulse_seconds)
+  // Easing turns a jump into a corner, and easing that again rounds it off.
+  first_gain = @gain
+  @rough_gain = ease(@rough_gain, @volume * @score.loudness(), seconds / pulse_seconds)
+  @gain = ease(@gain, @rough_gain, seconds / pulse_seconds)
+  for index in 0..samples.size {
+    samples[index] *= first_gain + (@gain - first_gain) * F64(index) / F64(samples.size)
+  }
 }
 
 // A level keeps its oscillator for as long as its pitch glides, so its wave never breaks. If the

@@ -19,8 +19,8 @@ pub type SampleRate = F64 where 3000.0 <= it <= 768_000.0
 // One sine wave. Its amplitude is a complex number, so that gives its phase too.
 pub data Partial { hertz: F64, amplitude: Point }
 
-// One level's part of the tone. `octave` is the level's rate, and `hertz` is that raised by the note.
-// Its partials are its harmonics, from the first.
+// One level's part of the tone. `octave` is the level's rate, and `hertz` is that raised by the
+// note. Its partials are its harmonics, from the first.
 pub data Wave { level: Level, octave: F64, hertz: F64, partials: List<Partial> }
 
 // The Fourier series of the drawing's heights, when those are joined by straight lines.

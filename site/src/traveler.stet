@@ -11,6 +11,9 @@ const wheel_count = 700
 // A position is worked out to this many levels below the one that's asked about.
 const precision = 12
 
+// A walk is rounded to whole segments of a level with this rate, which take under a nanosecond.
+const finest_octave = 30.0
+
 pub type Traveler { pub readonly drawing: Drawing, pub readonly side: Int, wheels: List<Int> }
   // The traveler is on a real segment of every level.
   claim 0 <= @side < side_count and @wheels.size == wheel_count
@@ -44,7 +47,7 @@ pub fn Traveler.phase(self, level: Level) -> F64 {
 
 // A negative time walks backward.
 pub fn Traveler.walk(edit self, pace: Pace, seconds: F64) {
-  level = pace.level_at(0.0) + precision
+  level = pace.level_at(finest_octave)
   segments = seconds * pace.octave(level).exp2() * F64(pace.in_drawing)
   @step(level, segments.round().to_int() else panic("a walk is a few seconds at most"))
 }
