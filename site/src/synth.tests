@@ -255,6 +255,25 @@ test "after any zoom, just the levels from 16 Hz to 16 kHz are sounding" (
   expect player.synth.oscillators.map(it => Int(it.wave.level)).sorted() == in_tone
 }
 
+// The most oscillators that sound at once in the next fifth of a second. Their count sets the work
+// of the audio thread, and the tone has up to seven levels.
+fn largest_crowd(edit player: Player) -> Int {
+  var largest = 0
+  for _ in 0..12 {
+    _ = player.play(0.016)
+    largest = max(largest, player.synth.oscillators.size)
+  }
+
+  largest
+}
+
+test "a leap back from the deepest zoom doesn't sound every level on the way" {
+  var player = Player(8000.0, Preset.breakers.drawing(), 1000.0)
+  _ = player.play(0.05)
+  player.change(:zoom(0.0))
+  expect largest_crowd(edit player) <= 2 * 7
+}
+
 test "nothing is heard of the levels that a zoom has made too fast" (
   sample: AnyDrawing,
   sixteenths: u8,
