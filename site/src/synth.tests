@@ -274,6 +274,17 @@ test "a leap back from the deepest zoom doesn't sound every level on the way" {
   expect largest_crowd(edit player) <= 2 * 7
 }
 
+test "no change more than doubles the work of the fullest tone" (
+  sample: AnyDrawing,
+  zoom: Zoom,
+  change: Change,
+) {
+  var player = Player(8000.0, sample.drawing(), zoom)
+  _ = player.play(0.05)
+  player.change(change)
+  expect largest_crowd(edit player) <= 2 * 7
+}
+
 test "nothing is heard of the levels that a zoom has made too fast" (
   sample: AnyDrawing,
   sixteenths: u8,
