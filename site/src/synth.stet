@@ -21,6 +21,12 @@ const attack_seconds = 0.008
 const release_seconds = 0.06
 const pulse_seconds = 0.0013
 
+// A faster zoom would be more than an oscillator can glide, and would start new ones at every step.
+const most_octaves_a_second = 30.0
+
+// A zoom that's further than this from the page's jumps there, and skips the levels between.
+const longest_lag_octaves = 6.0
+
 // A traveler who's further than this from the page's jumps there, and a nearer one catches up.
 const longest_lag_seconds = 0.25
 
@@ -53,6 +59,10 @@ pub fn Synth.follow(edit self, cue: Cue) {
   wanted = cue.score
   if wanted.traveler.drawing != @score.traveler.drawing {
     (@score, @series) = (wanted, harmonics(wanted.traveler.drawing))
+  }
+
+  if (wanted.pace.zoom - @score.pace.zoom).abs() > longest_lag_octaves {
+    @score.pace.zoom = wanted.pace.zoom
   }
 
   @score.pace.semitones = wanted.pace.semitones
@@ -91,10 +101,7 @@ fn Synth.step(edit self, edit output: [F32]) {
   // A step lasts 1.5 ms at most.
   proved require F64(output.size) <= 0.0015 * @sample_rate
 
-  seconds = F64(output.size) / @sample_rate
-  zoom = ease(@score.pace.zoom, @cue.score.pace.zoom, seconds / zoom_seconds)
-  @score.pace.zoom = zoom.clamp(0.0, deepest_zoom)
-  @note = ease(@note, F64(@score.note()), seconds / glide_seconds)
+  @glide(F64(output.size) / @sample_rate)
   @retune()
 
   var samples = List.filled(output.size, 0.0)
@@ -106,6 +113,13 @@ fn Synth.step(edit self, edit output: [F32]) {
   }
 
   for index, sample in samples { output[index] = F32(sample) }
+}
+
+fn Synth.glide(edit self, seconds: F64) {
+  (from, reach) = (@score.pace.zoom, most_octaves_a_second * seconds)
+  zoom = ease(from, @cue.score.pace.zoom, seconds / zoom_seconds).clamp(from - reach, from + reach)
+  @score.pace.zoom = zoom.clamp(0.0, deepest_zoom)
+  @note = ease(@note, F64(@score.note()), seconds / glide_seconds)
 }
 
 fn Synth.apply_loudness(edit self, edit samples: [F64]) {
