@@ -80,3 +80,13 @@ test "no drawing clips with its echo, during a zoom or after it" (
   (left, right) = at_speakers(samples, 8000.0)
   expect peak(left + right) < 0.95
 }
+
+// A zoom shifts the levels against each other, so it can line up their peaks.
+test "a notch doesn't clip after the zooms that make it loudest" {
+  notch = drawing_of([(37, -30), (4, -30), (74, 0), (259, 0), (120, 0), (165, 0), (250, 0)])
+  (sample_rate, from, to) =
+    each((3000.0, 5.53, 5.14), (8000.0, 4.802, 5.093), (44_100.0, 4.571, 4.799))
+  var player = Player(sample_rate, notch, from)
+  (left, right) = at_speakers(player.scroll_to(to, 0.3) + player.play(1.5), sample_rate)
+  expect peak(left + right) < 0.95
+}
