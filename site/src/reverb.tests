@@ -59,6 +59,13 @@ test "a clap is followed by each ear's own echo" {
   }
 }
 
+test "the echo has a hundredth of a clap's energy, whatever the sample rate" {
+  sample_rate = each(3000.0, 8000.0, 16_000.0, 44_100.0, 48_000.0, 96_000.0)
+  clap = [1.0] + List.filled((1.3 * sample_rate).to_int_clamped(), 0.0)
+  (left, _) = at_speakers(clap, sample_rate)
+  expect left[1..].sum(it => it * it).is_near(0.01, 0.001)
+}
+
 // These are the loudest that a search found, at zooms where the cove rings with the strongest
 // partials. The browser makes the echo louder at a lower sample rate.
 test "a coast with one deep notch comes near to clipping with its echo, but doesn't" {
