@@ -1,10 +1,10 @@
 // The echo of a clap in an imaginary cove: noise that dies away, and loses its treble as it does.
 import random
 
-// How loud the echo is, once the browser has scaled it to a standard power.
-pub const gain = 0.3
-
 const seconds = 1.6
+
+// How loud the echo is. The browser's own scaling leaves it louder at a lower sample rate.
+pub fn gain_at(sample_rate: F64) -> F64 { 0.3 * (sample_rate / 44_100.0).sqrt() }
 
 // The left and the right ear hear different echoes.
 pub fn impulses(sample_rate: F64) -> (List<F32>, List<F32>) {

@@ -32,7 +32,7 @@ fn at_speakers(samples: [F64], sample_rate: F64) -> (List<F64>, List<F64>) {
   for i, sample in samples {
     dry[i].x = sample
     if i < left.size {
-      ears[i] = Point { x: F64(left[i]), y: F64(right[i]) } * (gain * scale)
+      ears[i] = Point { x: F64(left[i]), y: F64(right[i]) } * (gain_at(sample_rate) * scale)
     }
   }
 
@@ -54,8 +54,8 @@ test "a clap is followed by each ear's own echo" {
   (left_impulse, right_impulse) = impulses(8000.0)
   expect peak(left[..2]) < 1e-12 and left[2].is_near(1.0, 0.02)
   for i in 1..=20 {
-    expect left[2 + i].is_near(0.0227 * F64(left_impulse[i]), 1e-4)
-    expect right[2 + i].is_near(0.0227 * F64(right_impulse[i]), 1e-4)
+    expect left[2 + i].is_near(0.00967 * F64(left_impulse[i]), 1e-4)
+    expect right[2 + i].is_near(0.00967 * F64(right_impulse[i]), 1e-4)
   }
 }
 
@@ -66,14 +66,14 @@ test "the echo has a hundredth of a clap's energy, whatever the sample rate" {
   expect left[1..].sum(it => it * it).is_near(0.01, 0.001)
 }
 
-// These are the loudest that a search found, at zooms where the cove rings with the strongest
-// partials. The browser makes the echo louder at a lower sample rate.
-test "a coast with one deep notch comes near to clipping with its echo, but doesn't" {
+// This is the loudest drawing that a search found, at zooms where the cove rings with its strongest
+// partials.
+test "a coast with one deep notch is loud with its echo, but well short of clipping" {
   notch = drawing_of([(37, -30), (74, -30), (111, 0), (148, 0), (185, 0), (222, 0), (259, 0)])
   (sample_rate, zoom) = each((8000.0, 3.265), (8000.0, 5.09), (16_000.0, 4.68), (44_100.0, 4.8))
   var player = Player(sample_rate, notch, zoom)
   (left, right) = at_speakers(player.play(1.0), sample_rate)
-  expect 0.75 < peak(left + right) < 0.95
+  expect 0.7 < peak(left + right) < 0.8
 }
 
 test "no drawing clips with its echo, during a zoom or after it" (

@@ -57,7 +57,8 @@ fn connect(context: AudioContext, source: AudioNode) {
   buffer.copy_to_channel(Float32Array(left), 0)
   buffer.copy_to_channel(Float32Array(right), 1)
 
-  (cove, echo) = (ConvolverNode(context, buffer: buffer), GainNode(context, gain: reverb.gain))
+  cove = ConvolverNode(context, buffer: buffer)
+  echo = GainNode(context, gain: reverb.gain_at(context.sample_rate))
   source.connect(context.destination)
   source.connect(cove)
   cove.connect(echo)
