@@ -158,6 +158,19 @@ pub fn main_role(octave: F64) -> Role {
   // A level that the page calls too slow or too fast really does play no part.
   claim if octave.is_finite() and result is :too_slow | :too_fast { shares_at(octave) == Shares {} }
 
+  // Any other is named for a role that it plays at least as much as the others.
+  spec shares = shares_at(octave)
+  claim if octave.is_finite() {
+    match result {
+      :melody =>
+        is_rate_of(:melody, octave, 1e-9) and shares.melody >= max(shares.rhythm, shares.tone)
+      :rhythm =>
+        is_rate_of(:rhythm, octave, 1e-9) and shares.rhythm >= max(shares.melody, shares.tone)
+      :tone => is_rate_of(:tone, octave, 1e-9) and shares.tone >= max(shares.melody, shares.rhythm)
+      :too_slow | :too_fast => true
+    }
+  }
+
   if octave < melody_begins { return :too_slow }
   if octave < rhythm_begins + 0.5 { return :melody }
   if octave < tone_begins + 0.5 { return :rhythm }

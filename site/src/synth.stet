@@ -4,7 +4,7 @@ import ./oscillator { Oscillator }
 import ./point { Point }
 import ./roles { Zoom, deepest_zoom }
 import ./score { Score }
-import ./timbre { SampleRate, harmonics, waves }
+import ./timbre { SampleRate, harmonic_count, harmonics, waves }
 
 // The waves are retuned once a step.
 const fewest_steps_a_second = 680.0
@@ -46,6 +46,7 @@ pub type Synth {
   gain: F64 = 0.0,
 }
   claim every oscillator in @oscillators { oscillator.sample_rate == @sample_rate }
+  claim @series.size == harmonic_count
 
 pub fn Synth.new(sample_rate: SampleRate, cue: Cue) -> Synth {
   series = harmonics(cue.score.traveler.drawing)

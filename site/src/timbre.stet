@@ -40,9 +40,23 @@ pub fn harmonics(drawing: Drawing) -> List<Point> {
 
 // The waves that play a note. `series` is the drawing's harmonics.
 pub fn waves(score: Score, series: [Point], note: F64, sample_rate: SampleRate) -> List<Wave> {
-  // Nothing reaches half the sample rate, which is where false tones begin.
+  proved require series.size == 24
+
+  // Nothing is too high to hear, or reaches half the sample rate, which is where false tones begin.
   claim every wave in result {
-    every partial in wave.partials { partial.hertz < sample_rate / 2.0 }
+    every partial in wave.partials {
+      partial.hertz < 16_000.0 and partial.hertz < sample_rate / 2.0
+    }
+  }
+
+  // A wave has nothing but its harmonics, and one is only dropped for being too fast.
+  claim every wave in result {
+    every index, partial in wave.partials { partial.hertz == wave.hertz * F64(index + 1) }
+  }
+
+  claim every wave in result {
+    next = wave.hertz * F64(wave.partials.size + 1)
+    if next < 16_000.0 and next < 0.45 * sample_rate { wave.partials.size == 24 }
   }
 
   // There's a wave for every level that plays the tone, and for no other.
