@@ -93,9 +93,13 @@ async function pressOnVolume(key) {
   await keyUp(key)
 }
 
-async function scrollIn(octaves) {
+async function middleOfMap() {
   const box = await evaluate("document.querySelector('#map').getBoundingClientRect().toJSON()")
-  const place = { x: box.x + box.width / 2, y: box.y + box.height / 2 }
+  return { x: box.x + box.width / 2, y: box.y + box.height / 2 }
+}
+
+async function scrollIn(octaves) {
+  const place = await middleOfMap()
   const wheel = { type: "mouseWheel", deltaX: 0, deltaY: -200 * octaves }
   await tab.send("Input.dispatchMouseEvent", { ...wheel, ...place })
 }
@@ -167,12 +171,36 @@ async function playTheNotch() {
   })
 }
 
+// Each way starts on a fresh page, since it has to wake the sound too.
+async function holdTheMap() {
+  const place = await middleOfMap()
+  const mouse = type => tab.send("Input.dispatchMouseEvent", { type, button: "left", ...place })
+  const touch = (type, ...touchPoints) => tab.send("Input.dispatchTouchEvent", { type, touchPoints })
+
+  await visit(ramp)
+  await zoomToBuzz()
+  await mouse("mousePressed")
+  await hear("holding the map by mouse plays", it => it.peak > 0.1)
+  await mouse("mouseReleased")
+  await hear("it dies away when the button is let go", it => it.peak < 1e-4)
+
+  await visit(notch)
+  await zoomToBuzz()
+  await touch("touchStart", place)
+  await touch("touchEnd")
+  await touch("touchStart", place)
+  await hear("holding the map by a second touch plays", it => it.peak > 0.1)
+  await touch("touchEnd")
+  await hear("it dies away when the finger lifts", it => it.peak < 1e-4)
+}
+
 try {
   await tab.send("Page.enable")
   await tab.send("Emulation.setFocusEmulationEnabled", { enabled: true })
   await tab.send("Page.addScriptToEvaluateOnNewDocument", { source: `(${tapSpeakers})()` })
   await playTheRamp()
   await playTheNotch()
+  await holdTheMap()
 } finally {
   await tab.close()
 }
