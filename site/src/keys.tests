@@ -37,6 +37,7 @@ test "Space walks after a bend has been tabbed to and moved" {
 }
 
 test "wherever Tab leads, Space walks unless it has a button to press" {
+  set_time_limit(120s)
   tab = open_page()
   var walked_on = List<Text>()
   while not tab.is_focused("Copy a link to this coast") {

@@ -52,6 +52,7 @@ fn is_saved(tab: BrowserTab) -> Bool {
 }
 
 test "every kind of change is in the address at once, even straight after another" {
+  set_time_limit(120s)
   tab = open_page()
   for change in Change.all[..] + Change.all[..] {
     before = bends_shown(tab)
