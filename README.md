@@ -10,13 +10,22 @@ It's written in Stet, whose pages are experimental. It has only been tried in Ch
     stet test --scripts  # also plays the built page in Chromium, and listens to it
     stet release         # writes the site to site/dist, which needs https for its sound
 
+## Questions for the owner
+
+- **Is it worth keeping land and sea from swapping?** On a coast that crosses itself, they can trade colors in one frame of a deep zoom. Fjords does it where the ruler is about 4.8×10⁻¹² m, if the traveler hasn't moved. The shore and the sound are right. The map only looks back a dozen levels or so, and the true color depends on every level above, at every frame. The other choices are to pay for that, or to leave such coasts unshaded.
+- **Are faint false tones in a beat acceptable?** The worst that a search found are 61 dB under the sound. Reading the loudness at every sample would all but remove them, for about eight times that part's work.
+- **Should a handover slide between notes?** It keeps to the scale, so the note moves by steps. Two levels can step at once, which on the presets moves it by up to five semitones.
+- **Should there be a limiter?** It would rule out clipping, which is only tested, and could color the loudest beats.
+- **Should the arrows zoom after a dot has been dragged by mouse?** The dot keeps the focus, so they move it.
+- **Should the keys on the screen follow the keyboard's layout?** They stand for the home row, and have QWERTY's letters.
+
 ## Playing it
 
-- **Walk** by holding Space, a letter or the map. The keys from A to K raise the pace up a major scale. "Play it for me" walks and zooms by itself, and Escape stops it.
+- **Walk** by holding Space, a letter or the map. On a button that was tabbed to, Space presses it instead. The keys from A to K raise the pace up a major scale. "Play it for me" walks and zooms by itself, and Escape stops it.
 - **Zoom** by scrolling, dragging or pinching the map, or with the up and down arrows. Up zooms in, which shrinks the traveler's ruler and so slows them down.
 - **Draw** by sketching a line across the paper, or dragging its dots. A tap adds a dot and a double tap removes one, and the arrow keys and Delete work on one that has the focus. Ctrl+Z undoes.
 - **Follow a level** by clicking its number. That silences the larger ones, so you can hear it change roles.
-- **Share** a coast by its link. The drawing is kept in the address, and nowhere else.
+- **Share** a coast by its link. The drawing is kept in the address, and nowhere else. A change goes there as soon as it's finished, or within 0.4 s if it follows some 20 quick ones.
 
 A drawing has two to seven bends, and can't be so wild that its coast would nearly fill the plane. The island starts as a triangle, 1,000 km on a side. The walk never ends, and the zoom ends after 1,000 halvings of the speed, which is over 300 levels down.
 
@@ -38,22 +47,26 @@ A drawing has two to seven bends, and can't be so wild that its coast would near
   - Each level's rate is the one before times the number in the drawing. Level 1 starts at 128 Hz, and the zoom and the keys scale every rate alike. These proofs are about a rate's logarithm.
   - At the rates above a level has just that role, and it has none once it's an octave past either end. Between two roles, its shares add up to the whole. No share ever jumps: a hundredth of an octave moves it by a hundredth at most.
   - The note, the loudness and the waves each read every level that has a share in them, and no other. Following a level leaves out the larger ones.
-  - Each time that the synthesizer retunes, every level that has left the tone is set to fade to nothing.
+  - The role that's chosen as a level's name is one that it plays at least as much as any other.
+  - Each time that the synthesizer retunes, every level that has left the tone is set to fade to nothing, and no wave's rate moves by more than a twentieth of an octave. That leaves out the melody's note.
 - Only tested:
   - Turning a logarithm into a pitch, or into the traveler's speed.
   - How much say each level gets. Through a handover, no level's part of the note skips a step of the scale, and neither the loudness nor a level's tone jumps. Two levels can take their steps at once. Strikes merge into a swell between 16 and 32 a second.
-  - That scrolling slows a playing sound from a buzz to a beat to a tune, that its pitch keeps up with the map, that a faded level does fall silent, and that a zoom through the handovers makes no click.
+  - That scrolling slows a playing sound from a buzz to a beat to a tune, that its pitch keeps up with the map, that a faded level does fall silent, and that no zoom, new key or new coast makes a click.
+  - That one such change starts no pile of oscillators, and that nothing of a walk is heard again after a rest.
+
+The sound zooms by 30 octaves a second at most. It fades across a leap of more than six, as it does from one key to another.
 
 **Detail that's too fast to hear is dropped before it can cause false tones.** The tone is a sum of sine waves.
-- Proved: the synthesizer never starts on a sine at or above half the sample rate. A level's harmonics stop short of 16 kHz, and none of its 24 is left out unless it reaches that, or 45% of the sample rate. The sound is made in steps of 1.5 ms at most, at any sample rate.
-- Only tested: that a harmonic fades as it nears that limit, that a steady buzz of any drawing holds nothing but its harmonics, and that a zoom at the dive's speed leaves the gaps between them empty. A jump in pitch, as from a new key, drops the harmonics that it pushes over the limit at once.
-- The loudness is worked out once a step, so a beat does have faint false tones, which no proof covers. Tests hold them at least 45 dB under the sound for the presets, and 35 dB for generated drawings and a sharp zigzag. The glides between notes are only tested for clicks.
+- Proved: the synthesizer never starts on a sine at or above half the sample rate. A level's harmonics stop short of 16 kHz, and none of its 24 is left out unless it reaches that, or 45% of the sample rate. The waves are made in steps of 1.5 ms at most, and their loudness is applied in stretches of 0.2 ms at most, or of one sample. None of this says how strong a harmonic is.
+- Only tested: that a harmonic fades as it nears that limit, that a steady buzz of any drawing holds nothing but its harmonics, and that a zoom at the dive's speed leaves the gaps between them empty. A harmonic that a glide pushes over the limit fades out at its old pitch.
+- The loudness is worked out once a stretch, so a beat does have faint false tones, which no proof covers. Tests hold them at least 75 dB under the sound for the presets, and 55 dB for generated drawings. The glides between notes are only tested for clicks.
 
-**The sound doesn't clip.** That's only tested, with and without the echo, on generated drawings and on the loudest that a search found. That one reaches 0.91 of full scale at 8 kHz, and 0.78 at 44.1 kHz. Nothing limits the output as it plays, and the echo isn't tested below 8 kHz, where it gets louder.
+**The sound doesn't clip.** That's only tested, with and without the echo, on generated drawings and on the loudest that a search found. That one reaches about 0.8 of full scale. The echo is tested to be as loud at every sample rate from 3 to 96 kHz. Nothing limits the output as it plays.
 
-It's also proved that every copy is smaller than the whole, and that the traveler is always on a real segment of every level. The ranges of the zoom, the keys, the volume and the sample rate are in their types, and are checked at run time wherever the compiler can't prove them.
+It's also proved that every copy is smaller than the whole, by a formula for length that's only tested, that the traveler is always on a real segment of every level, and that lighting a level never splits more than 700 segments at once. Which drawings are accepted is only tested. The ranges of the zoom, the keys, the volume and the sample rate are in their types, and are checked at run time wherever the compiler can't prove them.
 
-The controls, the figures, the graphs and the map are only tested, in a browser, and so is the page's giving the right drawing, zoom and key to the rules. Those tests have no audio thread, so test/speakers.mjs plays the built page and listens to what it sends to the speakers: a held key, a higher one, the volume, scrolling, the echo, the silence after letting go, and the loudest drawing. It doesn't try walking by mouse or touch.
+The controls, the figures, the graphs and the map are only tested, in a browser, and so is the page's giving the right drawing, zoom and key to the rules. Those tests have no audio thread, so test/speakers.mjs plays the built page and listens to what it sends to the speakers: a held key, a higher one, the volume, scrolling, the echo, the silence after letting go, the loudest drawing, and holding the map by mouse and by touch.
 
 ## The code
 
