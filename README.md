@@ -48,7 +48,7 @@ A drawing has two to seven bends, and can't be so wild that its coast would near
   - At the rates above a level has just that role, and it has none once it's an octave past either end. Between two roles, its shares add up to the whole. No share ever jumps: a hundredth of an octave moves it by a hundredth at most.
   - The note, the loudness and the waves each read every level that has a share in them, and no other. Following a level leaves out the larger ones.
   - The role that's chosen as a level's name is one that it plays at least as much as any other.
-  - Each time that the synthesizer retunes, every level that has left the tone is set to fade to nothing, and no wave's rate moves by more than a twentieth of an octave. That leaves out the melody's note.
+  - Each time that the synthesizer retunes, every level that has left the tone is set to fade to nothing, and a wave that's already sounding follows its level's rate by a twentieth of an octave at most. That leaves out the melody's note.
 - Only tested:
   - Turning a logarithm into a pitch, or into the traveler's speed.
   - How much say each level gets. Through a handover, no level's part of the note skips a step of the scale, and neither the loudness nor a level's tone jumps. Two levels can take their steps at once. Strikes merge into a swell between 16 and 32 a second.

@@ -59,6 +59,8 @@ pub fn waves(score: Score, series: [Point], note: F64, sample_rate: SampleRate) 
     if next < 16_000.0 and next < 0.45 * sample_rate { wave.partials.size == 24 }
   }
 
+  claim every wave in result { wave.octave == score.pace.octave(wave.level) }
+
   // There's a wave for every level that plays the tone, and for no other.
   claim every wave in result { score.may_play(:tone, wave.level) }
   claim every level in 1..=1000 {
