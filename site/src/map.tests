@@ -49,3 +49,39 @@ test "level 1 is lit in the color of its role" {
     expect (color_near_middle(tab, middle).g - green).abs() < 10
   }
 }
+
+// Whether each of twelve spots, spread over the map, is land. The sea's contours are all fainter.
+fn spots_of_land(tab: BrowserTab) -> List<Bool> {
+  List.filled_by(12, i => {
+    (x, y) = (120.0 + 230.0 * F64(i % 4), 40.0 + 240.0 * F64(i / 4))
+    tab.color_at(css("#map"), x, y).a >= land.a
+  })
+}
+
+test "land and sea don't trade colors in any frame, deep in Fjords, on the way in or out" {
+  set_time_limit(120s)
+  tab = open_page()
+  tab.click("Fjords")
+  island = spots_of_land(tab)
+  tab.scroll_by(css("#map"), 0.0, -11_000.0)
+  settle()
+
+  // These take the ruler from 3×10⁻¹¹ m to about 10⁻¹³ m.
+  var before = spots_of_land(tab)
+  for arrow in ["up", "down"] {
+    for _ in 0..22 {
+      tab.press(arrow)
+      wait(100ms)
+      after = spots_of_land(tab)
+      expect after.has(true) and after.has(false)
+
+      // The shore slides over a few of the spots in a frame, and a trade changes nearly all.
+      expect List.filled_by(12, i => after[i] != before[i]).count(it => it) <= 4
+      before = after
+    }
+  }
+
+  tab.click("Tune")
+  settle()
+  expect spots_of_land(tab) == island
+}
