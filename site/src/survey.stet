@@ -17,7 +17,8 @@ const most_segments = 700
 pub type Survey {
   pub readonly corners: List<Point>,
   pub readonly sides: List<Segment>,
-  level: Int,  // The level that `sides` belong to, which is 0 if they're the island's own.
+  // The level that `sides` belong to, which is 0 if they're the island's own.
+  pub readonly level: Int,
 }
   claim @sides.size == side_count
 
