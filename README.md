@@ -12,7 +12,6 @@ It's written in Stet, whose pages are experimental. It has only been tried in Ch
 
 ## Questions for the owner
 
-- **Is it worth keeping land and sea from swapping?** On a coast that crosses itself, they can trade colors in one frame of a deep zoom. Fjords does it where the ruler is about 4.8×10⁻¹² m, if the traveler hasn't moved. The shore and the sound are right. The map only looks back a dozen levels or so, and the true color depends on every level above, at every frame. The other choices are to pay for that, or to leave such coasts unshaded.
 - **Are faint false tones in a beat acceptable?** The worst that a search found are 61 dB under the sound. Reading the loudness at every sample would all but remove them, for about eight times that part's work.
 - **Should a handover slide between notes?** It keeps to the scale, so the note moves by steps. Two levels can step at once, which on the presets moves it by up to five semitones.
 - **Should there be a limiter?** It would rule out clipping, which is only tested, and could color the loudest beats.
@@ -64,6 +63,10 @@ The sound zooms by 30 octaves a second at most. It fades across a leap of more t
 
 **The sound doesn't clip.** That's only tested, with and without the echo, on generated drawings and on the loudest that a search found. That one reaches about 0.8 of full scale. The echo is tested to be as loud at every sample rate from 3 to 96 kHz. Nothing limits the output as it plays.
 
+**Land and sea keep their colors through a zoom or a walk.** A new drawing is shaded as if the map had zoomed in from the whole island. After that, each frame is shaded whichever way agrees with most of the frame before. That's only tested, on the presets and on generated drawings. The rule has limits on a coast that crosses itself:
+- Which side is land is a guess, and a later visit may guess differently. After a deep zoom, a very tangled coast can even come back as a lake, until its drawing is changed.
+- Where the shore that's drawn changes, the color beside it does too. A tangled coast gains bends and strands as the map zooms. One that's folded almost flat on itself can be too crowded to trace, and then its shore jumps across the whole map and takes the color with it.
+
 It's also proved that every copy is smaller than the whole, by a formula for length that's only tested, that the traveler is always on a real segment of every level, and that lighting a level never splits more than 700 segments at once. Which drawings are accepted is only tested. The ranges of the zoom, the keys, the volume and the sample rate are in their types, and are checked at run time wherever the compiler can't prove them.
 
 The controls, the figures, the graphs and the map are only tested, in a browser, and so is the page's giving the right drawing, zoom and key to the rules. Those tests have no audio thread, so test/speakers.mjs plays the built page and listens to what it sends to the speakers: a held key, a higher one, the volume, scrolling, the echo, the silence after letting go, the loudest drawing, and holding the map by mouse and by touch.
@@ -76,7 +79,7 @@ It's all in site/src.
 |-|-|
 | The shape | drawing, editing, sketch, presets, link, coast, measures, point |
 | The music | stairs, roles, traveler, score, timbre, oscillator, synth, reverb |
-| What to show | survey, outline, traces, wording |
+| What to show | survey, outline, shading, traces, wording |
 | State | journey, desk, speaker, sharing |
 | Views | app, map, painting, glow, guide, keys, ruler, ladder, scope, panel, paper, thumbnail |
 

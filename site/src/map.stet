@@ -4,6 +4,7 @@ import extra/gestures
 import ./journey
 import ./painting { paint_map }
 import ./point { Point }
+import ./shading { Shading }
 
 // These two are in pixels.
 const drag_per_octave = 50.0
@@ -31,6 +32,7 @@ fn zoom_by_gesture(motion: gestures.Motion) {
 pub view CoastMap() {
   var size: Point? = none
   var pointers = gestures.Pointers.new()
+  var colors = Shading(journey.drawing)
 
   fn watch_size(canvas: HTMLCanvasElement) {
     ResizeObserver(_ => @size = Point { x: F64(canvas.client_width), y: F64(canvas.client_height) })
@@ -54,7 +56,7 @@ pub view CoastMap() {
     restart on @size, journey.score
 
     measured = @size else return
-    paint_map(document.element("canvas#map"), measured, journey.score)
+    paint_map(document.element("canvas#map"), measured, journey.score, edit @colors)
   }
 
   <canvas

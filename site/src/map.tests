@@ -58,6 +58,17 @@ fn spots_of_land(tab: BrowserTab) -> List<Bool> {
   })
 }
 
+// A narrow fjord can run between those spots, so this looks closer.
+fn shows_sea(tab: BrowserTab) -> Bool {
+  for y in 20..560 by 60 {
+    for x in 20..930 by 60 {
+      if tab.color_at(css("#map"), F64(x), F64(y)).a < land.a { return true }
+    }
+  }
+
+  false
+}
+
 test "land and sea don't trade colors in any frame, deep in Fjords, on the way in or out" {
   set_time_limit(120s)
   tab = open_page()
@@ -73,7 +84,7 @@ test "land and sea don't trade colors in any frame, deep in Fjords, on the way i
       tab.press(arrow)
       wait(100ms)
       after = spots_of_land(tab)
-      expect after.has(true) and after.has(false)
+      expect after.has(true) and (after.has(false) or shows_sea(tab))
 
       // The shore slides over a few of the spots in a frame, and a trade changes nearly all.
       expect List.filled_by(12, i => after[i] != before[i]).count(it => it) <= 4

@@ -44,7 +44,7 @@ pub fn trace_land(survey: Survey, size: Point, grain: F64) -> List<Point> {
 
 // How far a segment's coast can get from its middle, in lengths of that segment. A circle of this
 // radius contains the same circle of each copy, and so of every copy of a copy.
-fn bulge(corners: [Point]) -> F64 {
+pub fn bulge(corners: [Point]) -> F64 {
   var radius = 0.5
   for index in 1..corners.size {
     (from, to) = (corners[index - 1], corners[index])

@@ -2,6 +2,7 @@ import ./drawing { Bend, Drawing }
 import ./helpers { AnyDrawing, drawing_of, koch }
 import ./presets { Preset }
 import ./roles { Pace, Zoom, deepest_zoom }
+import ./shading { Shading }
 import ./traveler { Traveler }
 
 const map_size = Point { x: 400.0, y: 300.0 }
@@ -30,17 +31,22 @@ test "a coast that lies on top of itself keeps its detail around the traveler" {
 }
 
 // What the map shows in one frame.
-data Frame { traveler: Traveler, zoom: Zoom, survey: Survey, shore: List<Point> }
+data Frame { traveler: Traveler, zoom: Zoom, survey: Survey, shore: List<Point>, shading: Shading }
 
 fn Frame.new(traveler: Traveler, zoom: Zoom) -> Frame {
+  Frame.after(Shading(traveler.drawing), traveler, zoom)
+}
+
+fn Frame.after(take shading: Shading, traveler: Traveler, zoom: Zoom) -> Frame {
   survey = Survey(traveler, zoom, 150.0)
-  Frame { traveler, zoom, survey, shore: trace_land(survey, map_size, 12.0) }
+  shading.follow(traveler, survey, map_size)
+  Frame { traveler, zoom, survey, shore: trace_land(survey, map_size, 12.0), shading }
 }
 
 fn Frame.next(self, octaves: F64, seconds: F64) -> Frame {
   var traveler = copy @traveler
   traveler.walk(Pace { in_drawing: traveler.drawing.segment_count(), zoom: @zoom }, seconds)
-  Frame(traveler, (@zoom + octaves).clamp(0.0, deepest_zoom))
+  Frame.after(@shading, traveler, (@zoom + octaves).clamp(0.0, deepest_zoom))
 }
 
 fn Frame.is_land(self, place: Point) -> Bool {
@@ -52,7 +58,7 @@ fn Frame.is_land(self, place: Point) -> Bool {
     if height > place.y { is_inside = not is_inside }
   }
 
-  is_inside
+  is_inside != @shading.is_inside_out
 }
 
 // Where this frame has the segment that some traveler is on, at one level.

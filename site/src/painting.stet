@@ -6,21 +6,25 @@ import ./measures { dimension }
 import ./outline { trace_land }
 import ./point { Point }
 import ./score { Score }
+import ./shading { Shading }
 import ./survey { Survey }
 
 // The widths of the contours on each side of the shore, in pixels. They overlap, so the nearest is
 // the palest.
 const contours = [120.0, 72.0, 38.0, 16.0]
 
-pub fn paint_map(canvas: HTMLCanvasElement, size: Point, score: Score) {
+pub fn paint_map(canvas: HTMLCanvasElement, size: Point, score: Score, edit shading: Shading) {
   pen = fresh_pen(canvas, size) else return
   survey = Survey(score.traveler, score.pace.zoom, min(size.x, size.y) / 2.0)
+  shading.follow(score.traveler, survey, size)
 
   // A rougher coast has more segments of any one size, so it's drawn with less detail.
   roughness = dimension(score.traveler.drawing)
   grain = max(size.length() / 2000.0.pow(1.0 / roughness), 3.5)
   paint_contours(pen, survey, size, grain)
-  paint_land(pen, polygon(trace_land(survey, size + 4.0, grain)), roughness)
+  shore = polygon(trace_land(survey, size + 4.0, grain))
+  paint_land(pen, shore, size, shading)
+  paint_shore(pen, shore, roughness)
   paint_levels(pen, survey, score)
   paint_traveler(pen, survey.traveler_place(), score)
 }
@@ -50,17 +54,22 @@ fn polygon(points: [Point]) -> Path2D {
   path
 }
 
-fn paint_land(pen: CanvasRenderingContext2D, land: Path2D, roughness: F64) {
+fn paint_land(pen: CanvasRenderingContext2D, shore: Path2D, size: Point, shading: Shading) {
+  land = Path2D(shore)
+  if shading.is_inside_out { land.rect(-size.x, -size.y, 2.0 * size.x, 2.0 * size.y) }
+
   // The contours show through the land.
   pen.fill_style = "rgb(70 90 20 / 0.6)"
 
   // Where the coast crosses itself, this rule still leaves land on one side and sea on the other.
   pen.fill(land, :evenodd)
+}
 
+fn paint_shore(pen: CanvasRenderingContext2D, shore: Path2D, roughness: F64) {
   // A shore that covers most of the map is drawn faintly, or it would hide everything else.
   pen.stroke_style = "rgb(232 232 196 / {(2.1 - roughness).to_fixed(2)})"
   pen.line_width = 1
-  pen.stroke(land)
+  pen.stroke(shore)
 }
 
 // Wide lines are the slowest thing to paint, so they follow a simpler outline.
