@@ -1,0 +1,47 @@
+// The arrows zoom, unless the keyboard has reached a dot or the volume.
+import test_tabs { BrowserTab, css }
+import ./page_helpers { bends_shown, draw_along, open_page, settle }
+
+with test_tabs
+
+// These are the rates of the first six levels.
+const first_rates: List<Text> = ["11.3 s", "2.26 s", "2.21 Hz", "11.0 Hz", "55.2 Hz", "276 Hz"]
+const quartered_rates: List<Text> = ["45.3 s", "9.05 s", "1.81 s", "2.76 Hz", "13.8 Hz", "69.1 Hz"]
+
+fn settled_rates(tab: BrowserTab) -> List<Text> {
+  settle()
+  tab.texts(css(".rung small:first-of-type"))[..6].list()
+}
+
+fn tab_to(tab: BrowserTab, target: Str) {
+  tab.press("tab")
+  while not tab.is_focused(target) { tab.press("tab") }
+}
+
+test "after a dot is dragged by mouse, Up zooms and leaves the drawing alone" {
+  tab = open_page()
+  draw_along(tab, [(62, 34), (62, 44)])
+  if each(false, true) { tab.key_down("space") }
+  for _ in 0..4 { tab.press("up") }
+  expect bends_shown(tab)[0] == (62, 44)
+  expect settled_rates(tab) == quartered_rates
+  expect tab.address() == "/?coast=62_44_132_68_178_14_226_-30"
+}
+
+test "a dot that's reached by Tab keeps its arrows" {
+  tab = open_page()
+  tab_to(tab, "Bend 1")
+  tab.press("up")
+  expect bends_shown(tab)[0] == (62, 39) and settled_rates(tab) == first_rates
+}
+
+test "after the volume is clicked, Up zooms, until the volume is reached by Tab" {
+  tab = open_page()
+  tab.click("Volume")
+  for _ in 0..4 { tab.press("up") }
+  expect tab.value("Volume") == "50" and settled_rates(tab) == quartered_rates
+  tab.press("shift+tab")
+  tab_to(tab, "Volume")
+  tab.press("up")
+  expect tab.value("Volume") == "51" and settled_rates(tab) == quartered_rates
+}
