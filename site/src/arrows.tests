@@ -45,3 +45,54 @@ test "after the volume is clicked, Up zooms, until the volume is reached by Tab"
   tab.press("up")
   expect tab.value("Volume") == "51" and settled_rates(tab) == quartered_rates
 }
+
+type Pointing =
+  | click_dot
+  | drag_dot
+  | touch_dot
+  | remove_dot
+  | sketch_by_touch
+  | click_volume
+  | touch_volume
+  | click_volume_icon
+
+test "after any use of a dot or the volume by mouse or touch, the arrows only zoom" {
+  set_time_limit(120s)
+  tab = open_page()
+  tab.set_frame_rate(2)
+  tab_to(tab, each("Volume", "Bend 1"))
+  match Pointing.all[each(0..Pointing.all.size)] {
+    :click_dot => tab.click("Bend 1")
+    :drag_dot => draw_along(tab, [(62, 34), (70, 50)])
+    :touch_dot => tab.tap("Bend 1")
+    :remove_dot => tab.double_click("Bend 1")
+    :sketch_by_touch => {
+      tab.finger_down(css("#paper"), 0.0, 0.0)
+      for (x, y) in [(100.0, -50.0), (200.0, 50.0), (300.0, 0.0)] {
+        tab.finger_move(css("#paper"), x, y)
+      }
+
+      tab.finger_up()
+    }
+    :click_volume => tab.click("Volume")
+    :touch_volume => tab.tap("Volume")
+    :click_volume_icon => tab.click(css(".controls label svg"))
+  }
+
+  before = (bends_shown(tab), tab.value("Volume"))
+  for arrow in ["up", "left", "up", "right", "down", "shift+up", "ctrl+up", "ctrl+left"] {
+    tab.press(arrow)
+    expect (bends_shown(tab), tab.value("Volume")) == before
+  }
+
+  expect settled_rates(tab)[0] == "22.6 s"
+}
+
+test "Delete still removes a dot that was clicked, and End still turns up a clicked volume" {
+  tab = open_page()
+  tab.click("Bend 1")
+  tab.press("delete")
+  tab.click("Volume")
+  tab.press("end")
+  expect bends_shown(tab)[0] == (132, 68) and tab.value("Volume") == "100"
+}
