@@ -15,14 +15,13 @@ It's written in Stet, whose pages are experimental. It has only been tried in Ch
 - **Are faint false tones in a beat acceptable?** The worst that a search found are 61 dB under the sound. Reading the loudness at every sample would all but remove them, for about eight times that part's work.
 - **Should a handover slide between notes?** It keeps to the scale, so the note moves by steps. Two levels can step at once, which on the presets moves it by up to five semitones.
 - **Should there be a limiter?** It would rule out clipping, which is only tested, and could color the loudest beats.
-- **Should the arrows zoom after a dot has been dragged by mouse?** The dot keeps the focus, so they move it.
 - **Should the keys on the screen follow the keyboard's layout?** They stand for the home row, and have QWERTY's letters.
 
 ## Playing it
 
 - **Walk** by holding Space, a letter or the map. On a button that was tabbed to, Space presses it instead. The keys from A to K raise the pace up a major scale. "Play it for me" walks and zooms by itself, and Escape stops it.
-- **Zoom** by scrolling, dragging or pinching the map, or with the up and down arrows. Up zooms in, which shrinks the traveler's ruler and so slows them down.
-- **Draw** by sketching a line across the paper, or dragging its dots. A tap adds a dot and a double tap removes one, and the arrow keys and Delete work on one that has the focus. Ctrl+Z undoes.
+- **Zoom** by scrolling, dragging or pinching the map, or with the up and down arrows. Up zooms in, which shrinks the traveler's ruler and so slows them down. A dot or the volume that was reached by Tab keeps the arrows for itself. After either is used by mouse or touch, Up and Down zoom, and no arrow changes it.
+- **Draw** by sketching a line across the paper, or dragging its dots. A tap adds a dot and a double tap removes one, as Delete does to one that has the focus. The arrows move a dot that was reached by Tab. Ctrl+Z undoes.
 - **Follow a level** by clicking its number. That silences the larger ones, so you can hear it change roles.
 - **Share** a coast by its link. The drawing is kept in the address, and nowhere else. A change goes there as soon as it's finished, or within 0.4 s if it follows some 20 quick ones.
 

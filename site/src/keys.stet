@@ -23,12 +23,19 @@ var is_tabbing = false
 
 pub fn notice_pointer() { @is_tabbing = false }
 
+// A dot or the volume keeps the focus after the pointer has used it, but gives up its arrows until
+// Tab is next pressed.
+pub var focus_has_arrows = true
+
+pub fn take_back_arrows() { @focus_has_arrows = false }
+
 pub fn press(event: KeyEvent) {
   if event.key == "Tab" { @is_tabbing = true }
 
   // A Mac doesn't report the keys that are let go while Command is down.
   if event.meta { journey.release_keyboard() }
   if event.ctrl or event.meta or event.alt { return }
+  if event.key == "Tab" { @focus_has_arrows = true }
 
   match event.key {
     "ArrowUp" | "+" | "=" => journey.zoom_by(octaves_per_press)

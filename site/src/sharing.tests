@@ -38,7 +38,10 @@ fn make(tab: BrowserTab, change: Change) {
     :sketch => draw_along(tab, [(0, -90), (100, -30), (200, -100), (300, -90)])
     :drag => draw_along(tab, [bends_shown(tab)[0], (90, 0), (80, -30)])
     :tap => draw_along(tab, [(270, 30)])
-    :nudge => tab.press_in("Bend 1", "up")
+    :nudge => {
+      tab.press_in("Bend 2", "shift+tab")
+      tab.press("up")
+    }
     :remove => tab.press_in("Bend 2", "delete")
     :add => tab.click("Add a bend")
     :preset => tab.click("Snowflake")

@@ -3,6 +3,7 @@ import browser
 import icons { Icon }
 import sound
 import ./journey
+import ./keys
 import ./reverb
 import ./synth { Cue, Synth, Volume }
 import ./timbre { SampleRate }
@@ -66,7 +67,14 @@ fn connect(context: AudioContext, source: AudioNode) {
 }
 
 pub view VolumeSlider() {
-  <label>
+  fn press_key(event: KeyEvent) {
+    if not event.key.starts_with("Arrow") { return }
+
+    // An arrow changes either the volume or the zoom, and never both.
+    if keys.focus_has_arrows { event.stop_propagation() } else { event.prevent_default() }
+  }
+
+  <label on.pointerdown={keys.take_back_arrows()}>
     <Icon name={if @volume == 0 { icons.volume_x } else { icons.volume_2 }}/>
     <input
       type="range"
@@ -74,8 +82,7 @@ pub view VolumeSlider() {
       min="0"
       max="100"
       value={edit @volume}
-      // Here the arrows change the volume, and not the zoom.
-      on.keydown={if event.key.starts_with("Arrow") { event.stop_propagation() }}
+      on.keydown={press_key(event)}
     />
   </label>
 }
