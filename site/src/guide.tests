@@ -1,4 +1,4 @@
-import test_tabs { BrowserTab, css, open_blank_tab, wait }
+import test_tabs { BrowserTab, css, open_blank_tab, role, wait }
 import ./page_helpers { lit_keys, open_page }
 
 with test_tabs
@@ -25,6 +25,17 @@ test "a key can be played along with it, and Escape stops it" {
   tab.press("g")
   expect tab.is_visible("Stop") and lit_keys(tab) == ["A"]
   tab.press("escape")
+  expect tab.is_visible("Play it for me") and lit_keys(tab).is_empty()
+}
+
+test "one Escape closes a tip and stops it too" {
+  tab = open_page()
+  tab.click("Play it for me")
+  tab.hover("Add a bend")
+  wait(500ms)
+  expect tab.texts(role(:tooltip)) == ["Add a bend"]
+  tab.press("escape")
+  expect tab.texts(role(:tooltip)).is_empty()
   expect tab.is_visible("Play it for me") and lit_keys(tab).is_empty()
 }
 
