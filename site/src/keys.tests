@@ -1,4 +1,4 @@
-import test_tabs { css }
+import test_tabs { css, role, wait }
 import ./page_helpers { lit_keys, open_page }
 
 with test_tabs
@@ -78,6 +78,25 @@ test "Command lets go of the keyboard's keys, and of nothing else" {
   expect lit_keys(tab) == ["G"]
   tab.key_down("meta")
   expect lit_keys(tab) == ["A"]
+}
+
+type Tip = no_tip | hovered | tabbed_to
+
+test "one Escape stops the walk, whatever has the focus or shows a tip" {
+  tab = open_page()
+  tab.click("Play it for me")
+  tab.key_down("g")
+  tip = each(Tip.no_tip, :hovered, :tabbed_to)
+  match tip {
+    :no_tip => tab.focus(each("Volume", "Bend 1"))
+    :hovered => tab.hover(css(".rung b", text: "Level 1"))
+    :tabbed_to => tab.press_in("Bend 1", "shift+tab")
+  }
+
+  wait(400ms)
+  expect tab.is_visible(role(:tooltip)) == (tip != :no_tip) and lit_keys(tab) == ["G"]
+  tab.press("escape")
+  expect not tab.is_visible(role(:tooltip)) and lit_keys(tab).is_empty()
 }
 
 test "a key on the screen is let go even if the pointer has slid off it" {
