@@ -19,7 +19,7 @@ It's written in Stet, whose pages are experimental. It has only been tried in Ch
 
 ## Playing it
 
-- **Walk** by holding Space, a letter or the map. On a button that was tabbed to, Space presses it instead. The keys from A to K raise the pace up a major scale. "Play it for me" walks and zooms by itself, and Escape stops it.
+- **Walk** by holding Space, a letter or the map. On a button that was tabbed to, Space presses it instead. The keys from A to K raise the pace up a major scale. "Play it for me" walks and zooms by itself, and one press of Escape stops any walk, even if it also closes a tip.
 - **Zoom** by scrolling, dragging or pinching the map, or with the up and down arrows. Up zooms in, which shrinks the traveler's ruler and so slows them down. A dot or the volume that was reached by Tab keeps the arrows for itself. After either is used by mouse or touch, Up and Down zoom, and no arrow changes it.
 - **Draw** by sketching a line across the paper, or dragging its dots. A tap adds a dot and a double tap removes one, as Delete does to one that has the focus. The arrows move a dot that was reached by Tab. Ctrl+Z undoes.
 - **Follow a level** by clicking its number. That silences the larger ones, so you can hear it change roles.
@@ -86,4 +86,4 @@ The first three parts have no vars or views. Of Stet's own parts, the page uses 
 
 - extra/zoomable enlarges a finished picture, and this coast is rebuilt at each zoom.
 - extra/data_table has fixed rows, and the levels slide along an axis.
-- widgets/shortcuts only hears presses, so the keys for walking and zooming have their own handlers.
+- widgets/shortcuts only hears presses, so the keys for walking and zooming have their own handlers. So does Escape, which it can't hear while a tip shows.

@@ -1,3 +1,4 @@
+import browser
 import site
 import widgets/shortcuts
 import widgets/toasts
@@ -14,12 +15,11 @@ import ./speaker { VolumeSlider }
 
 const config = site.Config { base: "./" }
 
-type Shortcut = undo | redo | cancel
+type Shortcut = undo | redo
 
 const commands = [
   shortcuts.Command { id: Shortcut.undo, label: "Undo", keys: "mod+z" },
   shortcuts.Command { id: Shortcut.redo, label: "Redo", keys: "mod+shift+z" },
-  shortcuts.Command { id: Shortcut.cancel, label: "Cancel", keys: "escape" },
 ]
 
 var listener = shortcuts.Listener()
@@ -28,19 +28,28 @@ fn press_key(event: KeyEvent) {
   match @listener.press(event, commands) {
     some(:undo) => desk.undo_change()
     some(:redo) => desk.redo_change()
-    some(:cancel) => {
-      desk.cancel()
-      journey.release_all()
-    }
     none => keys.press(event)
   }
 
   if journey.is_walking and not event.repeat { speaker.wake() }
 }
 
+// A tip that's showing keeps Escape from the page's handlers, so this hears it on its way there.
+fn listen_for_escape() {
+  window.on_keydown(
+    event => if event.key == "Escape" {
+      event.prevent_default()
+      desk.cancel()
+      journey.release_all()
+    },
+    capture: true,
+  )
+}
+
 view Page() {
   <main
     class="dark"
+    on.mount={listen_for_escape()}
     on.keydown={press_key(event)}
     on.keyup={keys.lift(event)}
     on.pointerdown={
