@@ -1,4 +1,4 @@
-import test_tabs { css }
+import test_tabs { BoundingBox, BrowserTab, css, wait }
 import ./page_helpers { open_page, settle }
 
 with test_tabs
@@ -53,4 +53,48 @@ test "following a level silences the larger ones, until it's clicked again or is
   for _ in 0..2 { tab.click("Zoom out") }
   settle()
   expect tab.count(css(".silenced")) == 0
+}
+
+// The rate and the count that show under a level's number.
+fn figures_of(tab: BrowserTab, level: Int) -> List<Text> {
+  index = tab.texts(css(".rung b")).find("Level {level}") else panic("level {level} isn't drawn")
+  tab.texts(css(".rung:nth-of-type({index + 1}) small"))
+}
+
+// Whether every figure that shows is short of the rail's faded ends, and has a space on each side.
+fn are_figures_clear(tab: BrowserTab) -> Bool {
+  rail = tab.bounding_box(css(".rail"))
+  boxes = tab.bounding_boxes(css(".rung small"))
+  boxes.all(box => {
+    spaced = BoundingBox { ..box, x: box.x - 3.0, width: box.width + 6.0 }
+    rail.x + 0.01 * rail.width <= box.x
+      and box.x + box.width <= rail.x + 0.99 * rail.width
+      and box.y + box.height <= rail.y + rail.height
+      and boxes.count(other => spaced.overlaps(other)) == 1
+  })
+}
+
+test "crowded figures aren't cut off or run together, and a wide window has all that are heard" {
+  set_time_limit(120s)
+  tab = open_page()
+  tab.resize(1024, 640)
+  tab.click("Breakers")
+  for _ in 0..40 { tab.press("up") }
+  settle()
+  expect figures_of(tab, 13) == ["22.3 s", "4,782,969 segments"] and are_figures_clear(tab)
+  tab.resize(1280, 800)
+  wait(200ms)
+  for level in 13..=24 { expect figures_of(tab, level).size == 2 }
+  expect are_figures_clear(tab)
+}
+
+test "a phone shows the figures of the largest level, or of the one that's followed" {
+  tab = open_page()
+  tab.resize(390, 844)
+  wait(200ms)
+  expect figures_of(tab, 1) == ["11.3 s", "15 segments"]
+  tab.click(rung(3))
+  expect figures_of(tab, 3) == ["2.21 Hz", "375 segments"]
+  tab.click(rung(2))
+  expect figures_of(tab, 2) == ["2.26 s", "75 segments"] and are_figures_clear(tab)
 }
