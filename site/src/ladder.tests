@@ -98,3 +98,29 @@ test "a phone shows the figures of the largest level, or of the one that's follo
   tab.click(rung(2))
   expect figures_of(tab, 2) == ["2.26 s", "75 segments"] and are_figures_clear(tab)
 }
+
+const heard = ".rung:enabled:not(.silenced)"
+
+test "at any width and zoom, the figures are clear, and the largest level that's heard has its own" {
+  set_time_limit(120s)
+  tab = open_page()
+  tab.set_frame_rate(1)
+  tab.click(each("Breakers", "Snowflake", "Ramparts"))
+
+  // In Breakers, 12.1 and 32 put the longest count at each end of hearing.
+  var zoom = 10.5
+  for next in [0.0, 12.1, 20.7, 32.0, 999.3] {
+    tab.scroll_by(css("#map"), 0.0, 200.0 * (zoom - next))
+    wait(6s)
+    zoom = next
+    if zoom == 12.1 { tab.click(css(".rung:nth-last-child(1 of :enabled) b")) }
+    for width in [360, 600, 895, 896, 1024, 1180, 1920, 1280] {
+      tab.resize(width, 700)
+      wait(1s)
+      expect are_figures_clear(tab)
+      expect tab.texts(css(".rung:nth-child(1 of {heard}) small")).size == 2
+    }
+
+    expect tab.texts(css("{heard} small")).size == 2 * tab.count(css(heard))
+  }
+}
