@@ -66,6 +66,10 @@ The sound zooms by 30 octaves a second at most. It fades across a leap of more t
 - Which side is land is a guess, and a later visit may guess differently. After a deep zoom, a very tangled coast can even come back as a lake, until its drawing is changed.
 - Where the shore that's drawn changes, the color beside it does too. A tangled coast gains bends and strands as the map zooms. One that's folded almost flat on itself can be too crowded to trace, and then its shore jumps across the whole map and takes the color with it.
 
+**A level's rate and count are shown whole and clear of their neighbors, or not at all.** Each level needs room for the widest figure that any could have. Those that are heard get first pick, from the largest down. A screen reader gets them all.
+- Proved: of the spaces that the levels ask for, those that are given out are within the width that's allowed, and at least 4 pixels apart. The first is given out if it fits, and so is any other that fits and is clear of those.
+- Only tested, at the browser's usual text size: that those spaces are where the figures are really drawn, at widths from 360 up. That the followed level always shows both figures, or else the largest that's heard, and that at 1280 wide, every level that's heard does.
+
 It's also proved that every copy is smaller than the whole, by a formula for length that's only tested, that the traveler is always on a real segment of every level, and that lighting a level never splits more than 700 segments at once. Which drawings are accepted is only tested. The ranges of the zoom, the keys, the volume and the sample rate are in their types, and are checked at run time wherever the compiler can't prove them.
 
 The controls, the figures, the graphs and the map are only tested, in a browser, and so is the page's giving the right drawing, zoom and key to the rules. Those tests have no audio thread, so test/speakers.mjs plays the built page and listens to what it sends to the speakers: a held key, a higher one, the volume, scrolling, the echo, the silence after letting go, the loudest drawing, and holding the map by mouse and by touch.
@@ -78,7 +82,7 @@ It's all in site/src.
 |-|-|
 | The shape | drawing, editing, sketch, presets, link, coast, measures, point |
 | The music | stairs, roles, traveler, score, timbre, oscillator, synth, reverb |
-| What to show | survey, outline, shading, traces, wording |
+| What to show | survey, outline, shading, traces, labels, wording |
 | State | journey, desk, speaker, sharing |
 | Views | app, map, painting, glow, guide, keys, ruler, ladder, scope, panel, paper, thumbnail |
 

@@ -71,24 +71,39 @@ b {
   margin-bottom: 0.15rem;
 }
 
+/* In any font, the digits are narrow enough for the longest counts to fit side by side at 1280 px. */
 small {
   color: inherit;
-  font-size: 0.75rem;
+  font-size: 0.6875rem;
+  font-size-adjust: ch-width 0.556;
+  font-variant-numeric: tabular-nums;
   line-height: 1rem;
   white-space: nowrap;
 }
 
+.gauge {
+  position: absolute;
+  display: grid;
+  visibility: hidden;
+}
+
 .rung {
   position: absolute;
-  top: 0.35rem;
+  inset-block: 0.35rem 0.1rem;
   display: grid;
+  align-content: start;
   justify-items: center;
   gap: 0;
   width: auto;
   color: var(--role);
   opacity: 1;
   translate: -50%;
+
+  /* On a phone, a rung's figures make it wide enough to lie over its neighbors' numbers. */
+  pointer-events: none;
 }
+
+.rung > * { pointer-events: auto }
 
 .rung b {
   min-width: 1.6rem;
@@ -114,11 +129,6 @@ small {
 @container (width < 50rem) {
   .legend { display: none }
   small { font-size: 0.625rem }
-}
-
-@container (width < 38rem) {
-  small { display: none }
-  .rail { height: 2.3rem }
 }
 
 @media (width < 56rem) {

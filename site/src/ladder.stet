@@ -1,11 +1,16 @@
 // The levels, along an axis of their rates. Zooming slides them all from role to role.
+import browser
 import ./journey
+import ./labels { Label, with_room }
 import ./roles { Level, Role, fade_begins, main_role, melody_begins, rhythm_begins, tone_begins }
 import ./scope { Scope }
 import ./wording { count_text, rate_text }
 
 const slowest_octave = -8.0
 const fastest_octave = 16.0
+
+// ladder.css fades out this much of the rail at each end.
+const faded_percent = 1.0
 
 // Two roles' bands meet in the middle of their handover.
 table octaves_in(role: Role) -> F64 {
@@ -18,7 +23,39 @@ table octaves_in(role: Role) -> F64 {
 
 fn percent_of_axis(octaves: F64) -> F64 { 100.0 * octaves / (fastest_octave - slowest_octave) }
 
+live levels = journey.pace.levels_between(slowest_octave, fastest_octave)
+
+fn is_heard(level: Level) -> Bool {
+  level >= journey.score.first_level
+    and main_role(journey.pace.octave(level)) is :melody | :rhythm | :tone
+}
+
+// The levels that show their figures. Those that are heard get first pick, from the largest down.
+fn labeled_levels(rail_width: F64, label_width: F64) -> List<Level> {
+  percent = rail_width / 100.0
+  wanted = @levels.sorted_by(level => not is_heard(level)).map(level => {
+    middle =
+      (percent_of_axis(journey.pace.octave(level) - slowest_octave) - faded_percent) * percent
+    Label { level, left: middle - label_width / 2.0, right: middle + label_width / 2.0 }
+  })
+
+  with_room(wanted, (100.0 - 2.0 * faded_percent) * percent).map(label => label.level)
+}
+
 pub view Ladder() {
+  var rail_width = 0.0
+  var label_width = 0.0
+
+  live labeled = labeled_levels(@rail_width, @label_width)
+
+  fn watch_rail(rail: HTMLElement) {
+    ResizeObserver(_ => @rail_width = rail.get_bounding_client_rect().width).observe(rail)
+  }
+
+  fn watch_gauge(gauge: HTMLElement) {
+    ResizeObserver(_ => @label_width = gauge.get_bounding_client_rect().width).observe(gauge)
+  }
+
   <div class="ladder">
     <div class="bands">
       for role in Role.all {
@@ -31,10 +68,13 @@ pub view Ladder() {
     <div class="legend" aria-hidden="true">
       <b>"Level"</b><small>"Repeats"</small><small>"Segments"</small>
     </div>
-    <div class="rail" role="group" aria-label="Levels">
-      for level in journey.pace.levels_between(slowest_octave, fastest_octave) {
-        <Rung level={level}/>
-      }
+    <div class="rail" role="group" aria-label="Levels" on.mount={watch_rail(element)}>
+      for level in @levels { <Rung level={level} has_room={@labeled.has(level)}/> }
+
+      // These are never seen. They're as wide as figures get, in whatever font the browser has.
+      <div class="gauge" on.mount={watch_gauge(element)}>
+        <small>"0.00 kHz"</small><small>"0,000,000"</small>
+      </div>
     </div>
   </div>
 }
@@ -46,10 +86,11 @@ table tip(role: Role, restores_all: Bool) -> Str {
   _         | false => "Follow this level, and silence the larger ones"
 }
 
-view Rung(level: Level) {
+view Rung(level: Level, has_room: Bool) {
   live octave = journey.pace.octave(level)
   live role = main_role(@octave)
   live is_followed = level > 1 and level == journey.score.first_level
+  live count = count_text(journey.pace.in_drawing, level)
 
   <button
     class="plain rung {@role.name}"
@@ -62,9 +103,11 @@ view Rung(level: Level) {
   >
     <b><span class="sr-only">"Level "</span>"{level}"</b>
     <span class="sr-only">{@role.label}</span>
-    <small>{rate_text(@octave)}</small>
-    <small>
-      {count_text(journey.pace.in_drawing, level)}<span class="sr-only">" segments"</span>
-    </small>
+    if has_room {
+      <small>{rate_text(@octave)}</small>
+      <small>{@count}<span class="sr-only">" segments"</span></small>
+    } else {
+      <span class="sr-only">"{rate_text(@octave)} {@count} segments"</span>
+    }
   </button>
 }
