@@ -26,7 +26,9 @@ pub fn with_room(wanted: [Label], width: F64) -> List<Label> {
   var shown = List<Label>()
   for label in wanted {
     if not (label.left >= 0.0 and label.right <= width) { continue }
-    if shown.all(other => label.left - other.right >= least_gap or other.left - label.right >= least_gap) {
+    if shown.all(
+      other => label.left - other.right >= least_gap or other.left - label.right >= least_gap
+    ) {
       shown.push(label)
     }
   }

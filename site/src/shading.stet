@@ -48,7 +48,7 @@ pub fn Shading.follow(edit self, traveler: Traveler, survey: Survey, size: Point
     // Some levels up, the map is so small that one spot speaks for all.
     spots = spots.map(spot => own.place(spot))
     if spots.all(spot => (spot - spots[0]).length() < hair.length()) { spots.truncate(1) }
-    if 2 * spots.count(spot => encloses(rest, corners, spot + hair)) > spots.size {
+    if 2 * spots.count(spot => encloses(copy rest, corners, spot + hair)) > spots.size {
       @is_inside_out = not @is_inside_out
     }
   }
