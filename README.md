@@ -58,7 +58,8 @@ The sound zooms by 30 octaves a second at most. It fades across a leap of more t
 **Detail that's too fast to hear is dropped before it can cause false tones.** The tone is a sum of sine waves.
 - Proved: the synthesizer never starts on a sine at or above half the sample rate. A level's harmonics stop short of 16 kHz, and none of its 24 is left out unless it reaches that, or 45% of the sample rate. The waves are made in steps of 1.5 ms at most, and their loudness is applied in stretches of 0.2 ms at most, or of one sample. None of this says how strong a harmonic is.
 - Only tested: that a harmonic fades as it nears that limit, that a steady buzz of any drawing holds nothing but its harmonics, and that a zoom at the dive's speed leaves the gaps between them empty. A harmonic that a glide pushes over the limit fades out at its old pitch.
-- The loudness is worked out once a stretch, so a beat does have faint false tones, which no proof covers. Tests hold them at least 75 dB under the sound for the presets, and 55 dB for generated drawings. The glides between notes are only tested for clicks.
+- The loudness is worked out once a stretch, so a beat does have faint false tones, which no proof covers. Tests hold them at least 75 dB under the sound for the presets, and 55 dB for generated drawings.
+- A change of note glides, and gets most of the way in 12 ms. The pitch moves once a step, so a glide has brief false tones too, which grow with its leap. Tests compare its first 30 ms with a model whose pitch moves at every sample. They hold the false tones at least 40 dB under the sound for Headland's first notes at Tune, 33 dB for every preset at Tune, and 20 dB for generated drawings, which can leap two octaves. None of that is proved.
 
 **The sound doesn't clip.** That's only tested, with and without the echo, on generated drawings and on the loudest that a search found. That one reaches about 0.8 of full scale. The echo is tested to be as loud at every sample rate from 3 to 96 kHz. Nothing limits the output as it plays.
 

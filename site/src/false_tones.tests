@@ -2,12 +2,10 @@
 import math { pi }
 import ./drawing { Drawing }
 import ./helpers { AnyDrawing, drawing_of }
-import ./listening { Player, power, stray_power, strength, zoom_for_period }
+import ./listening { Player, decibels, power, stray_power, strength, zoom_for_period }
 import ./presets { Preset }
 import ./roles { Semitones }
 import ./timbre { SampleRate }
-
-fn decibels(number: F64) -> F64 { 10.0.pow(number / 10.0) }
 
 // The power of the false tones and of the whole sound, with level 1 beating at about this rate.
 fn powers_of_beat(drawing: Drawing, hertz: F64, sample_rate: SampleRate) -> (F64, F64) {

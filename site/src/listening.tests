@@ -81,6 +81,8 @@ pub fn pitch(samples: [F64], sample_rate: F64, highest: Int = 12) -> Int {
     else panic("no pitch is that low")
 }
 
+pub fn decibels(number: F64) -> F64 { 10.0.pow(number / 10.0) }
+
 pub fn power(samples: [F64]) -> F64 { samples.sum(it => it * it) / F64(samples.size) }
 
 // The power of whatever doesn't repeat after this many samples. Every level's rate is a multiple of

@@ -304,3 +304,13 @@ test "nothing is heard of a level's tone once a zoom has made it a beat" {
   samples = player.play(0.3)
   expect power(samples) > 0.001 and stray_power(samples, 1024) < 1e-14
 }
+
+// The loudness that a fresh synthesizer gives each of its first samples, for a model to use.
+pub fn envelope(sample_rate: SampleRate, cue: Cue, size: Size) -> List<F64> {
+  var synth = Synth(sample_rate, cue), gains = List.filled(size, 1.0)
+  tick_size = max(step_size_at(sample_rate) / ticks_in_step, 1)
+  for start in 0..size by tick_size { synth.apply_loudness(edit gains[start..start + tick_size]) }
+  gains
+}
+
+pub fn step_seconds(sample_rate: SampleRate) -> F64 { F64(step_size_at(sample_rate)) / sample_rate }
