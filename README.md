@@ -10,16 +10,9 @@ It's written in Stet, whose pages are experimental. It has only been tried in Ch
     stet test --scripts  # also plays the built page in Chromium, and listens to it
     stet release         # writes the site to site/dist, which needs https for its sound
 
-## Questions for the owner
-
-- **Are faint false tones in a beat acceptable?** The worst that a search found are 61 dB under the sound. Reading the loudness at every sample would all but remove them, for about eight times that part's work.
-- **Should a handover slide between notes?** It keeps to the scale, so the note moves by steps. Two levels can step at once, which on the presets moves it by up to five semitones.
-- **Should there be a limiter?** It would rule out clipping, which is only tested, and could color the loudest beats.
-- **Should the keys on the screen follow the keyboard's layout?** They stand for the home row, and have QWERTY's letters.
-
 ## Playing it
 
-- **Walk** by holding Space, a letter or the map. On a button that was tabbed to, Space presses it instead. The keys from A to K raise the pace up a major scale. "Play it for me" walks and zooms by itself, and one press of Escape stops any walk, even if it also closes a tip.
+- **Walk** by holding Space, a letter or the map. On a button that was tabbed to, Space presses it instead. The keys from A to K raise the pace up a major scale. The keys on the screen have QWERTY's letters, and stand for those places on the home row in any layout. "Play it for me" walks and zooms by itself, and one press of Escape stops any walk, even if it also closes a tip.
 - **Zoom** by scrolling, dragging or pinching the map, or with the up and down arrows. Up zooms in, which shrinks the traveler's ruler and so slows them down. A dot or the volume that was reached by Tab keeps the arrows for itself. After either is used by mouse or touch, Up and Down zoom, and no arrow changes it.
 - **Draw** by sketching a line across the paper, or dragging its dots. A tap adds a dot and a double tap removes one, as Delete does to one that has the focus. The arrows move a dot that was reached by Tab. Ctrl+Z undoes.
 - **Follow a level** by clicking its number. That silences the larger ones, so you can hear it change roles.
@@ -49,7 +42,7 @@ A drawing has two to seven bends, and can't be so wild that its coast would near
   - Each time that the synthesizer retunes, every level that has left the tone is set to fade to nothing, and a wave that's already sounding follows its level's rate by a twentieth of an octave at most. That leaves out the melody's note.
 - Only tested:
   - Turning a logarithm into a pitch, or into the traveler's speed.
-  - How much say each level gets. Through a handover, no level's part of the note skips a step of the scale, and neither the loudness nor a level's tone jumps. Two levels can take their steps at once. Strikes merge into a swell between 16 and 32 a second.
+  - How much say each level gets. Through a handover, no level's part of the note skips a step of the scale, and neither the loudness nor a level's tone jumps. A handover keeps to the scale, even when two levels take their steps at once, which on the presets moves the note by up to five semitones. Strikes merge into a swell between 16 and 32 a second.
   - That scrolling slows a playing sound from a buzz to a beat to a tune, that its pitch keeps up with the map, that a faded level does fall silent, and that no zoom, new key or new coast makes a click.
   - That one such change starts no pile of oscillators, and that nothing of a walk is heard again after a rest.
 
@@ -58,10 +51,10 @@ The sound zooms by 30 octaves a second at most. It fades across a leap of more t
 **Detail that's too fast to hear is dropped before it can cause false tones.** The tone is a sum of sine waves.
 - Proved: the synthesizer never starts on a sine at or above half the sample rate. A level's harmonics stop short of 16 kHz, and none of its 24 is left out unless it reaches that, or 45% of the sample rate. The waves are made in steps of 1.5 ms at most, and their loudness is applied in stretches of 0.2 ms at most, or of one sample. None of this says how strong a harmonic is.
 - Only tested: that a harmonic fades as it nears that limit, that a steady buzz of any drawing holds nothing but its harmonics, and that a zoom at the dive's speed leaves the gaps between them empty. A harmonic that a glide pushes over the limit fades out at its old pitch.
-- The loudness is worked out once a stretch, so a beat does have faint false tones, which no proof covers. Tests hold them at least 75 dB under the sound for the presets, and 55 dB for generated drawings.
+- The loudness is worked out once a stretch, so a beat does have faint false tones, which no proof covers. Tests hold them at least 75 dB under the sound for the presets, and 55 dB for generated drawings. The worst that a search found are 61 dB under it, which is accepted.
 - A change of note glides, and gets most of the way in 12 ms. The pitch moves once a step, so a glide has brief false tones too, which grow with its leap. Tests compare its first 30 ms with a model whose pitch moves at every sample. They hold the false tones at least 40 dB under the sound for Headland's first notes at Tune, 33 dB for every preset at Tune, and 20 dB for generated drawings, which can leap two octaves. None of that is proved.
 
-**The sound doesn't clip.** That's only tested, with and without the echo, on generated drawings and on the loudest that a search found. That one reaches about 0.8 of full scale. The echo is tested to be as loud at every sample rate from 3 to 96 kHz. Nothing limits the output as it plays.
+**The sound doesn't clip.** That's only tested, with and without the echo, on generated drawings and on the loudest that a search found. That one reaches about 0.8 of full scale. The echo is tested to be as loud at every sample rate from 3 to 96 kHz. By choice, there's no limiter.
 
 **Land and sea keep their colors through a zoom or a walk.** A new drawing is shaded as if the map had zoomed in from the whole island. After that, each frame is shaded whichever way agrees with most of the frame before. That's only tested, on the presets and on generated drawings. The rule has limits on a coast that crosses itself:
 - Which side is land is a guess, and a later visit may guess differently. After a deep zoom, a very tangled coast can even come back as a lake, until its drawing is changed.
@@ -73,7 +66,7 @@ The sound zooms by 30 octaves a second at most. It fades across a leap of more t
 
 It's also proved that every copy is smaller than the whole, by a formula for length that's only tested, that the traveler is always on a real segment of every level, and that lighting a level never splits more than 700 segments at once. Which drawings are accepted is only tested. The ranges of the zoom, the keys, the volume and the sample rate are in their types, and are checked at run time wherever the compiler can't prove them.
 
-The controls, the figures, the graphs and the map are only tested, in a browser, and so is the page's giving the right drawing, zoom and key to the rules. Those tests have no audio thread, so test/speakers.mjs plays the built page and listens to what it sends to the speakers: a held key, a higher one, the volume, scrolling, the echo, the silence after letting go, the loudest drawing, and holding the map by mouse and by touch.
+Otherwise the controls, the figures, the graphs and the map are only tested, in a browser, and so is the page's giving the right drawing, zoom and key to the rules. Those tests have no audio thread, so test/speakers.mjs plays the built page and listens to what it sends to the speakers: a held key, a higher one, the volume, scrolling, the echo, the silence after letting go, the loudest drawing, and holding the map by mouse and by touch.
 
 ## The code
 
