@@ -18,9 +18,28 @@ It's written in Stet, whose pages are experimental. It has only been tried in Ch
 - **Follow a level** by clicking its number. That silences the larger ones, so you can hear it change roles.
 - **Share** a coast by its link. The drawing is kept in the address, and nowhere else. A change goes there as soon as it's finished, or within 0.4 s if it follows some 20 quick ones.
 
+On a phone, the map stays in view as the page scrolls, and the paper is just below it, or beside it if the phone is on its side.
+
 A drawing has two to seven bends, and can't be so wild that its coast would nearly fill the plane. The island starts as a triangle, 1,000 km on a side. The walk never ends, and the zoom ends after 1,000 halvings of the speed, which is over 300 levels down.
 
+## Takes
+
+- **Record** waits for a walk, and the take starts there. It holds the drawing, the place, the zoom and the followed level, and every change to them, but not the volume. "Finish", Escape or two minutes ends it, and a rest at its end is dropped. After Record is pressed, Space walks until Tab is next pressed, and Enter finishes.
+- **There's one take,** which the browser keeps, or else the page says that it can't. Only a new take with a walk in it replaces it.
+- **Replay** plays it on the whole page. When it ends, or is stopped by its button, Escape or leaving the window, your own drawing, place, zoom and followed level come back. Recording and replaying never run together.
+- **Take over** from a replay by walking, zooming, following or drawing. The drawing that's showing becomes yours, and Undo brings back your earlier one. Undo itself counts as drawing. Redo stops the replay first, since taking over would leave nothing to redo.
+- **Save sound** downloads a WAV file: stereo, 16 bits, 48 kHz, with the echo and two more seconds. One gain puts its peak 1 dB under full scale. A silent take gives no file.
+- **Copy a link to this take** gives all of it in 8,000 characters at most, or says that it won't fit. The link opens on the take's first moment, silent. Its take is offered until the visitor records one or leaves, and isn't kept in place of their own. A damaged link is refused whole.
+
 ## The rules that it keeps
+
+**A take is what was played.** Every replay, file and link has the same notes and beats, within 50 ms of when they were played, at any depth and however slowly the map paints.
+
+**Listening to a take never loses your drawing or your own take.**
+
+**A saved file never clips.**
+
+**The levels' circles are clear of each other, and a number is whole or hidden.**
 
 **Each level has the previous level's segment count times the number in the drawing.**
 - Proved: a whole level, as the small pictures draw it, has exactly that many segments. The count that's written for a level is that number too, up to seven digits.
