@@ -50,8 +50,8 @@ view Page() {
   <main
     class="dark"
     on.mount={listen_for_escape()}
-    on.keydown={press_key(event)}
-    on.keyup={keys.lift(event)}
+    on.keydown={journey.as_of(event.time_stamp, () => press_key(event))}
+    on.keyup={journey.as_of(event.time_stamp, () => keys.lift(event))}
     on.pointerdown={
       if not event.touch { speaker.wake() }
       keys.notice_pointer()

@@ -47,7 +47,7 @@ pub view Guide() {
       <h2>{@caption.title}</h2>
       <p>{@caption.text}</p>
     </div>
-    <button class="primary" on.click={toggle_dive()}>
+    <button class="primary" on.click={journey.as_of(event.time_stamp, () => toggle_dive())}>
       <Icon name={if journey.is_diving { icons.square } else { icons.play }}/>
       if journey.is_diving { "Stop" } else { "Play it for me" }
     </button>

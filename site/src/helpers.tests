@@ -1,3 +1,4 @@
+import ./course { Aim, Move }
 import ./drawing { Bend, Drawing }
 import ./roles { Pace, Semitones }
 import ./score { Score }
@@ -51,4 +52,32 @@ pub fn AnyMoment.handover(self, begins: F64) -> List<Score> {
 pub fn largest_step(values: [F64]) -> F64 {
   List.filled_by(values.size - 1, i => (values[i + 1] - values[i]).abs()).max()
     else panic("a step takes two values")
+}
+
+// Any move that someone could make, and how many ticks after the one before.
+pub data AnyMove { wait: u8, kind: AnyKind }
+
+pub type AnyKind =
+  | walk(Semitones)
+  | rest
+  | dive
+  | level_off
+  | aim(Aim)
+  | aim_near(u16)
+  | fly_to(Aim)
+  | follow(u8)
+  | redraw(AnyDrawing)
+
+pub fn AnyMove.move(self) -> Move {
+  match @kind {
+    :walk(semitones) => :walk(semitones)
+    :rest => :rest
+    :dive => :dive
+    :level_off => :level_off
+    :aim(aim) => :aim(aim)
+    :aim_near(aim) => :aim(Int(aim))
+    :fly_to(aim) => :fly_to(aim)
+    :follow(level) => :follow(Int(level) % 12 + 1)
+    :redraw(sample) => :redraw(sample.drawing())
+  }
 }

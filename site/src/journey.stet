@@ -1,105 +1,101 @@
 // The state of the walk: where the traveler is, what's being held, and how far the map has zoomed.
+import browser
+import ./course { Course, Move, aim_at, deepest_aim, notches_an_octave, ticks_a_second }
 import ./drawing { Drawing }
 import ./presets { Preset }
-import ./roles { Level, Pace, Semitones, Zoom, deepest_zoom, main_role }
-import ./score { Score }
-import ./traveler { Traveler }
+import ./roles { Level, Semitones, Zoom }
+import ./session { Session }
 
 // Here the whole island shows, and all three roles have a level to play them.
 pub const first_zoom = 10.5
-
-const zoom_easing_seconds = 0.22
-const dive_octaves_per_second = 0.4
-
-// A flight through more octaves than this would only be a flicker.
-const longest_flight = 16.0
 
 // Whatever can keep the traveler walking.
 pub type Holder = keyboard(code: Text) | pointer(id: Int) | dive
 data Hold { holder: Holder, semitones: Semitones }
 
-pub var traveler = Traveler(Preset.headland.drawing())
-pub var zoom: Zoom = first_zoom
-pub var wanted_zoom: Zoom = first_zoom
+var session = Session(Course(Preset.headland.drawing(), first_zoom))
 var holds: List<Hold> = []
-var first_level: Level = 1
 
-// This outlasts the key that chose it, so that a note doesn't change pitch as it fades.
-var semitones: Semitones = 0
+// When the player did what's being handled, in ticks.
+var event_time: F64? = none
 
-pub live is_walking = not @holds.is_empty()
+// A slow scroll can come in less than a notch at a time.
+var spare_notches = 0.0
+
+pub live is_walking = @session.shown.is_walking
 pub live is_diving = @holds.any(it => it.holder == :dive)
-pub live drawing = @traveler.drawing
-pub live pace = Pace { in_drawing: @drawing.segment_count(), zoom: @zoom, semitones: @semitones }
-pub live score = Score { traveler: @traveler, pace: @pace, first_level: @first_level }
+pub live drawing = @session.shown.traveler.drawing
+pub live score = @session.score()
+pub live pace = @score.pace
+pub live zoom = @pace.zoom
+pub live wanted_zoom = @session.shown.wanted_zoom()
 
-pub fn start_on(first: Drawing) { @traveler = Traveler(first) }
+fn ticks_in(milliseconds: F64) -> F64 { milliseconds * F64(ticks_a_second) / 1000.0 }
 
-pub fn redraw(changed: Drawing) { @traveler.move_to(changed) }
+fn now() -> F64 { ticks_in(window.performance.now()) }
+
+// A slow frame holds up the page's handlers, so each says when its event really happened.
+pub fn as_of(time_stamp: F64, act: fn()) {
+  @event_time = ticks_in(time_stamp)
+  act()
+  @event_time = none
+}
+
+fn catch_up() { @session.reach(@event_time else now()) }
+
+fn make(move: Move) {
+  catch_up()
+  @session.make(move)
+}
+
+pub fn start_on(first: Drawing) { @session = Session(Course(first, first_zoom)) }
+
+pub fn redraw(changed: Drawing) { make(:redraw(changed)) }
 
 // There's one traveler, so the latest key that's still down sets the pace.
 pub fn hold(holder: Holder, raised_by: Semitones = 0) {
-  release(holder)
+  @holds.retain(it => it.holder != holder)
   @holds.push(Hold { holder, semitones: raised_by })
-  @semitones = raised_by
+  make(if holder == :dive { :dive } else { :walk(raised_by) })
 }
 
 pub fn release(holder: Holder) { release_where(it => it == holder) }
 
 pub fn release_keyboard() { release_where(it => it is :keyboard(_)) }
 
-pub fn release_all() { @holds.clear() }
+pub fn release_all() { release_where(_ => true) }
 
 fn release_where(is_let_go: fn(Holder) -> Bool) {
+  if not @holds.any(it => is_let_go(it.holder)) { return }
+  if @is_diving and is_let_go(:dive) { make(:level_off) }
   @holds.retain(it => not is_let_go(it.holder))
-  if @holds.last() is some(latest) { @semitones = latest.semitones }
+  make(if @holds.last() is some(latest) { :walk(latest.semitones) } else { :rest })
 }
 
 pub fn zoom_by(octaves: F64) {
-  @wanted_zoom = (@wanted_zoom + octaves).clamp(0.0, deepest_zoom)
+  wanted = octaves * notches_an_octave + @spare_notches
+  @spare_notches = wanted - wanted.round()
+  notches = wanted.round().to_int_clamped(-deepest_aim, deepest_aim)
+  if notches == 0 { return }
+
+  catch_up()
+  make(:aim((@session.course().aim + notches).clamp(0, deepest_aim)))
 }
 
-pub fn zoom_to(wanted: Zoom) {
-  @wanted_zoom = wanted
-  @zoom = min(@zoom, wanted + longest_flight)
-}
+pub fn zoom_to(wanted: Zoom) { make(:fly_to(aim_at(wanted))) }
 
 // Walks and zooms with no key held, starting from the buzz.
-pub fn dive() {
-  (@zoom, @wanted_zoom, @first_level) = (0.0, 0.0, 1)
-  hold(:dive)
-}
+pub fn dive() { hold(:dive) }
 
 // Silences the levels above this one, so that it can be heard on its way from role to role.
-pub fn follow(level: Level) { @first_level = level }
-
-// Otherwise a level that had slid out of hearing could silence the page, with nothing to say why.
-task stop_following {
-  run while @first_level > 1 and main_role(@pace.octave(@first_level)) is :too_slow | :too_fast
-
-  @first_level = 1
-}
+pub fn follow(level: Level) { make(:follow(level)) }
 
 task travel {
-  run while @is_walking or @zoom != @wanted_zoom
+  run while @session.shown.is_moving()
 
-  var last_frame = await Window.next_frame()
   loop {
-    now = await Window.next_frame()
-    seconds = min((now - last_frame) / 1000.0, 1.0)
-    last_frame = now
-    if @is_walking { @traveler.walk(@pace, seconds) }
-    if @is_diving { zoom_by(dive_octaves_per_second * seconds) }
-    ease_zoom(seconds)
-  }
-}
-
-fn ease_zoom(seconds: F64) {
-  gap = (@zoom - @wanted_zoom) * (-seconds / zoom_easing_seconds).exp()
-  @zoom = if gap.abs() < 0.002 {
-    @wanted_zoom
-  } else {
-    (@wanted_zoom + gap).clamp(0.0, deepest_zoom)
+    frame = await Window.next_frame()
+    @session.show(ticks_in(frame))
   }
 }
 

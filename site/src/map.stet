@@ -18,7 +18,8 @@ pub fn zoom_by_wheel(event: PointerEvent) {
   // A pinch on a trackpad has a scale, and a scroll has a distance. That's geared well below a
   // map's usual speed, or one swipe would pass from the buzz to the tune before either was heard.
   motion = gestures.wheel(event)
-  journey.zoom_by(motion.scale.log2() * octaves_per_pinch + motion.dy / scroll_per_octave)
+  octaves = motion.scale.log2() * octaves_per_pinch + motion.dy / scroll_per_octave
+  journey.as_of(event.time_stamp, () => journey.zoom_by(octaves))
 }
 
 fn zoom_by_gesture(motion: gestures.Motion) {
@@ -64,10 +65,14 @@ pub view CoastMap() {
     role="img"
     aria-label="Map of the coast"
     on.mount={watch_size(element)}
-    on.pointerdown={press(event)}
-    on.pointermove={if @pointers.move(event) is some(motion) { zoom_by_gesture(motion) }}
-    on.pointerup={lift(event)}
-    on.pointercancel={lift(event)}
+    on.pointerdown={journey.as_of(event.time_stamp, () => press(event))}
+    on.pointermove={
+      if @pointers.move(event) is some(motion) {
+        journey.as_of(event.time_stamp, () => zoom_by_gesture(motion))
+      }
+    }
+    on.pointerup={journey.as_of(event.time_stamp, () => lift(event))}
+    on.pointercancel={journey.as_of(event.time_stamp, () => lift(event))}
     on.contextmenu={if journey.is_walking { event.prevent_default() }}
     on.wheel={
       event.stop_propagation()

@@ -19,7 +19,7 @@ pub view Panel() {
         class="ghost icon small"
         aria-label="Add a bend"
         data-tip="Add a bend"
-        on.click={desk.add_bend()}
+        on.click={journey.as_of(event.time_stamp, () => desk.add_bend())}
       >
         <Icon name={icons.plus}/>
       </button>
@@ -28,7 +28,7 @@ pub view Panel() {
         aria-label="Undo"
         data-tip="Undo"
         disabled={not desk.history.can_undo()}
-        on.click={desk.undo_change()}
+        on.click={journey.as_of(event.time_stamp, () => desk.undo_change())}
       >
         <Icon name={icons.undo_2}/>
       </button>
@@ -37,7 +37,7 @@ pub view Panel() {
         aria-label="Redo"
         data-tip="Redo"
         disabled={not desk.history.can_redo()}
-        on.click={desk.redo_change()}
+        on.click={journey.as_of(event.time_stamp, () => desk.redo_change())}
       >
         <Icon name={icons.redo_2}/>
       </button>
@@ -61,7 +61,7 @@ view Presets() {
       <button
         class="plain"
         aria-pressed={journey.drawing == preset.drawing()}
-        on.click={desk.choose(preset.drawing())}
+        on.click={journey.as_of(event.time_stamp, () => desk.choose(preset.drawing()))}
       >
         <Thumbnail drawing={preset.drawing()} level={2}/>
         {preset.label}

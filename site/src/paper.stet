@@ -59,9 +59,13 @@ pub view Paper() {
     viewBox="{-margin} {-reach - margin} {sheet_width} {sheet_height}"
     role="group"
     aria-label="Your drawing"
-    on.pointerdown={press(event)}
-    on.pointermove={if @contact.move(event) is not none { desk.drag(place_of(event)) }}
-    on.pointerup={lift(event)}
+    on.pointerdown={journey.as_of(event.time_stamp, () => press(event))}
+    on.pointermove={
+      if @contact.move(event) is not none {
+        journey.as_of(event.time_stamp, () => desk.drag(place_of(event)))
+      }
+    }
+    on.pointerup={journey.as_of(event.time_stamp, () => lift(event))}
     on.pointercancel={if @pointer == event.id { desk.cancel() }}
   >
     <polygon class="ground" points="-20,200 -20,0 {svg_points(@copies)} 320,0 320,200"/>
@@ -101,6 +105,6 @@ view Handle(index: Size, bend: Bend) {
     tabindex="0"
     aria-label="Bend {index + 1}"
     aria-description="Arrow keys move it, and Delete removes it."
-    on.keydown={press_key(event)}
+    on.keydown={journey.as_of(event.time_stamp, () => press_key(event))}
   />
 }

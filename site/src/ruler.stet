@@ -27,19 +27,22 @@ pub view ZoomButtons() {
     <button
       aria-label="Zoom out"
       disabled={journey.wanted_zoom == 0.0}
-      on.click={journey.zoom_by(-1.0)}
+      on.click={journey.as_of(event.time_stamp, () => journey.zoom_by(-1.0))}
     >
       <Icon name={icons.zoom_out}/>
     </button>
     for stop in Stop.all {
-      <button aria-pressed={journey.wanted_zoom == stop.zoom} on.click={journey.zoom_to(stop.zoom)}>
+      <button
+        aria-pressed={journey.wanted_zoom == stop.zoom}
+        on.click={journey.as_of(event.time_stamp, () => journey.zoom_to(stop.zoom))}
+      >
         {stop.label}
       </button>
     }
     <button
       aria-label="Zoom in"
       disabled={journey.wanted_zoom == deepest_zoom}
-      on.click={journey.zoom_by(1.0)}
+      on.click={journey.as_of(event.time_stamp, () => journey.zoom_by(1.0))}
     >
       <Icon name={icons.zoom_in}/>
     </button>
