@@ -1,7 +1,8 @@
-import ./course { Aim, Move }
+import ./course { Aim, Course, Move }
 import ./drawing { Bend, Drawing }
 import ./roles { Pace, Semitones }
 import ./score { Score }
+import ./takes { Take, Timed }
 import ./traveler { Traveler }
 
 pub fn bends_at(places: [(Int, Int)]) -> List<Bend> { places.map(((x, y)) => Bend { x, y }) }
@@ -80,4 +81,10 @@ pub fn AnyMove.move(self) -> Move {
     :follow(level) => :follow(Int(level) % 12 + 1)
     :redraw(sample) => :redraw(sample.drawing())
   }
+}
+
+// The take of a walk that starts on this course, makes each move at its tick and ends at `ticks`.
+pub fn take_of(start: Course, moves: [(Int, Move)], ticks: Int) -> Take {
+  timed = moves.map(((tick, move)) => Timed { tick, move })
+  Take.of(Course { ..start, is_walking: true }, timed, ticks) else panic("that isn't a take")
 }

@@ -22,13 +22,13 @@ var event_time: F64? = none
 // A slow scroll can come in less than a notch at a time.
 var spare_notches = 0.0
 
-pub live is_walking = @session.shown.is_walking
+pub live is_walking = @session.shown.course.is_walking
 pub live is_diving = @holds.any(it => it.holder == :dive)
-pub live drawing = @session.shown.traveler.drawing
+pub live drawing = @session.shown.course.traveler.drawing
 pub live score = @session.score()
 pub live pace = @score.pace
 pub live zoom = @pace.zoom
-pub live wanted_zoom = @session.shown.wanted_zoom()
+pub live wanted_zoom = @session.shown.course.wanted_zoom()
 
 fn ticks_in(milliseconds: F64) -> F64 { milliseconds * F64(ticks_a_second) / 1000.0 }
 
@@ -79,7 +79,7 @@ pub fn zoom_by(octaves: F64) {
   if notches == 0 { return }
 
   catch_up()
-  make(:aim((@session.course().aim + notches).clamp(0, deepest_aim)))
+  make(:aim((@session.settled.course.aim + notches).clamp(0, deepest_aim)))
 }
 
 pub fn zoom_to(wanted: Zoom) { make(:fly_to(aim_at(wanted))) }
@@ -91,7 +91,7 @@ pub fn dive() { hold(:dive) }
 pub fn follow(level: Level) { make(:follow(level)) }
 
 task travel {
-  run while @session.shown.is_moving()
+  run while @session.shown.course.is_moving()
 
   loop {
     frame = await Window.next_frame()

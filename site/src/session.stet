@@ -1,50 +1,65 @@
 // The course as the page knows it, which hears of moves late and paints when it can.
 import ./course { Course, Move, ticks_a_second }
 import ./score { Score }
+import ./takes { Playback, Recording, Take }
 
 // A busy page can hear of a key after it has painted a later frame. The move still counts from when
 // it was made, as far back as this many ticks.
 const longest_delay = 2 * ticks_a_second
 
+pub type Activity = playing | waiting | recording(Recording)
+
 pub type Session {
-  // No move can come before this tick any more.
-  settled: Course,
-  pub readonly settled_tick: Int = 0,
-  // That course, carried on to the time that's showing, which is in ticks.
-  pub readonly shown: Course,
+  // No move can come before this one's tick any more.
+  pub readonly settled: Playback,
+  // The same, carried on to the time that's showing, which is in ticks.
+  pub readonly shown: Playback,
   pub readonly time: F64 = 0.0,
+  pub readonly activity: Activity = :playing,
 }
 
-pub fn Session.new(take course: Course) -> Session { Session { settled: course, shown: course } }
+pub fn Session.new(take course: Course) -> Session {
+  Session { settled: Playback(course, 0), shown: Playback(course, 0) }
+}
 
 pub fn tick_at(time: F64) -> Int { time.floor().to_int_clamped() }
 
-pub fn Session.score(self) -> Score { @shown.score_after(@time - @time.floor()) }
+pub fn Session.score(self) -> Score { @shown.course.score_after(@time - @time.floor()) }
 
 // Moves on to a frame.
 pub fn Session.show(edit self, time: F64) {
-  if time <= @time { return }
-  @shown.advance(tick_at(time) - tick_at(@time))
-  @time = time
-  @settle(tick_at(time) - longest_delay)
+  @time = max(@time, time)
+  @shown.advance_to(tick_at(time))
+  @settled.advance_to(tick_at(time) - longest_delay)
 }
 
-// Moves on to the time of an event, which is when the moves that follow are made.
+// Moves on to the time of an event, which is when whatever follows is done.
 pub fn Session.reach(edit self, time: F64) {
   @show(time)
-  @settle(tick_at(time))
+  @settled.advance_to(tick_at(time))
 }
-
-fn Session.settle(edit self, tick: Int) {
-  @settled.advance(tick - @settled_tick)
-  @settled_tick = max(@settled_tick, tick)
-}
-
-// The course that the next move is made on.
-pub fn Session.course(self) -> read Course { @settled }
 
 pub fn Session.make(edit self, move: Move) {
   @settled.make(move)
   @shown = @settled
-  @shown.advance(tick_at(@time) - @settled_tick)
+  @shown.advance_to(tick_at(@time))
+  if edit @activity is :recording(recording) { recording.add(@settled.tick, move) }
+  @record_if_walking()
+}
+
+pub fn Session.record(edit self) {
+  if @activity is :playing { @activity = :waiting }
+  @record_if_walking()
+}
+
+fn Session.record_if_walking(edit self) {
+  if @activity is :waiting and @settled.course.is_walking {
+    @activity = :recording(Recording(@settled.course, @settled.tick))
+  }
+}
+
+// Stops recording, and gives the take if it has a walk in it.
+pub fn Session.finish(edit self) -> Take? {
+  :recording(recording) = replace(edit @activity, :playing) else return none
+  recording.finish(@settled.tick)
 }

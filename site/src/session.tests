@@ -1,4 +1,5 @@
-import ./helpers { AnyMove, koch }
+import ./helpers { AnyMove, koch, take_of }
+import ./takes { longest_take }
 
 test "neither slow frames nor late events change where the moves lead" (
   moves: List<(AnyMove, u8)>,
@@ -22,5 +23,101 @@ test "neither slow frames nor late events change where the moves lead" (
 
   course.advance(300)
   session.show(F64(tick + 300))
-  expect session.shown == course
+  expect session.shown.course == course
+}
+
+fn Session.make_at(edit self, tick: Int, move: Move) {
+  @reach(F64(tick))
+  @make(move)
+}
+
+fn Session.finish_at(edit self, tick: Int) -> Take? {
+  @reach(F64(tick))
+  @finish()
+}
+
+fn armed() -> Session {
+  var session = Session(Course(koch(), 10.5))
+  session.record()
+  session
+}
+
+test "a take runs from its first walk to the end of its last" {
+  var session = armed()
+  session.make_at(100, :follow(3))
+  session.make_at(300, :walk(0))
+  session.make_at(700, :rest)
+  session.make_at(800, :walk(12))
+  session.make_at(1000, :rest)
+  session.make_at(1100, :aim(0))
+  start = Course { ..Course(koch(), 10.5), first_level: 3 }
+  expect session.finish_at(1300) == take_of(start, [(400, :rest), (500, :walk(12))], 700)
+  expect session.activity is :playing
+}
+
+test "a take starts at once if a walk is under way, and finishing it doesn't stop the walk" {
+  var session = Session(Course(koch(), 10.5))
+  session.make_at(0, :walk(4))
+  session.reach(250.0)
+  session.record()
+  start = copy session.shown.course
+  expect session.finish_at(400) == take_of(start, [], 150) and session.shown.course.is_walking
+}
+
+test "there's no take without a walk" {
+  var session = armed()
+  session.make_at(100, :aim(0))
+  if each(false, true) {
+    for tick in [150, 180] {
+      session.make_at(tick, :walk(0))
+      session.make_at(tick, :rest)
+    }
+  }
+
+  expect session.finish_at(500) is none and session.activity is :playing
+}
+
+test "a take that's finished late still ends at two minutes" {
+  var session = armed()
+  session.make_at(50, :dive)
+  session.make_at(12_050, :walk(2))
+  expect session.finish_at(12_400) is some(kept) and kept.ticks == 12_000 and kept.moves.is_empty()
+}
+
+test "a take comes to exactly the same place as the walk did, at every tick" (
+  before: List<AnyMove>,
+  moves: List<AnyMove>,
+) {
+  var session = Session(Course(koch(), 10.5)), tick = 0
+  for any_move in before {
+    tick += any_move.wait
+    session.make_at(tick, any_move.move())
+  }
+
+  session.make(:walk(0))
+  session.record()
+  began = tick
+  var played = List<(Int, Course)>()
+  for any_move in moves {
+    for _ in 0..any_move.wait % 16 {
+      session.show(F64(tick))
+      played.push((tick - began, session.shown.course))
+      tick += 1
+    }
+
+    session.make_at(tick, any_move.move())
+  }
+
+  last_walk = played.last_where(((at, course)) => course.is_walking and at < longest_take)
+  found = session.finish_at(tick)
+  expect found?.ticks == last_walk.map(((at, _)) => at + 1)
+  kept = found else return
+  var playback = kept.playback(77)
+  for (at, course) in played[..kept.ticks] {
+    playback.advance_to(77 + at)
+    expect playback.course == course
+  }
+
+  playback.advance_to(77 + kept.ticks)
+  expect not playback.course.is_walking
 }
