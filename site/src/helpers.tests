@@ -1,3 +1,4 @@
+import ./coast { side_count }
 import ./course { Aim, Course, Move }
 import ./drawing { Bend, Drawing }
 import ./roles { Pace, Semitones }
@@ -87,4 +88,17 @@ pub fn AnyMove.move(self) -> Move {
 pub fn take_of(start: Course, moves: [(Int, Move)], ticks: Int) -> Take {
   timed = moves.map(((tick, move)) => Timed { tick, move })
   Take.of(Course { ..start, is_walking: true }, timed, ticks) else panic("that isn't a take")
+}
+
+// How many seconds one traveler is ahead of another on the same coast, or none if they're so far
+// apart that it would take minutes.
+pub fn lead_over(traveler: Traveler, other: Traveler, pace: Pace) -> F64? {
+  level = pace.level_at(0.0)
+  var copies = F64((traveler.side - other.side + 1).floor_mod(side_count) - 1)
+  for coarser in 1..level {
+    copies = copies * F64(pace.in_drawing) + F64(traveler.segment(coarser) - other.segment(coarser))
+    if copies.abs() > 1000.0 { return none }
+  }
+
+  (copies + traveler.phase(level) - other.phase(level)) / pace.octave(level).exp2()
 }

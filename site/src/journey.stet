@@ -22,6 +22,8 @@ var event_time: F64? = none
 // A slow scroll can come in less than a notch at a time.
 var spare_notches = 0.0
 
+pub live heard = @session.heard
+pub live time = @session.time
 pub live is_walking = @session.shown.course.is_walking
 pub live is_diving = @holds.any(it => it.holder == :dive)
 pub live drawing = @session.shown.course.traveler.drawing
@@ -32,7 +34,7 @@ pub live wanted_zoom = @session.shown.course.wanted_zoom()
 
 fn ticks_in(milliseconds: F64) -> F64 { milliseconds * F64(ticks_a_second) / 1000.0 }
 
-fn now() -> F64 { ticks_in(window.performance.now()) }
+pub fn now() -> F64 { ticks_in(window.performance.now()) }
 
 // A slow frame holds up the page's handlers, so each says when its event really happened.
 pub fn as_of(time_stamp: F64, act: fn()) {

@@ -16,7 +16,7 @@ pub fn walking(drawing: Drawing, zoom: Zoom) -> Cue {
   Cue { score: Score { traveler: Traveler(drawing), pace }, is_walking: true, volume: 100 }
 }
 
-// Stands in for the page, which walks its own traveler and sends a cue at each frame.
+// Gives the synthesizer cues as a performer does, but of any zoom and place that a test likes.
 pub data Player { sample_rate: SampleRate, cue: Cue, synth: Synth }
 
 pub fn Player.new(sample_rate: SampleRate, drawing: Drawing, zoom: Zoom) -> Player {

@@ -15,11 +15,14 @@ pub type Session {
   // The same, carried on to the time that's showing, which is in ticks.
   pub readonly shown: Playback,
   pub readonly time: F64 = 0.0,
+  // What the speakers were last given, which they carry on by themselves.
+  pub readonly heard: Playback,
   pub readonly activity: Activity = :playing,
 }
 
 pub fn Session.new(take course: Course) -> Session {
-  Session { settled: Playback(course, 0), shown: Playback(course, 0) }
+  playback = Playback(course, 0)
+  Session { settled: playback, shown: playback, heard: playback }
 }
 
 pub fn tick_at(time: F64) -> Int { time.floor().to_int_clamped() }
@@ -41,7 +44,7 @@ pub fn Session.reach(edit self, time: F64) {
 
 pub fn Session.make(edit self, move: Move) {
   @settled.make(move)
-  @shown = @settled
+  (@shown, @heard) = (@settled, @settled)
   @shown.advance_to(tick_at(@time))
   if edit @activity is :recording(recording) { recording.add(@settled.tick, move) }
   @record_if_walking()

@@ -4,8 +4,10 @@ import icons { Icon }
 import sound
 import ./journey
 import ./keys
+import ./performer { Performer }
 import ./reverb
-import ./synth { Cue, Synth, Volume }
+import ./synth { Volume }
+import ./takes { Playback }
 import ./timbre { SampleRate }
 
 pub type Status = asleep | awake | unavailable
@@ -13,8 +15,6 @@ pub type Status = asleep | awake | unavailable
 pub var status = Status.asleep
 var audio: AudioContext? = none
 var volume: Volume = 90
-
-live cue = Cue { score: journey.score, is_walking: journey.is_walking, volume: @volume }
 
 // A browser only lets sound start in a click, a key press or the end of a touch.
 pub fn wake() {
@@ -34,21 +34,28 @@ task play {
 
   context = @audio else return
   sample_rate = SampleRate.of(context.sample_rate) else panic("Web Audio has no such sample rate")
-  first_cue = @cue
+  first = journey.heard
   var (node, kept) = await sound.keep(
     context,
-    () => Synth(sample_rate, first_cue),
-    Synth.fill,
+    () => Performer(sample_rate, first, 0),
+    Performer.fill,
   ) else {
     @status = :unavailable
     return
   }
 
   connect(context, node)
+  var sent: Playback? = none
   loop {
-    sent = @cue
-    await kept.run((edit it) => it.follow(sent))
-    await until @cue != sent
+    (playback, level, time, now) = (journey.heard, @volume, journey.time, journey.now())
+    news = if sent == playback { none } else { some(playback) }
+    await kept.run((edit it) => {
+      it.volume = level
+      if news is some(changed) { it.play(changed, now) } else { it.keep_up_with(now) }
+    })
+
+    sent = playback
+    await until journey.time != time or @volume != level or journey.heard != playback
   }
 }
 

@@ -1,5 +1,5 @@
-// The synthesizer, which runs on the audio thread. It walks its own traveler, so that a slow frame
-// can't upset the rhythm, and the page's cues keep that one in step with the one on the map.
+// The synthesizer, which runs on the audio thread. It eases toward each cue's zoom and note, but
+// its traveler is always the cue's, since a zoom would magnify any gap between the two.
 import ./oscillator { Oscillator }
 import ./point { Point }
 import ./roles { Zoom, deepest_zoom }
@@ -27,9 +27,6 @@ const most_octaves_a_second = 30.0
 // A zoom that's further than this from the page's jumps there, and skips the levels between.
 const longest_lag_octaves = 6.0
 
-// A traveler who's further than this from the page's jumps there, and a nearer one catches up.
-const longest_lag_seconds = 0.25
-
 pub type Volume = Int where 0 <= it <= 100
 pub data Cue { score: Score, is_walking: Bool, volume: Volume }
 
@@ -39,7 +36,6 @@ pub type Synth {
   score: Score,
   series: List<Point>,
   oscillators: List<Oscillator> = [],
-  hurry: F64 = 1.0,
   note: F64 = 0.0,
   volume: F64 = 0.0,
   rough_gain: F64 = 0.0,
@@ -68,14 +64,7 @@ pub fn Synth.follow(edit self, cue: Cue) {
 
   @score.pace.semitones = wanted.pace.semitones
   @score.first_level = wanted.first_level
-  lag = wanted.traveler.lead_over(@score.traveler, @score.pace)
-  if lag is some(seconds) and seconds.abs() < longest_lag_seconds {
-    @hurry = 1.0 + seconds
-  } else {
-    @score.traveler = wanted.traveler
-    @hurry = 1.0
-  }
-
+  @score.traveler = wanted.traveler
   @cue = cue
 }
 
@@ -129,7 +118,7 @@ fn Synth.apply_loudness(edit self, edit samples: [F64]) {
 
   seconds = F64(samples.size) / @sample_rate
   if @cue.is_walking {
-    @score.traveler.walk(@score.pace, seconds * @hurry)
+    @score.traveler.walk(@cue.score.pace, seconds)
     @volume = ease(@volume, (F64(@cue.volume) / 100.0).powi(2), seconds / attack_seconds)
   } else {
     @volume = ease(@volume, 0.0, seconds / release_seconds)

@@ -1,5 +1,5 @@
 // These tests listen to the samples themselves.
-import ./helpers { AnyDrawing, drawing_of, koch, ramp }
+import ./helpers { AnyDrawing, drawing_of, koch, lead_over, ramp }
 import ./listening {
   Change, Player, loudest_click, peak, pitch, power, stray_power, strength, walking,
   zoom_for_period,
@@ -191,18 +191,18 @@ test "nothing clicks when another coast cuts a strike short" {
   expect loudest_click(before + player.play(0.016)) < 1e-4
 }
 
-test "the sound catches up with the map's traveler, or jumps there if they're far ahead" {
+test "the sound's traveler keeps to the map's, even while its zoom is still catching up" {
   var cue = walking(koch(), 12.0)
   var synth = Synth(3000.0, cue)
   cue.score.traveler.walk(cue.score.pace, each(0.2, -0.2, 20.0))
+  cue.score.pace.zoom = each(12.0, 17.0)
   for _ in 0..40 {
     synth.follow(cue)
     _ = synth.record(0.1)
     cue.score.traveler.walk(cue.score.pace, 0.1)
+    lag = lead_over(cue.score.traveler, synth.score.traveler, cue.score.pace)
+    expect lag is some(seconds) and seconds.abs() < 1e-5
   }
-
-  lag = cue.score.traveler.lead_over(synth.score.traveler, cue.score.pace)
-  expect lag is some(seconds) and seconds.abs() < 0.005
 }
 
 test "no drawing or zoom is loud enough to clip" (
@@ -233,13 +233,8 @@ test "a new key, or a level to follow, changes the pitch of a buzz that's alread
   expect strength(followed, 1024.0, 8000.0) > 0.05 and strength(followed, 256.0, 8000.0) < 0.01
 }
 
-// Waits for the sound's zoom to arrive. Its traveler would hurry for some seconds more to meet the
-// map's, and bend the beat, so the map's is moved instead, and the loudness is left to ease.
-fn settle(edit player: Player) {
-  _ = player.play(0.8)
-  player.cue.score.traveler = player.synth.score.traveler
-  _ = player.play(0.05)
-}
+// Waits for the sound's zoom to arrive.
+fn settle(edit player: Player) { _ = player.play(0.85) }
 
 test "after any zoom, just the levels from 16 Hz to 16 kHz are sounding" (
   sample: AnyDrawing,

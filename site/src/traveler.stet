@@ -64,16 +64,3 @@ fn Traveler.step(edit self, level: Level, segments: Int) {
 
   @side = (@side + carry).floor_mod(side_count)
 }
-
-// How many seconds this traveler is ahead of another on the same coast, or none if they're so far
-// apart that it would take minutes.
-pub fn Traveler.lead_over(self, other: Traveler, pace: Pace) -> F64? {
-  level = pace.level_at(0.0)
-  var copies = F64((@side - other.side + 1).floor_mod(side_count) - 1)
-  for coarser in 1..level {
-    copies = copies * F64(pace.in_drawing) + F64(@segment(coarser) - other.segment(coarser))
-    if copies.abs() > 1000.0 { return none }
-  }
-
-  (copies + @phase(level) - other.phase(level)) / pace.octave(level).exp2()
-}

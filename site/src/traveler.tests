@@ -1,4 +1,4 @@
-import ./helpers { AnyDrawing, drawing_of, koch }
+import ./helpers { AnyDrawing, drawing_of, koch, lead_over }
 import ./roles { Zoom }
 
 // At this pace a side takes 8 seconds.
@@ -26,14 +26,14 @@ test "small steps add up, at any zoom" (sample: AnyDrawing, zoom: Zoom) {
   seconds = min(0.5 / pace.octave(1).exp2(), 2.0)
   var traveler = copy start
   for _ in 0..20 { traveler.walk(pace, seconds / 20.0) }
-  expect traveler.lead_over(start, pace) is some(lead) and lead.is_near(seconds, 1e-4)
-  expect start.lead_over(traveler, pace) is some(lag) and lag.is_near(-seconds, 1e-4)
+  expect lead_over(traveler, start, pace) is some(lead) and lead.is_near(seconds, 1e-4)
+  expect lead_over(start, traveler, pace) is some(lag) and lag.is_near(-seconds, 1e-4)
 }
 
 test "travelers on different parts of the island have no lead when seen up close" {
   var traveler = Traveler(koch())
   traveler.walk(stroll, 5.0)
-  expect traveler.lead_over(Traveler(koch()), Pace { in_drawing: 4, zoom: 900.0 }) is none
+  expect lead_over(traveler, Traveler(koch()), Pace { in_drawing: 4, zoom: 900.0 }) is none
 }
 
 test "a traveler on the last segment stays there when the drawing loses a bend" {

@@ -1,0 +1,94 @@
+import ./course { Course, Move }
+import ./helpers { AnyDrawing, AnyMove, ramp, take_of }
+import ./listening { decibels, loudest_click, peak, pitch, power, stray_power }
+import ./presets { Preset }
+import ./session { Session }
+
+fn Performer.listen(edit self, ticks: Int) -> List<F64> {
+  var block = List.filled((F64(ticks) * @sample_rate / 100.0).to_int_clamped(), F32(0.0))
+  @fill(edit block)
+  block.map(sample => F64(sample))
+}
+
+test "a take's notes and rests come at their ticks" {
+  kept = take_of(Course(ramp(), 8.0), [(100, :rest), (200, :walk(0))], 300)
+  var performer = Performer(8000.0, kept.playback(0), 100)
+  for note in [0, 4] { expect pitch(performer.listen(50), 8000.0) == note }
+  expect peak(performer.listen(100)[6400..]) == 0.0
+  for note in [9, -5] { expect pitch(performer.listen(50), 8000.0) == note }
+  expect peak(performer.listen(100)[6400..]) == 0.0
+}
+
+test "at five frames a second, a dive and a deep zoom sound the same live as in their take" {
+  sample_rate = 12_800.0
+  var session = Session(Course(ramp(), 10.5))
+  var first = Performer(sample_rate, session.heard, 100), heard = List<F64>()
+  session.record()
+  for frame in 0..30 {
+    now = F64(20 * frame)
+    session.reach(now)
+    move: Move? = match frame {
+      0 => :dive
+      10 => :aim(60_000)
+      20 => :walk(7)
+      else => none
+    }
+
+    if move is some(made) {
+      session.make(made)
+      first.play(session.heard, now)
+    }
+
+    first.keep_up_with(now)
+    heard.append(first.listen(20))
+  }
+
+  session.reach(600.0)
+  kept = session.finish() else panic("there was a walk")
+  var again = Performer(sample_rate, kept.playback(0), 100)
+  expect peak(heard) > 0.1 and again.listen(600) == heard
+}
+
+test "news that comes a little late or early doesn't upset the beat" {
+  var session = Session(Course(ramp(), 6.0))
+  session.make(:walk(0))
+  var steady = Performer(12_800.0, session.heard, 100), jostled = copy steady
+  error = each(-4.0, 0.9)
+  for frame in 0..20 {
+    now = F64(5 * frame) + if frame % 2 == 0 { 0.0 } else { error }
+    session.reach(now)
+    session.make(:walk(0))
+    jostled.play(session.heard, now)
+    jostled.keep_up_with(now + 1.0)
+    expect jostled.listen(5) == steady.listen(5)
+  }
+}
+
+test "a sound that has fallen behind the page catches up" {
+  kept = take_of(Course(ramp(), 8.0), [], 300)
+  var performer = Performer(8000.0, kept.playback(0), 100)
+  _ = performer.listen(10)
+  performer.keep_up_with(100.0)
+  expect pitch(performer.listen(50), 8000.0) == 9
+}
+
+test "no move in a take makes a click" (
+  sample: AnyDrawing,
+  eighths: u8,
+  moves: (AnyMove, AnyMove),
+) {
+  start = Course(sample.drawing(), F64(eighths) / 8.0)
+  kept = take_of(start, [(2, moves.0.move()), (4, moves.1.move())], 6)
+  var performer = Performer(48_000.0, kept.playback(0), 100)
+  expect loudest_click(List.filled(100, 0.0) + performer.listen(8)) < 1e-4
+}
+
+test "a take's beat has false tones 75 dB under it at most" {
+  // At a zoom of 4, level 1 takes an eighth of a second, which is no whole number of blocks or
+  // ticks.
+  start = Course(Preset.all[each(0..Preset.all.size)].drawing(), 4.0)
+  var performer = Performer(44_104.0, take_of(start, [], 200).playback(0), 100)
+  _ = performer.listen(20)
+  samples = performer.listen(40)
+  expect power(samples) > 0.001 and stray_power(samples, 5513) <= power(samples) * decibels(-75.0)
+}
