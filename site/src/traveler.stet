@@ -6,7 +6,7 @@ import ./drawing { Drawing }
 import ./roles { Level, Pace }
 
 // With the fewest segments, the deepest zoom reaches level 640 or so.
-const wheel_count = 700
+pub const wheel_count = 700
 
 // A position is worked out to this many levels below the one that's asked about.
 const precision = 12
@@ -25,6 +25,13 @@ pub fn Traveler.new(take drawing: Drawing) -> Traveler {
   var wheels = List.filled(wheel_count, 0)
   for index in 3..wheel_count { wheels[index] = chance.below(drawing.segment_count()) }
   Traveler { drawing, side: 0, wheels }
+}
+
+// This is none if the place isn't on the drawing's coast.
+pub fn Traveler.at(take drawing: Drawing, side: Int, take wheels: List<Int>) -> Traveler? {
+  if not (0 <= side < side_count and wheels.size == wheel_count) { return none }
+  if not wheels.all(wheel => 0 <= wheel < drawing.segment_count()) { return none }
+  Traveler { drawing, side, wheels }
 }
 
 // Moves to about the same place on the coast that another drawing makes.
