@@ -4,6 +4,7 @@ main {
     "title sea" auto
     "desk  sea" minmax(0, 1fr)
     "desk  controls" auto
+    "desk  deck" auto
     "desk  levels" auto / 21.5rem minmax(0, 1fr);
   height: 100dvh;
   min-height: 34rem;
@@ -50,7 +51,7 @@ header p {
 
 @media (width < 56rem) {
   main {
-    grid-template: "title" auto "sea" max(52svh, 16rem) "guide" auto "controls" auto "levels" auto "desk" auto / minmax(0, 1fr);
+    grid-template: "title" auto "sea" max(52svh, 16rem) "guide" auto "controls" auto "deck" auto "levels" auto "desk" auto / minmax(0, 1fr);
     height: auto;
   }
 

@@ -3,6 +3,7 @@ import site
 import widgets/shortcuts
 import widgets/toasts
 import widgets/tooltips
+import ./deck { Deck }
 import ./desk
 import ./guide { Guide }
 import ./journey
@@ -10,6 +11,7 @@ import ./keys { Keys }
 import ./ladder { Ladder }
 import ./map { CoastMap }
 import ./panel { Panel }
+import ./recorder
 import ./ruler { Measurements, ZoomButtons }
 import ./speaker { VolumeSlider }
 
@@ -39,6 +41,7 @@ fn listen_for_escape() {
   window.on_keydown(
     event => if event.key == "Escape" {
       event.prevent_default()
+      recorder.finish()
       desk.cancel()
       journey.release_all()
     },
@@ -54,7 +57,7 @@ view Page() {
     on.keyup={journey.as_of(event.time_stamp, () => keys.lift(event))}
     on.pointerdown={
       if not event.touch { speaker.wake() }
-      keys.notice_pointer()
+      keys.take_back_space()
     }
     on.pointerup={speaker.wake()}
     // While someone is playing, the wheel zooms wherever the pointer happens to be.
@@ -67,6 +70,7 @@ view Page() {
     <div class="sea"><CoastMap/><Measurements/></div>
     <Guide/>
     <div class="controls"><Keys/><ZoomButtons/><VolumeSlider/></div>
+    <Deck/>
     <Ladder/>
     <Panel/>
     <toasts.ToastList/>

@@ -5,6 +5,7 @@ import ./drawing { Drawing }
 import ./presets { Preset }
 import ./roles { Level, Semitones, Zoom }
 import ./session { Session }
+import ./takes { Take }
 
 // Here the whole island shows, and all three roles have a level to play them.
 pub const first_zoom = 10.5
@@ -24,6 +25,8 @@ var spare_notches = 0.0
 
 pub live heard = @session.heard
 pub live time = @session.time
+pub live mode = @session.mode()
+pub live elapsed = @session.elapsed()
 pub live is_walking = @session.shown.course.is_walking
 pub live is_diving = @holds.any(it => it.holder == :dive)
 pub live drawing = @session.shown.course.traveler.drawing
@@ -92,8 +95,18 @@ pub fn dive() { hold(:dive) }
 // Silences the levels above this one, so that it can be heard on its way from role to role.
 pub fn follow(level: Level) { make(:follow(level)) }
 
+pub fn record() {
+  catch_up()
+  @session.record()
+}
+
+pub fn finish_recording() -> Take? {
+  catch_up()
+  @session.finish()
+}
+
 task travel {
-  run while @session.shown.course.is_moving()
+  run while @session.shown.course.is_moving() or @mode == :recording
 
   loop {
     frame = await Window.next_frame()

@@ -21,7 +21,7 @@ table PaceKey | letter: Str | semitones: Semitones {
 // doesn't.
 var is_tabbing = false
 
-pub fn notice_pointer() { @is_tabbing = false }
+pub fn take_back_space() { @is_tabbing = false }
 
 // A dot or the volume keeps the focus after the pointer has used it, but gives up its arrows until
 // Tab is next pressed.

@@ -72,6 +72,7 @@ fn shows_sea(tab: BrowserTab) -> Bool {
 test "land and sea don't trade colors in any frame, deep in Fjords, on the way in or out" {
   set_time_limit(120s)
   tab = open_page()
+  tab.resize(1280, 846)  // This makes the map tall enough for all of the spots.
   tab.click("Fjords")
   island = spots_of_land(tab)
   tab.scroll_by(css("#map"), 0.0, -11_000.0)

@@ -44,3 +44,29 @@ pub fn draw_along(tab: BrowserTab, places: [(Int, Int)]) {
   press_along(tab, places)
   tab.pointer_up()
 }
+
+pub fn hold_for(tab: BrowserTab, key: Str, time: Duration) {
+  tab.key_down(key)
+  wait(time)
+  tab.key_up(key)
+}
+
+// What the page says about the take, and its time.
+pub fn readout(tab: BrowserTab) -> Text { tab.texts(css(".readout span")).join(" ").trim() }
+
+pub fn record_space(tab: BrowserTab, time: Duration) {
+  tab.click("Record")
+  hold_for(tab, "space", time)
+  tab.click("Finish")
+}
+
+// This take has four seconds of Space, one of rest and two of K.
+pub fn record_case_1(tab: BrowserTab) {
+  tab.click("Record")
+  wait(3s)
+  hold_for(tab, "space", 4s)
+  wait(1s)
+  hold_for(tab, "k", 2s)
+  wait(3s)
+  tab.click("Finish")
+}

@@ -7,7 +7,8 @@ import ./takes { Playback, Recording, Take }
 // it was made, as far back as this many ticks.
 const longest_delay = 2 * ticks_a_second
 
-pub type Activity = playing | waiting | recording(Recording)
+pub type Mode = playing | waiting | recording
+type Activity = playing | waiting | recording(Recording)
 
 pub type Session {
   // No move can come before this one's tick any more.
@@ -17,7 +18,7 @@ pub type Session {
   pub readonly time: F64 = 0.0,
   // What the speakers were last given, which they carry on by themselves.
   pub readonly heard: Playback,
-  pub readonly activity: Activity = :playing,
+  activity: Activity = :playing,
 }
 
 pub fn Session.new(take course: Course) -> Session {
@@ -28,6 +29,22 @@ pub fn Session.new(take course: Course) -> Session {
 pub fn tick_at(time: F64) -> Int { time.floor().to_int_clamped() }
 
 pub fn Session.score(self) -> Score { @shown.course.score_after(@time - @time.floor()) }
+
+pub fn Session.mode(self) -> Mode {
+  match @activity {
+    :playing => :playing
+    :waiting => :waiting
+    :recording(_) => :recording
+  }
+}
+
+// How many ticks of a take have gone by.
+pub fn Session.elapsed(self) -> Int {
+  match @activity {
+    :playing | :waiting => 0
+    :recording(recording) => @shown.tick - recording.began
+  }
+}
 
 // Moves on to a frame.
 pub fn Session.show(edit self, time: F64) {

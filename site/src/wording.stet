@@ -1,5 +1,6 @@
 // Numbers as the page writes them. A deep zoom makes some of them hundreds of digits long.
 import ./coast { count_segments, side_count }
+import ./course { ticks_a_second }
 import ./drawing { SegmentCount }
 
 const superscripts = ["⁰", "¹", "²", "³", "⁴", "⁵", "⁶", "⁷", "⁸", "⁹"]
@@ -23,6 +24,12 @@ pub fn rate_text(octave: F64) -> Text {
   hertz = octave.exp2()
   if hertz < 1.0 { return "{three_digits(1.0 / hertz)} s" }
   if hertz < 999.5 { "{three_digits(hertz)} Hz" } else { "{three_digits(hertz / 1000.0)} kHz" }
+}
+
+// A time in ticks, to the nearest tenth of a second.
+pub fn time_text(ticks: Int) -> Text {
+  tenths = (10 * ticks + ticks_a_second / 2) / ticks_a_second
+  "{tenths / 600}:{(tenths / 10 % 60).zero_pad(2)}.{tenths % 10}"
 }
 
 pub fn length_text(meters: F64) -> Text {

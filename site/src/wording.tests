@@ -9,3 +9,10 @@ expect length_text(999.9) == "1.00 km"
 expect length_text(0.09999) == "100 mm"
 expect length_text(1.234e-35) == "1.23×10⁻³⁵ m"
 expect length_text(9.4607e135) == "1.00×10¹²⁰ light-years"
+
+test time_text {
+  4      => "0:00.0"
+  697    => "0:07.0"
+  5996   => "1:00.0"
+  11_934 => "1:59.3"
+}

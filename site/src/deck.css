@@ -1,0 +1,45 @@
+.deck {
+  grid-area: deck;
+  display: flex;
+  flex-wrap: wrap;
+  align-items: center;
+  gap: 0.4rem 0.5rem;
+  padding: 0.4rem 1rem;
+  border: solid var(--line);
+  border-width: 0 0 1px 1px;
+}
+
+/* A button is as wide as its longest label, so that nothing moves when it's pressed. */
+.record { width: 6.5rem }
+
+.record :global(svg) {
+  color: var(--rhythm);
+  fill: currentColor;
+}
+
+.record.on {
+  background: var(--rhythm);
+  color: var(--night);
+}
+
+.record.on :global(svg) { color: inherit }
+
+.readout {
+  flex: 1 1 12rem;
+  display: flex;
+  justify-content: space-between;
+  gap: 0.5rem;
+  padding-inline: 0.5rem;
+  color: var(--muted-foreground);
+  font-size: 0.85rem;
+  white-space: nowrap;
+}
+
+[role="timer"] {
+  color: var(--paper);
+  font-variant-numeric: tabular-nums;
+}
+
+@media (width < 56rem) {
+  .deck { border-left: 0 }
+}

@@ -1,0 +1,38 @@
+// The state of the one take: recording it, and keeping it through a reload.
+import storage
+import widgets/toasts
+import ./course { ticks_a_second }
+import ./journey
+import ./packing { pack, unpack }
+import ./takes { longest_take }
+
+live packed = storage.slot("take", "", shows_notice: false)
+
+pub live kept = unpack(@packed.value)
+pub live is_unsaved = @packed.has_failed
+
+pub fn finish() {
+  was_waiting = journey.mode == :waiting
+  if journey.finish_recording() is some(recorded) {
+    @packed.set(pack(recorded))
+    if @packed.has_failed {
+      toasts.show("This browser can't keep the take, so a reload will lose it.", kind: :warning)
+    }
+  } else if was_waiting {
+    toasts.show("There was no walk, so nothing was recorded.")
+  }
+}
+
+// A hidden tab has no frames, but its timers still run.
+task finish_when_full {
+  run while journey.mode == :recording
+
+  await sleep(1s * longest_take / ticks_a_second)
+  finish()
+}
+
+task report_damage {
+  if @packed.is_unreadable or (@kept is none and not @packed.value.is_empty()) {
+    toasts.show("The take that this browser kept couldn't be read.", kind: :warning)
+  }
+}
