@@ -33,7 +33,7 @@ fn press_key(event: KeyEvent) {
     none => keys.press(event)
   }
 
-  if journey.is_walking and not event.repeat { speaker.wake() }
+  if journey.is_held and not event.repeat { speaker.wake() }
 }
 
 // A tip that's showing keeps Escape from the page's handlers, so this hears it on its way there.
@@ -42,6 +42,7 @@ fn listen_for_escape() {
     event => if event.key == "Escape" {
       event.prevent_default()
       recorder.finish()
+      recorder.stop_replay()
       desk.cancel()
       journey.release_all()
     },
@@ -61,7 +62,7 @@ view Page() {
     }
     on.pointerup={speaker.wake()}
     // While someone is playing, the wheel zooms wherever the pointer happens to be.
-    on.wheel={if journey.is_walking { map.zoom_by_wheel(event) }}
+    on.wheel={if journey.is_held { map.zoom_by_wheel(event) }}
   >
     <header>
       <h1>"Zoom Along the Coast"</h1>

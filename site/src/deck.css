@@ -11,6 +11,7 @@
 
 /* A button is as wide as its longest label, so that nothing moves when it's pressed. */
 .record { width: 6.5rem }
+.replay { width: 8.5rem }
 
 .record :global(svg) {
   color: var(--rhythm);
@@ -25,6 +26,7 @@
 .record.on :global(svg) { color: inherit }
 
 .readout {
+  position: relative;
   flex: 1 1 12rem;
   display: flex;
   justify-content: space-between;
@@ -33,6 +35,13 @@
   color: var(--muted-foreground);
   font-size: 0.85rem;
   white-space: nowrap;
+}
+
+progress {
+  position: absolute;
+  inset: 100% 0.5rem auto;
+  width: calc(100% - 1rem);
+  height: 4px;
 }
 
 [role="timer"] {

@@ -6,10 +6,12 @@ import ./recorder
 import ./wording { time_text }
 
 live is_recording = journey.mode is :waiting | :recording
+live is_replaying = journey.mode == :replaying
 
 pub view Deck() {
   <div class="deck" role="group" aria-label="Take">
     <RecordButton/>
+    <ReplayButton/>
     <Readout/>
   </div>
 }
@@ -26,6 +28,7 @@ view RecordButton() {
   <button
     class="record"
     class.on={@is_recording}
+    disabled={@is_replaying}
     on.click={journey.as_of(event.time_stamp, () => press())}
   >
     <Icon name={if @is_recording { icons.square } else { icons.circle }}/>
@@ -33,10 +36,22 @@ view RecordButton() {
   </button>
 }
 
+view ReplayButton() {
+  <button
+    class="replay"
+    disabled={@is_recording or (recorder.kept is none and not @is_replaying)}
+    on.click={if @is_replaying { recorder.stop_replay() } else { recorder.replay() }}
+  >
+    <Icon name={if @is_replaying { icons.square } else { icons.play }}/>
+    if @is_replaying { "Stop replay" } else { "Replay" }
+  </button>
+}
+
 fn status() -> Str {
   match journey.mode {
     :waiting => "Waiting for a walk"
     :recording => "Recording"
+    :replaying => "Replaying"
     :playing if recorder.kept is none => "No take yet"
     :playing => if recorder.is_unsaved { "Until you reload" } else { "Your take" }
   }
@@ -45,7 +60,7 @@ fn status() -> Str {
 fn clock() -> Text {
   match journey.mode {
     :waiting => ""
-    :recording => time_text(journey.elapsed)
+    :recording | :replaying => time_text(journey.elapsed)
     :playing => recorder.kept.map(it => time_text(it.ticks)) else ""
   }
 }
@@ -53,6 +68,12 @@ fn clock() -> Text {
 view Readout() {
   <div class="readout">
     <span role="status">{status()}</span>
-    <span role="timer">{clock()}</span>
+    <span role="timer">
+      {clock()}
+      if journey.replay_ticks is some(ticks) { " of {time_text(ticks)}" }
+    </span>
+    if journey.replay_ticks is some(ticks) {
+      <progress aria-label="Replay's progress" max={ticks} value={journey.elapsed}></progress>
+    }
   </div>
 }

@@ -29,6 +29,7 @@ table explain(flaw: Flaw) -> Str {
 }
 
 pub fn press(place: Point) {
+  journey.take_over()
   @complaint = none
   @gesture = match editing.bend_near(journey.drawing, place, grab_distance) {
     some(index) => :dragging(index, journey.drawing.bends[index].point() - place, journey.drawing)
@@ -66,10 +67,15 @@ pub fn cancel() {
 
 pub fn nudge_bend(index: Size, offset: Point) {
   cancel()
+  journey.take_over()
   before = journey.drawing
+  if not has_bend(index) { return }
   move_bend(index, before.bends[index].point() + offset)
   record(before)
 }
+
+// A replay may have taken a bend away since the paper was last drawn.
+fn has_bend(index: Size) -> Bool { index < journey.drawing.bends.size }
 
 fn move_bend(index: Size, target: Point) {
   (moved, obstacle) = editing.with_bend_moved(journey.drawing, index, target)
@@ -79,30 +85,37 @@ fn move_bend(index: Size, target: Point) {
 
 pub fn add_bend() { attempt(drawing => editing.with_extra_bend(drawing)) }
 
-pub fn remove_bend(index: Size) { attempt(drawing => editing.without_bend(drawing, index)) }
+pub fn remove_bend(index: Size) {
+  attempt(drawing => if has_bend(index) { editing.without_bend(drawing, index) } else { drawing })
+}
 
 pub fn choose(drawing: Drawing) { attempt(_ => drawing) }
 
 // Every change cancels a drag first, since the bend that's held may not be there afterward.
 fn attempt(change: fn(Drawing) -> Drawing fails Flaw) {
   cancel()
+  journey.take_over()
   before = journey.drawing
   journey.redraw(change(before)) catch flaw { @complaint = explain(flaw) }
   record(before)
 }
 
-fn record(before: Drawing) {
+pub fn record(before: Drawing) {
   if journey.drawing != before { @history.record(before) }
 }
 
 pub fn undo_change() {
   cancel()
+  if @history.can_undo() { journey.take_over() }
   var drawing = copy journey.drawing
   if @history.undo(edit drawing) { journey.redraw(drawing) }
 }
 
 pub fn redo_change() {
   cancel()
+
+  // Taking over from a replay would be a new change, and leave nothing to redo.
+  if @history.can_redo() { journey.stop_replay() }
   var drawing = copy journey.drawing
   if @history.redo(edit drawing) { journey.redraw(drawing) }
 }

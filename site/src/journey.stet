@@ -1,6 +1,7 @@
 // The state of the walk: where the traveler is, what's being held, and how far the map has zoomed.
 import browser
 import ./course { Course, Move, aim_at, deepest_aim, notches_an_octave, ticks_a_second }
+import ./desk
 import ./drawing { Drawing }
 import ./presets { Preset }
 import ./roles { Level, Semitones, Zoom }
@@ -27,9 +28,13 @@ pub live heard = @session.heard
 pub live time = @session.time
 pub live mode = @session.mode()
 pub live elapsed = @session.elapsed()
+pub live replay_ticks = @session.replay_ticks()
 pub live is_walking = @session.shown.course.is_walking
+pub live is_held = not @holds.is_empty()
 pub live is_diving = @holds.any(it => it.holder == :dive)
 pub live drawing = @session.shown.course.traveler.drawing
+pub live own_drawing = @session.own_drawing()
+pub live jumps = @session.jumps
 pub live score = @session.score()
 pub live pace = @score.pace
 pub live zoom = @pace.zoom
@@ -48,8 +53,14 @@ pub fn as_of(time_stamp: F64, act: fn()) {
 
 fn catch_up() { @session.reach(@event_time else now()) }
 
-fn make(move: Move) {
+// Whatever a replay has reached becomes the player's. Undo can bring their earlier drawing back.
+pub fn take_over() {
   catch_up()
+  if @session.take_over() is some(earlier) { desk.record(earlier) }
+}
+
+fn make(move: Move) {
+  take_over()
   @session.make(move)
 }
 
@@ -83,7 +94,7 @@ pub fn zoom_by(octaves: F64) {
   notches = wanted.round().to_int_clamped(-deepest_aim, deepest_aim)
   if notches == 0 { return }
 
-  catch_up()
+  take_over()
   make(:aim((@session.settled.course.aim + notches).clamp(0, deepest_aim)))
 }
 
@@ -105,8 +116,20 @@ pub fn finish_recording() -> Take? {
   @session.finish()
 }
 
+pub fn replay(kept: Take) {
+  if @mode != :playing { return }
+  release_all()
+  catch_up()
+  @session.replay(kept)
+}
+
+pub fn stop_replay() {
+  catch_up()
+  @session.stop_replay()
+}
+
 task travel {
-  run while @session.shown.course.is_moving() or @mode == :recording
+  run while @session.shown.course.is_moving() or @mode is :recording | :replaying
 
   loop {
     frame = await Window.next_frame()
@@ -119,5 +142,6 @@ task release_on_leaving {
   loop {
     await Window.wait_for(["blur", "visibilitychange"])
     release_all()
+    stop_replay()
   }
 }

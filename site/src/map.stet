@@ -34,6 +34,7 @@ pub view CoastMap() {
   var size: Point? = none
   var pointers = gestures.Pointers.new()
   var colors = Shading(journey.drawing)
+  var jumps_painted = 0
 
   fn watch_size(canvas: HTMLCanvasElement) {
     ResizeObserver(_ => @size = Point { x: F64(canvas.client_width), y: F64(canvas.client_height) })
@@ -45,7 +46,7 @@ pub view CoastMap() {
     @pointers.press(event)
 
     // A finger that's only here to zoom shouldn't take the pace from a key that's already down.
-    journey.hold(:pointer(event.id), if journey.is_walking { journey.pace.semitones } else { 0 })
+    journey.hold(:pointer(event.id), if journey.is_held { journey.pace.semitones } else { 0 })
   }
 
   fn lift(event: PointerEvent) {
@@ -54,9 +55,15 @@ pub view CoastMap() {
   }
 
   task paint {
-    restart on @size, journey.score
+    restart on @size, journey.score, journey.jumps
 
     measured = @size else return
+
+    // A replay can start anywhere, so the frame before is no guide to which side is land.
+    if replace(edit @jumps_painted, journey.jumps) != journey.jumps {
+      @colors = Shading(journey.drawing)
+    }
+
     paint_map(document.element("canvas#map"), measured, journey.score, edit @colors)
   }
 
@@ -73,7 +80,7 @@ pub view CoastMap() {
     }
     on.pointerup={journey.as_of(event.time_stamp, () => lift(event))}
     on.pointercancel={journey.as_of(event.time_stamp, () => lift(event))}
-    on.contextmenu={if journey.is_walking { event.prevent_default() }}
+    on.contextmenu={if journey.is_held { event.prevent_default() }}
     on.wheel={
       event.stop_propagation()
       zoom_by_wheel(event)

@@ -1,5 +1,5 @@
 import test_tabs { BrowserTab, TestColor, css, wait }
-import ./page_helpers { open_page, settle }
+import ./page_helpers { hold_for, open_page, record_space, settle, start_replay }
 import ./presets { Preset }
 import ./roles { Pace, Zoom }
 import ./survey { Survey }
@@ -96,4 +96,19 @@ test "land and sea don't trade colors in any frame, deep in Fjords, on the way i
   tab.click("Tune")
   settle()
   expect spots_of_land(tab) == island
+}
+
+test "a replay shows an island, even from deep in another part of the coast" {
+  set_time_limit(120s)
+  tab = open_page()
+  tab.set_frame_rate(2)
+  tab.click("Fjords")
+  record_space(tab, 1s)
+  for depth in [12_000.0, 4000.0, 4000.0] {
+    tab.scroll_by(css("#map"), 0.0, -depth)
+    hold_for(tab, "space", 3s)
+    start_replay(tab)
+    expect color_near_middle(tab, Point { x: -460.0, y: 250.0 }).a < land.a
+    tab.press("escape")
+  }
 }

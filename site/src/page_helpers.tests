@@ -70,3 +70,15 @@ pub fn record_case_1(tab: BrowserTab) {
   wait(3s)
   tab.click("Finish")
 }
+
+// The whole text of a level's place on the rail.
+pub fn level_shown(tab: BrowserTab, level: Int) -> Text {
+  tab.texts(css(".rung")).first_where(it => it.starts_with("Level {level} "))
+    else panic("level {level} isn't on the rail")
+}
+
+// A page's first replay waits a moment for the sound to start.
+pub fn start_replay(tab: BrowserTab) {
+  tab.click("Replay")
+  wait(30ms)
+}

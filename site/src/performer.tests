@@ -92,3 +92,23 @@ test "a take's beat has false tones 75 dB under it at most" {
   samples = performer.listen(40)
   expect power(samples) > 0.001 and stray_power(samples, 5513) <= power(samples) * decibels(-75.0)
 }
+
+type Ending = runs_out | stopped | taken_over
+
+test "a replay starts and ends without a click, and its last note dies away at its own pitch" {
+  var session = Session(Course(Preset.fjords.drawing(), 3.0))
+  session.make(:walk(12))
+  var performer = Performer(48_000.0, session.heard, 100)
+  var samples = List.filled(100, 0.0) + performer.listen(4)
+  session.reach(4.0)
+  ending = each(Ending.runs_out, :stopped, :taken_over)
+  session.replay(take_of(Course(ramp(), 0.0), [], if ending == :runs_out { 20 } else { 100 }))
+  performer.play(session.heard, 4.0)
+  samples.append(performer.listen(20))
+
+  session.reach(24.0)
+  if ending == :taken_over { _ = session.take_over() } else { session.stop_replay() }
+  performer.play(session.heard, 24.0)
+  tail = performer.listen(10)
+  expect pitch(tail, 48_000.0) == 0 and loudest_click(samples + tail) < 1e-4
+}

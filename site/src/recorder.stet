@@ -1,9 +1,11 @@
-// The state of the one take: recording it, and keeping it through a reload.
+// The state of the one take: recording it, keeping it through a reload and replaying it.
 import storage
 import widgets/toasts
 import ./course { ticks_a_second }
+import ./desk
 import ./journey
 import ./packing { pack, unpack }
+import ./speaker
 import ./takes { longest_take }
 
 live packed = storage.slot("take", "", shows_notice: false)
@@ -29,6 +31,27 @@ task finish_when_full {
 
   await sleep(1s * longest_take / ticks_a_second)
   finish()
+}
+
+pub action replay() {
+  skip if running
+
+  chosen = @kept else return
+  speaker.wake()
+
+  // A browser that's holding the sound back never says so, and then the replay is only seen.
+  for _ in 0..200 {
+    if speaker.is_ready { break }
+    await sleep(10ms)
+  }
+
+  desk.cancel()
+  journey.replay(chosen)
+}
+
+pub fn stop_replay() {
+  replay.stop()
+  journey.stop_replay()
 }
 
 task report_damage {

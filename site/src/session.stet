@@ -1,5 +1,6 @@
 // The course as the page knows it, which hears of moves late and paints when it can.
 import ./course { Course, Move, ticks_a_second }
+import ./drawing { Drawing }
 import ./score { Score }
 import ./takes { Playback, Recording, Take }
 
@@ -7,8 +8,11 @@ import ./takes { Playback, Recording, Take }
 // it was made, as far back as this many ticks.
 const longest_delay = 2 * ticks_a_second
 
-pub type Mode = playing | waiting | recording
-type Activity = playing | waiting | recording(Recording)
+// The player's own course is put aside until the replay ends.
+data Replay { own: Course, began: Int, ticks: Int }
+
+pub type Mode = playing | waiting | recording | replaying
+type Activity = playing | waiting | recording(Recording) | replaying(Replay)
 
 pub type Session {
   // No move can come before this one's tick any more.
@@ -18,6 +22,8 @@ pub type Session {
   pub readonly time: F64 = 0.0,
   // What the speakers were last given, which they carry on by themselves.
   pub readonly heard: Playback,
+  // How many times the traveler has been put somewhere without walking there.
+  pub readonly jumps: Int = 0,
   activity: Activity = :playing,
 }
 
@@ -35,6 +41,7 @@ pub fn Session.mode(self) -> Mode {
     :playing => :playing
     :waiting => :waiting
     :recording(_) => :recording
+    :replaying(_) => :replaying
   }
 }
 
@@ -43,7 +50,19 @@ pub fn Session.elapsed(self) -> Int {
   match @activity {
     :playing | :waiting => 0
     :recording(recording) => @shown.tick - recording.began
+    :replaying(replay) => @shown.tick - replay.began
   }
+}
+
+// How many ticks the take that's being replayed has.
+pub fn Session.replay_ticks(self) -> Int? {
+  if @activity is :replaying(replay) { replay.ticks } else { none }
+}
+
+// The player's drawing, which a replay hides.
+pub fn Session.own_drawing(self) -> Drawing {
+  if @activity is :replaying(replay) { return replay.own.traveler.drawing }
+  @settled.course.traveler.drawing
 }
 
 // Moves on to a frame.
@@ -51,6 +70,7 @@ pub fn Session.show(edit self, time: F64) {
   @time = max(@time, time)
   @shown.advance_to(tick_at(time))
   @settled.advance_to(tick_at(time) - longest_delay)
+  if @activity is :replaying(replay) and @elapsed() >= replay.ticks { @stop_replay() }
 }
 
 // Moves on to the time of an event, which is when whatever follows is done.
@@ -60,11 +80,35 @@ pub fn Session.reach(edit self, time: F64) {
 }
 
 pub fn Session.make(edit self, move: Move) {
+  // The player has to take over from a replay first.
+  require @mode() != :replaying
+
   @settled.make(move)
-  (@shown, @heard) = (@settled, @settled)
-  @shown.advance_to(tick_at(@time))
+  @heard = @settled
+  @show_settled()
   if edit @activity is :recording(recording) { recording.add(@settled.tick, move) }
   @record_if_walking()
+}
+
+// Makes the replay's course the player's. If their drawing was another, this gives it back.
+pub fn Session.take_over(edit self) -> Drawing? {
+  if @activity is not :replaying(_) { return none }
+  earlier = @own_drawing()
+  @activity = :playing
+  @make(:rest)
+  if earlier == @own_drawing() { none } else { earlier }
+}
+
+fn Session.show_settled(edit self) {
+  @shown = @settled
+  @shown.advance_to(tick_at(@time))
+}
+
+// Puts the traveler on another course, without a word to the speakers.
+fn Session.jump_to(edit self, take playback: Playback) {
+  @settled = playback
+  @show_settled()
+  @jumps += 1
 }
 
 pub fn Session.record(edit self) {
@@ -80,6 +124,27 @@ fn Session.record_if_walking(edit self) {
 
 // Stops recording, and gives the take if it has a walk in it.
 pub fn Session.finish(edit self) -> Take? {
+  if @activity is :replaying(_) { return none }
   :recording(recording) = replace(edit @activity, :playing) else return none
   recording.finish(@settled.tick)
+}
+
+pub fn Session.replay(edit self, kept: Take) {
+  if @activity is not :playing { return }
+  @make(:rest)
+  began = @shown.tick
+  @activity = :replaying(Replay { own: @shown.course, began, ticks: kept.ticks })
+  @jump_to(kept.playback(began))
+  @heard = @settled
+}
+
+pub fn Session.stop_replay(edit self) {
+  :replaying(replay) = @activity else return
+  own = Playback(replay.own, @shown.tick)
+
+  // The take's last note dies away as it was, and not with the pitch of the player's own course.
+  @heard = @shown
+  @heard.make(:rest)
+  @activity = :playing
+  @jump_to(own)
 }

@@ -1,4 +1,4 @@
-import ./helpers { AnyMove, koch, take_of }
+import ./helpers { AnyMove, koch, ramp, take_of }
 import ./takes { longest_take }
 
 test "neither slow frames nor late events change where the moves lead" (
@@ -120,4 +120,49 @@ test "a take comes to exactly the same place as the walk did, at every tick" (
 
   playback.advance_to(77 + kept.ticks)
   expect not playback.course.is_walking
+}
+
+// This take walks on the snowflake for a second, and then on the ramp.
+fn two_coasts() -> Take { take_of(Course(koch(), 9.0), [(100, :redraw(ramp()))], 200) }
+
+test "after a replay ends or is stopped, the player's own course is back, at rest" (
+  moves: List<AnyMove>,
+  stop_after: u8,
+) {
+  var session = Session(Course(ramp(), 10.5)), tick = 0
+  for any_move in moves {
+    tick += any_move.wait
+    session.make_at(tick, any_move.move())
+  }
+
+  own = Course { ..session.shown.course, is_walking: false, is_diving: false }
+  session.replay(two_coasts())
+  expect session.shown.course == two_coasts().start
+  session.show(F64(tick + stop_after))
+  expect session.own_drawing() == own.traveler.drawing
+  expect (session.mode() == :replaying) == (stop_after < 200)
+  session.stop_replay()
+  expect session.shown.course == own and not session.heard.course.is_walking
+}
+
+test "taking over keeps the replay's place, and gives back the earlier drawing if it differs" {
+  var session = Session(Course(ramp(), 10.5))
+  session.replay(two_coasts())
+  tick = each(50, 150)
+  session.reach(F64(tick))
+  resting = Course { ..session.shown.course, is_walking: false }
+  expect session.take_over() == if tick == 50 { some(ramp()) } else { none }
+  session.show(1000.0)
+  expect session.shown.course == resting and session.own_drawing() == resting.traveler.drawing
+}
+
+test "recording and replaying never run together" {
+  var session = armed()
+  if each(false, true) { session.make(:walk(0)) }
+  session.replay(two_coasts())
+  expect session.mode() is :waiting | :recording
+  _ = session.finish()
+  session.replay(two_coasts())
+  session.record()
+  expect session.finish() is none and session.mode() == :replaying
 }

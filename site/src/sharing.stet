@@ -15,10 +15,10 @@ const save_interval = 400ms
 task follow_address {
   if router.query("coast") is some(text) { open(text) }
 
-  var saved = copy journey.drawing, rested_at = Clock.monotonic()
+  var saved = copy journey.own_drawing, rested_at = Clock.monotonic()
   loop {
-    await until journey.drawing != saved and desk.gesture is none
-    saved = journey.drawing
+    await until journey.own_drawing != saved and desk.gesture is none
+    saved = journey.own_drawing
     save()
 
     now = Clock.monotonic()
@@ -35,15 +35,21 @@ fn open(text: Str) {
   }
 }
 
-fn save() { router.replace("?coast={link.write(journey.drawing)}") }
+fn save() { router.replace("?coast={link.write(journey.own_drawing)}") }
 
 pub action copy_link() {
   skip if running
 
+  // The address keeps the player's own drawing while a replay shows another.
   save()
-  if await Clipboard.write(window.location.href) {
+  is_in_address = journey.drawing == journey.own_drawing
+  if await Clipboard.write("{page_address()}?coast={link.write(journey.drawing)}") {
     toasts.show("Copied a link to this coast.", kind: :success)
-  } else {
+  } else if is_in_address {
     toasts.show("The link couldn't be copied, but it's in the address bar.", kind: :warning)
+  } else {
+    toasts.show("The link couldn't be copied.", kind: :warning)
   }
 }
+
+fn page_address() -> Text { window.origin + window.location.pathname }

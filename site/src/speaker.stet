@@ -15,6 +15,10 @@ pub type Status = asleep | awake | unavailable
 pub var status = Status.asleep
 var audio: AudioContext? = none
 var volume: Volume = 90
+var is_connected = false
+
+// Whatever starts before this is true may lose its first notes.
+pub live is_ready = @status == :unavailable or (@is_connected and not resume.running)
 
 // A browser only lets sound start in a click, a key press or the end of a touch.
 pub fn wake() {
@@ -45,6 +49,7 @@ task play {
   }
 
   connect(context, node)
+  @is_connected = true
   var sent: Playback? = none
   loop {
     (playback, level, time, now) = (journey.heard, @volume, journey.time, journey.now())
