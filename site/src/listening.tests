@@ -106,3 +106,10 @@ pub fn loudest_click(take samples: List<F64>) -> F64 {
 
   peak(samples)
 }
+
+// The left and the right channel of a WAV file, in which full scale is 1.
+pub fn channels_of(file: [u8]) -> (List<F64>, List<F64>) {
+  samples = file[44..].chunks(2).map(pair => F64(i16.wrap(pair.le16(0) else 0)) / 32_768.0)
+  pairs = samples.size / 2
+  (List.filled_by(pairs, i => samples[2 * i]), List.filled_by(pairs, i => samples[2 * i + 1]))
+}

@@ -7,7 +7,7 @@ import ./takes { Playback }
 import ./timbre { SampleRate }
 
 // A cue can be given after this many samples, which is one of the browser's blocks.
-const block_size = 128
+pub const block_size = 128
 
 // Sound is made in bursts, so the two clocks never quite agree. A jump would be heard in the beat,
 // so the sound's is left alone unless it's this many ticks behind the page's, or ahead of it.

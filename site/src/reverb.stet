@@ -11,6 +11,14 @@ pub fn impulses(sample_rate: F64) -> (List<F32>, List<F32>) {
   (impulse(sample_rate, 1), impulse(sample_rate, 2))
 }
 
+// The impulses as loud as the speakers get them, by the Web Audio standard's formula for scaling.
+pub fn scaled_impulses(sample_rate: F64) -> (List<F64>, List<F64>) {
+  (left, right) = impulses(sample_rate)
+  power = (left + right).sum(it => F64(it) * F64(it)) / F64(2 * left.size)
+  scale = gain_at(sample_rate) * 0.00125 * 44_100.0 / sample_rate / power.sqrt()
+  (left.map(it => F64(it) * scale), right.map(it => F64(it) * scale))
+}
+
 fn impulse(sample_rate: F64, seed: u64) -> List<F32> {
   var chance = random.new(seed)
   var samples = List<F32>(), muffled = 0.0

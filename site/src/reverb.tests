@@ -20,7 +20,7 @@ fn transform(points: [Point], direction: F64) -> List<Point> {
 }
 
 // The samples with their echo, as the left and the right speaker get them.
-fn at_speakers(samples: [F64], sample_rate: F64) -> (List<F64>, List<F64>) {
+pub fn at_speakers(samples: [F64], sample_rate: F64) -> (List<F64>, List<F64>) {
   (left, right) = impulses(sample_rate)
 
   // The Web Audio standard gives this formula for how a ConvolverNode scales its impulse.
