@@ -11,7 +11,14 @@
 
 /* A button is as wide as its longest label, so that nothing moves when it's pressed. */
 .record { width: 6.5rem }
-.replay { width: 8.5rem }
+.replay, .save { width: 8.5rem }
+
+/* It fills from the left as the sound is made. */
+.save {
+  background-image: linear-gradient(var(--line), var(--line));
+  background-repeat: no-repeat;
+  font-variant-numeric: tabular-nums;
+}
 
 .record :global(svg) {
   color: var(--rhythm);

@@ -3,6 +3,7 @@ import icons { Icon }
 import ./journey
 import ./keys
 import ./recorder
+import ./saving
 import ./wording { time_text }
 
 live is_recording = journey.mode is :waiting | :recording
@@ -13,6 +14,7 @@ pub view Deck() {
     <RecordButton/>
     <ReplayButton/>
     <Readout/>
+    <SaveButton/>
   </div>
 }
 
@@ -44,6 +46,23 @@ view ReplayButton() {
   >
     <Icon name={if @is_replaying { icons.square } else { icons.play }}/>
     if @is_replaying { "Stop replay" } else { "Replay" }
+  </button>
+}
+
+view SaveButton() {
+  fn press() {
+    if saving.is_saving { return saving.cancel() }
+    if recorder.kept is some(chosen) { saving.save(chosen) }
+  }
+
+  <button
+    class="save"
+    style.background-size="{if saving.is_saving { saving.percent } else { 0 }}%"
+    disabled={recorder.kept is none and not saving.is_saving}
+    on.click={press()}
+  >
+    <Icon name={if saving.is_saving { icons.x } else { icons.download }}/>
+    if saving.is_saving { "Cancel {saving.percent}%" } else { "Save sound" }
   </button>
 }
 

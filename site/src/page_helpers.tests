@@ -1,5 +1,5 @@
 // Steps and questions that the page tests share.
-import test_tabs { BrowserTab, css, open_tab, wait }
+import test_tabs { BrowserTab, becomes_true, css, open_tab, wait }
 
 // Every frame paints the map, so a low frame rate keeps the tests quick.
 pub fn open_page(address: Str = "/") -> BrowserTab {
@@ -81,4 +81,11 @@ pub fn level_shown(tab: BrowserTab, level: Int) -> Text {
 pub fn start_replay(tab: BrowserTab) {
   tab.click("Replay")
   wait(30ms)
+}
+
+pub fn saved_file(tab: BrowserTab) -> List<u8> {
+  before = tab.downloads().size
+  tab.click("Save sound")
+  _ = becomes_true(5s, () => tab.is_visible("Save sound"))
+  (tab.downloads().get(before) else panic("no file came")).body
 }
