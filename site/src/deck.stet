@@ -4,6 +4,7 @@ import ./journey
 import ./keys
 import ./recorder
 import ./saving
+import ./sharing
 import ./wording { time_text }
 
 live is_recording = journey.mode is :waiting | :recording
@@ -15,6 +16,12 @@ pub view Deck() {
     <ReplayButton/>
     <Readout/>
     <SaveButton/>
+    <button
+      disabled={recorder.offered is none}
+      on.click={if recorder.offered is some(chosen) { sharing.copy_take_link(chosen) }}
+    >
+      <Icon name={icons.link}/>"Copy a link to this take"
+    </button>
   </div>
 }
 
@@ -41,7 +48,7 @@ view RecordButton() {
 view ReplayButton() {
   <button
     class="replay"
-    disabled={@is_recording or (recorder.kept is none and not @is_replaying)}
+    disabled={@is_recording or (recorder.offered is none and not @is_replaying)}
     on.click={if @is_replaying { recorder.stop_replay() } else { recorder.replay() }}
   >
     <Icon name={if @is_replaying { icons.square } else { icons.play }}/>
@@ -52,13 +59,13 @@ view ReplayButton() {
 view SaveButton() {
   fn press() {
     if saving.is_saving { return saving.cancel() }
-    if recorder.kept is some(chosen) { saving.save(chosen) }
+    if recorder.offered is some(chosen) { saving.save(chosen) }
   }
 
   <button
     class="save"
     style.background-size="{if saving.is_saving { saving.percent } else { 0 }}%"
-    disabled={recorder.kept is none and not saving.is_saving}
+    disabled={recorder.offered is none and not saving.is_saving}
     on.click={press()}
   >
     <Icon name={if saving.is_saving { icons.x } else { icons.download }}/>
@@ -71,7 +78,8 @@ fn status() -> Str {
     :waiting => "Waiting for a walk"
     :recording => "Recording"
     :replaying => "Replaying"
-    :playing if recorder.kept is none => "No take yet"
+    :playing if recorder.offered is none => "No take yet"
+    :playing if recorder.is_received => "Shared take"
     :playing => if recorder.is_unsaved { "Until you reload" } else { "Your take" }
   }
 }
@@ -80,7 +88,7 @@ fn clock() -> Text {
   match journey.mode {
     :waiting => ""
     :recording | :replaying => time_text(journey.elapsed)
-    :playing => recorder.kept.map(it => time_text(it.ticks)) else ""
+    :playing => recorder.offered.map(it => time_text(it.ticks)) else ""
   }
 }
 

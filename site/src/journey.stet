@@ -8,6 +8,8 @@ import ./roles { Level, Semitones, Zoom }
 import ./session { Session }
 import ./takes { Take }
 
+pub const first_drawing = Preset.headland.drawing()
+
 // Here the whole island shows, and all three roles have a level to play them.
 pub const first_zoom = 10.5
 
@@ -15,7 +17,7 @@ pub const first_zoom = 10.5
 pub type Holder = keyboard(code: Text) | pointer(id: Int) | dive
 data Hold { holder: Holder, semitones: Semitones }
 
-var session = Session(Course(Preset.headland.drawing(), first_zoom))
+var session = Session(Course(first_drawing, first_zoom))
 var holds: List<Hold> = []
 
 // When the player did what's being handled, in ticks.
@@ -64,7 +66,13 @@ fn make(move: Move) {
   @session.make(move)
 }
 
-pub fn start_on(first: Drawing) { @session = Session(Course(first, first_zoom)) }
+pub fn start_on(first: Drawing) { start_at(Course(first, first_zoom)) }
+
+pub fn start_at(first: Course) {
+  release_all()
+  catch_up()
+  @session.start_at(first)
+}
 
 pub fn redraw(changed: Drawing) { make(:redraw(changed)) }
 

@@ -1,5 +1,9 @@
-// A drawing as text for an address, such as "100_0_150_87_200_0".
+// A drawing as text for an address, such as "100_0_150_87_200_0", and a link that holds a take.
 import ./drawing { Bend, Drawing }
+import ./packing { pack, unpack }
+import ./takes { Take }
+
+const longest_link = 8000
 
 pub fn write(drawing: Drawing) -> Text { drawing.bends.map(bend => "{bend.x}_{bend.y}").join("_") }
 
@@ -16,3 +20,12 @@ pub fn parse(text: Str) -> Drawing? {
 
   Drawing(bends) catch _ { return none }
 }
+
+// The take goes after the #, since a server might refuse so long an address.
+pub fn to_take(page_address: Str, kept: Take) -> Text? {
+  whole = "{page_address}#take={pack(kept)}"
+  if whole.size <= longest_link { whole } else { none }
+}
+
+// This reads what follows the #.
+pub fn parse_take(fragment: Str) -> Take? { unpack(try fragment.strip_prefix("take=")) }

@@ -70,3 +70,13 @@ test "a forged text with a good checksum is refused, or else is a take that play
   performer.fill(edit samples)
   expect samples.all(sample => sample.abs() < 1.0)
 }
+
+// If this fails, links that people have already sent have changed. Add a version, and keep this
+// one.
+test "a take of version 1 keeps its text, and still leads to the same place" {
+  var playback = every_kind().playback(0)
+  playback.advance_to(500)
+  place = List.filled_by(16, index => "{playback.course.traveler.segment(index + 1)}").join("")
+  text = pack(every_kind())
+  expect "{text.size} {text[text.size - 6..]} {place}" == "548 VYVf3q 0002130203312331"
+}

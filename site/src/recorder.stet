@@ -5,18 +5,29 @@ import ./course { ticks_a_second }
 import ./desk
 import ./journey
 import ./packing { pack, unpack }
+import ./sharing
 import ./speaker
-import ./takes { longest_take }
+import ./takes { Take, longest_take }
 
 live packed = storage.slot("take", "", shows_notice: false)
 
-pub live kept = unpack(@packed.value)
+live own = unpack(@packed.value)
+
+// A link's take is offered in front of the player's own, and is never kept in its place.
+var received: Take? = none
+
+pub live offered = if @received is none { @own } else { @received }
+pub live is_received = @received is not none
 pub live is_unsaved = @packed.has_failed
+
+pub fn offer(take from_link: Take?) { @received = from_link }
 
 pub fn finish() {
   was_waiting = journey.mode == :waiting
   if journey.finish_recording() is some(recorded) {
     @packed.set(pack(recorded))
+    @received = none
+    sharing.drop_take_link()
     if @packed.has_failed {
       toasts.show("This browser can't keep the take, so a reload will lose it.", kind: :warning)
     }
@@ -36,7 +47,7 @@ task finish_when_full {
 pub action replay() {
   skip if running
 
-  chosen = @kept else return
+  chosen = @offered else return
   speaker.wake()
 
   // A browser that's holding the sound back never says so, and then the replay is only seen.
@@ -55,7 +66,7 @@ pub fn stop_replay() {
 }
 
 task report_damage {
-  if @packed.is_unreadable or (@kept is none and not @packed.value.is_empty()) {
+  if @packed.is_unreadable or (@own is none and not @packed.value.is_empty()) {
     toasts.show("The take that this browser kept couldn't be read.", kind: :warning)
   }
 }

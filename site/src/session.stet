@@ -111,6 +111,11 @@ fn Session.jump_to(edit self, take playback: Playback) {
   @jumps += 1
 }
 
+pub fn Session.start_at(edit self, take course: Course) {
+  @activity = :playing
+  @jump_to(Playback(course, @shown.tick))
+}
+
 pub fn Session.record(edit self) {
   if @activity is :playing { @activity = :waiting }
   @record_if_walking()

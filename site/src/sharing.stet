@@ -1,24 +1,45 @@
 // Keeps the drawing in the page's address, so that it survives a reload and can be sent to a
-// friend.
+// friend, and opens and copies the links to takes.
 import browser
 import router
 import widgets/toasts
 import ./desk
 import ./journey
 import ./link
+import ./recorder
+import ./takes { Take }
 
 // Safari lets the address change 100 times in 30 seconds, which a held arrow key would pass. So
 // only this many changes in a row are saved at once, and one more is allowed after each interval.
 const longest_burst = 20
 const save_interval = 400ms
 
-task follow_address {
-  if router.query("coast") is some(text) { open(text) }
+// The drawing that the address stands for.
+var addressed = journey.first_drawing
 
-  var saved = copy journey.own_drawing, rested_at = Clock.monotonic()
+// A take's link can arrive without a reload, as can the way back from it.
+task open_address {
+  restart on router.url
+
+  if router.arrival == :replaced { return }
+  recorder.finish()
+  recorder.stop_replay()
+  desk.cancel()
+  recorder.offer(none)
+  journey.start_on(journey.first_drawing)
+  if router.query("coast") is some(text) {
+    open(text)
+  } else if not router.fragment().is_empty() {
+    open_take(router.fragment())
+  }
+
+  @addressed = journey.own_drawing
+}
+
+task follow_drawing {
+  var rested_at = Clock.monotonic()
   loop {
-    await until journey.own_drawing != saved and desk.gesture is none
-    saved = journey.own_drawing
+    await until journey.own_drawing != @addressed and desk.gesture is none
     save()
 
     now = Clock.monotonic()
@@ -35,7 +56,25 @@ fn open(text: Str) {
   }
 }
 
-fn save() { router.replace("?coast={link.write(journey.own_drawing)}") }
+fn open_take(fragment: Str) {
+  received = link.parse_take(fragment) else {
+    refusal = "That link's take is damaged or cut short, so it wasn't opened."
+    return toasts.show(refusal, kind: :warning, duration: 0s)
+  }
+
+  journey.start_at(received.first_moment())
+  recorder.offer(received)
+}
+
+fn save() {
+  @addressed = journey.own_drawing
+  router.replace("?coast={link.write(@addressed)}")
+}
+
+// After this, a reload brings back the player's own take and not a link's.
+pub fn drop_take_link() {
+  if not router.fragment().is_empty() { save() }
+}
 
 pub action copy_link() {
   skip if running
@@ -47,6 +86,21 @@ pub action copy_link() {
     toasts.show("Copied a link to this coast.", kind: :success)
   } else if is_in_address {
     toasts.show("The link couldn't be copied, but it's in the address bar.", kind: :warning)
+  } else {
+    toasts.show("The link couldn't be copied.", kind: :warning)
+  }
+}
+
+pub action copy_take_link(chosen: Take) {
+  skip if running
+
+  address = link.to_take(page_address(), chosen) else return toasts.show(
+    "This take won't fit in a link, but you can save its sound.",
+    kind: :warning,
+  )
+
+  if await Clipboard.write(address) {
+    toasts.show("Copied a link to this take.", kind: :success)
   } else {
     toasts.show("The link couldn't be copied.", kind: :warning)
   }

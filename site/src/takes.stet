@@ -1,5 +1,5 @@
 // A take is where a walk began and every move that was made, which is enough to play it again.
-import ./course { Course, Move, ticks_a_second }
+import ./course { Course, Move, aim_at, ticks_a_second }
 
 pub const longest_take = 120 * ticks_a_second
 
@@ -19,6 +19,11 @@ pub fn Take.of(take start: Course, take moves: List<Timed>, ticks: Int) -> Take?
   }
 
   Take { start, moves, ticks }
+}
+
+// Where the take starts, held still.
+pub fn Take.first_moment(self) -> Course {
+  Course { ..@start, aim: aim_at(@start.zoom), is_walking: false, is_diving: false }
 }
 
 // A take that's still being played. It began at this tick of the page's.

@@ -1,0 +1,117 @@
+import test_tabs { BrowserTab, css, open_tab, wait }
+import ./course { Course }
+import ./helpers { koch, ramp, take_of }
+import ./link
+import ./mixdown { file_of }
+import ./packing { pack }
+import ./page_helpers {
+  hold_for, level_shown, lit_keys, open_page, points_of, readout, record_space, saved_file,
+  start_replay,
+}
+
+with test_tabs
+
+const refusal = "That link's take is damaged or cut short, so it wasn't opened."
+
+// The link without its site.
+fn copied_link(tab: BrowserTab) -> Text {
+  tab.click("Copy a link to this take")
+  whole = tab.copied() else panic("nothing was copied")
+  expect whole.size <= 8000
+  "/#" + (whole.cut('#').1 else panic("the link has no take"))
+}
+
+fn melody(tab: BrowserTab) -> List<(F64, F64)> { points_of(tab, ".melody polyline") }
+
+test "a deep take's link opens silent on its first moment, and has the notes that were played" {
+  set_time_limit(120s)
+  sender = open_page()
+  sender.set_frame_rate(1)
+  sender.click("Breakers")
+  for _ in 0..40 { sender.press("up") }
+  hold_for(sender, "space", 10s)
+  first_melody = melody(sender)
+  record_space(sender, 20s)
+  last_melody = melody(sender)
+  address = copied_link(sender)
+  sender.close()
+
+  tab = open_tab("/", browser: "friend")
+  tab.set_frame_rate(1)
+  record_space(tab, 7s)
+  tab.visit(address)
+  wait(2s)
+  expect readout(tab) == "Shared take 0:20.0" and lit_keys(tab).is_empty()
+  expect level_shown(tab, 13) == "Level 13 melody 22.3 s 4,782,969 segments"
+  expect melody(tab) == first_melody and tab.address() == address
+
+  // Taking over a moment before the end, and walking the rest, leads to where the sender stopped.
+  tab.click("Replay")
+  wait(10ms)
+  expect tab.is_visible("Stop replay")
+  wait(19s)
+  hold_for(tab, "space", 1s)
+  expect melody(tab) == last_melody and first_melody != last_melody
+
+  tab.visit("/")
+  expect readout(tab) == "Your take 0:07.0"
+  tab.visit(address[..address.size - 1])
+  expect tab.is_visible(refusal) and readout(tab) == "Your take 0:07.0"
+  expect lit_keys(tab).is_empty() and level_shown(tab, 1) == "Level 1 melody 11.3 s 15 segments"
+}
+
+fn short_take() -> Text {
+  pack(take_of(Course(koch(), 6.0), [(50, :redraw(ramp()))], 100))
+}
+
+test "a link's take can be saved and passed on, and the page makes the same sound as the rules" {
+  set_time_limit(120s)
+  address = "/#take={short_take()}"
+  tab = open_page(address)
+  kept = link.parse_take(address[2..]) else panic("that's a take")
+  expect saved_file(tab) == file_of(kept, 48_000)
+  expect copied_link(tab) == address and tab.stored_keys(:local).is_empty()
+}
+
+test "a link's take is still offered after the visitor draws, until they record their own" {
+  tab = open_page("/#take={short_take()}")
+  if each(false, true) {
+    tab.click("Breakers")
+    expect tab.address() == "/?coast=120_56_176_-36" and readout(tab) == "Shared take 0:01.0"
+  }
+
+  record_space(tab, 500ms)
+  expect readout(tab) == "Your take 0:00.5"
+  tab.reload()
+  expect readout(tab) == "Your take 0:00.5"
+}
+
+test "a link that arrives during a replay stops it, and Back returns to the visitor's own take" {
+  tab = open_page()
+  record_space(tab, 2s)
+  start_replay(tab)
+  tab.visit("/#take={short_take()}")
+  wait(200ms)
+  expect readout(tab) == "Shared take 0:01.0" and lit_keys(tab).is_empty()
+  expect tab.texts(css(".presets [aria-pressed=true]")) == ["Snowflake"]
+  tab.back()
+  expect readout(tab) == "Your take 0:02.0" and tab.address() == "/"
+  expect tab.texts(css(".presets [aria-pressed=true]")) == ["Headland"]
+}
+
+test "a link that's cut short anywhere is refused" {
+  address = "/#take={short_take()}"
+  tab = open_page(address[..each(3, 7, 100)])
+  expect tab.is_visible(refusal) and tab.is_disabled("Replay") and tab.is_disabled("Save sound")
+}
+
+test "a take that won't fit gets a sentence, and nothing is copied" {
+  moves =
+    List.filled_by(2000, i => (i, course.Move.redraw(if i % 2 == 0 { ramp() } else { koch() })))
+  tab = open_page()
+  tab.store(:local, "take", "\"{pack(take_of(Course(koch(), 6.0), moves, 2000))}\"")
+  wait(100ms)
+  tab.click("Copy a link to this take")
+  expect tab.is_visible("This take won't fit in a link, but you can save its sound.")
+  expect tab.copied() is none and readout(tab) == "Your take 0:20.0"
+}
