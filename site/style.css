@@ -29,3 +29,15 @@
 
 h2 { font-family: var(--font-heading) }
 body { background: var(--night) }
+
+/* On a phone the map is pinned to the top, and whatever is scrolled to has to stop below it. */
+@media (width < 56rem) {
+  :root {
+    --pinned-height: 42svh;
+    scroll-padding-top: var(--pinned-height);
+  }
+}
+
+@media (35rem <= width < 56rem) and (orientation: landscape) {
+  :root { --pinned-height: 0px }
+}

@@ -49,13 +49,48 @@ header p {
   border-width: 1px 0 1px 1px;
 }
 
+/* On a phone the map stays in view as the rest scrolls, and the paper comes soon after it. */
 @media (width < 56rem) {
   main {
-    grid-template: "title" auto "sea" max(52svh, 16rem) "guide" auto "controls" auto "deck" auto "levels" auto "desk" auto / minmax(0, 1fr);
+    grid-template:
+      "title" auto
+      "sea" var(--pinned-height)
+      "guide" auto
+      "drawing" auto
+      "controls" auto
+      "deck" auto
+      "levels" auto
+      "notes" auto / minmax(0, 1fr);
     height: auto;
   }
 
-  header { padding: 0.75rem 1rem }
+  header { padding: 0.5rem 1rem }
+  h1 { margin: 0; font-size: 1.5rem }
+  header p { font-size: 0.75rem }
+
+  .sea {
+    position: sticky;
+    top: 0;
+    z-index: 2;
+    background: var(--night);
+  }
+
   .sea, .controls { border-left: 0 }
   .controls { justify-content: center }
+}
+
+/* On its side, a phone has no room below the map. */
+@media (35rem <= width < 56rem) and (orientation: landscape) {
+  main {
+    grid-template:
+      "sea title" auto
+      "sea guide" auto
+      "sea drawing" auto
+      "sea controls" auto
+      "sea deck" auto
+      "sea levels" auto
+      "sea notes" auto / minmax(0, 1fr) 22.5rem;
+  }
+
+  .sea { height: 100svh }
 }

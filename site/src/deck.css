@@ -57,5 +57,16 @@ progress {
 }
 
 @media (width < 56rem) {
-  .deck { border-left: 0 }
+  .deck {
+    display: grid;
+    grid-template-columns: minmax(0, 1fr) minmax(max-content, 1fr);
+    border-left: 0;
+  }
+
+  .record, .replay, .save { width: auto }
+
+  .readout {
+    grid-area: 1 / span 2;
+    margin-bottom: 0.25rem;
+  }
 }

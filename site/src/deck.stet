@@ -11,7 +11,7 @@ live is_recording = journey.mode is :waiting | :recording
 live is_replaying = journey.mode == :replaying
 
 pub view Deck() {
-  <div class="deck" role="group" aria-label="Take">
+  <div id="deck" class="deck" role="group" aria-label="Take">
     <RecordButton/>
     <ReplayButton/>
     <Readout/>

@@ -79,7 +79,11 @@ view Key(pace_key: PaceKey) {
     class="plain"
     tabindex="-1"
     aria-pressed={journey.is_walking and journey.pace.semitones == pace_key.semitones}
-    on.pointerdown={if event.button == 0 { journey.as_of(event.time_stamp, () => journey.hold(:pointer(event.id), pace_key.semitones)) }}
+    on.pointerdown={
+      if event.button == 0 {
+        journey.as_of(event.time_stamp, () => journey.hold(:pointer(event.id), pace_key.semitones))
+      }
+    }
     // With this handler, the button still hears of a release after the pointer has slid off it.
     on.pointermove={}
     on.pointerup={journey.as_of(event.time_stamp, () => journey.release(:pointer(event.id)))}

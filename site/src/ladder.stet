@@ -99,7 +99,10 @@ view Rung(level: Level, has_room: Bool) {
     aria-pressed={@is_followed}
     disabled={@role is :too_slow | :too_fast}
     data-tip={tip(@role, @is_followed or level == 1)}
-    on.click={journey.as_of(event.time_stamp, () => journey.follow(if @is_followed { 1 } else { level }))}
+    on.click={journey.as_of(
+      event.time_stamp,
+      () => journey.follow(if @is_followed { 1 } else { level }),
+    )}
   >
     <b><span class="sr-only">"Level "</span>"{level}"</b>
     <span class="sr-only">{@role.label}</span>

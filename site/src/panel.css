@@ -76,3 +76,20 @@ h2 {
 .melody { color: var(--melody) }
 .rhythm { color: var(--rhythm) }
 .tone { color: var(--tone) }
+
+@media (width < 56rem) {
+  aside { display: contents }
+
+  .drawing, .notes {
+    justify-self: center;
+    width: min(100%, 28rem);
+    padding-inline: 1.25rem;
+  }
+
+  .drawing { grid-area: drawing }
+
+  .notes {
+    grid-area: notes;
+    padding-bottom: 1rem;
+  }
+}

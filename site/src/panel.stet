@@ -13,45 +13,49 @@ const hint = "Sketch a line across the paper, or drag the dots. Tap to add a dot
 
 pub view Panel() {
   <aside>
-    <div class="heading">
-      <h2>"Draw a few bends"</h2>
-      <button
-        class="ghost icon small"
-        aria-label="Add a bend"
-        data-tip="Add a bend"
-        on.click={journey.as_of(event.time_stamp, () => desk.add_bend())}
-      >
-        <Icon name={icons.plus}/>
-      </button>
-      <button
-        class="ghost icon small"
-        aria-label="Undo"
-        data-tip="Undo"
-        disabled={not desk.history.can_undo()}
-        on.click={journey.as_of(event.time_stamp, () => desk.undo_change())}
-      >
-        <Icon name={icons.undo_2}/>
-      </button>
-      <button
-        class="ghost icon small"
-        aria-label="Redo"
-        data-tip="Redo"
-        disabled={not desk.history.can_redo()}
-        on.click={journey.as_of(event.time_stamp, () => desk.redo_change())}
-      >
-        <Icon name={icons.redo_2}/>
+    <div class="drawing">
+      <div class="heading">
+        <h2>"Draw a few bends"</h2>
+        <button
+          class="ghost icon small"
+          aria-label="Add a bend"
+          data-tip="Add a bend"
+          on.click={journey.as_of(event.time_stamp, () => desk.add_bend())}
+        >
+          <Icon name={icons.plus}/>
+        </button>
+        <button
+          class="ghost icon small"
+          aria-label="Undo"
+          data-tip="Undo"
+          disabled={not desk.history.can_undo()}
+          on.click={journey.as_of(event.time_stamp, () => desk.undo_change())}
+        >
+          <Icon name={icons.undo_2}/>
+        </button>
+        <button
+          class="ghost icon small"
+          aria-label="Redo"
+          data-tip="Redo"
+          disabled={not desk.history.can_redo()}
+          on.click={journey.as_of(event.time_stamp, () => desk.redo_change())}
+        >
+          <Icon name={icons.redo_2}/>
+        </button>
+      </div>
+      <Paper/>
+      <p class="hint" class.complaint={desk.complaint is not none} role="status">
+        {desk.complaint else hint}
+      </p>
+      <Presets/>
+    </div>
+    <div class="notes">
+      <Growth/>
+      <Legend/>
+      <button class="share" on.click={sharing.copy_link()}>
+        <Icon name={icons.link}/>"Copy a link to this coast"
       </button>
     </div>
-    <Paper/>
-    <p class="hint" class.complaint={desk.complaint is not none} role="status">
-      {desk.complaint else hint}
-    </p>
-    <Presets/>
-    <Growth/>
-    <Legend/>
-    <button class="share" on.click={sharing.copy_link()}>
-      <Icon name={icons.link}/>"Copy a link to this coast"
-    </button>
   </aside>
 }
 

@@ -34,6 +34,10 @@ task open_address {
   }
 
   @addressed = journey.own_drawing
+
+  // On a phone, Replay is below the first screen.
+  await next_draw()
+  if recorder.is_received { Window.scroll_into_view("deck") }
 }
 
 task follow_drawing {

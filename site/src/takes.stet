@@ -6,7 +6,11 @@ pub const longest_take = 120 * ticks_a_second
 pub data Timed { tick: Int, move: Move }
 
 // The moves are timed from the start, and the take lasts for `ticks`.
-pub type Take { pub readonly start: Course, pub readonly moves: List<Timed>, pub readonly ticks: Int }
+pub type Take {
+  pub readonly start: Course,
+  pub readonly moves: List<Timed>,
+  pub readonly ticks: Int,
+}
   claim @start.is_walking and 0 < @ticks <= longest_take
   claim every timed in @moves { 0 <= timed.tick < @ticks }
   claim every index in 1..@moves.size { @moves[index - 1].tick <= @moves[index].tick }
