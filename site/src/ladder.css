@@ -106,13 +106,26 @@ small {
 .rung > * { pointer-events: auto }
 
 .rung b {
-  min-width: 1.6rem;
-  padding-inline: 0.2rem;
-  border-radius: 1rem;
+  position: relative;
+  width: var(--circle);
+  margin-block: calc(0.8rem - var(--circle) / 2) calc(0.95rem - var(--circle) / 2);
+  border-radius: 50%;
+  font-size: min(0.75rem, 0.6 * var(--circle));
+  font-size-adjust: ch-width 0.556;
+  line-height: var(--circle);
   background: var(--role);
   color: var(--night);
   text-align: center;
   transition: background-color 0.4s;
+}
+
+.rung b.long { font-size: min(0.75rem, 0.5 * var(--circle)) }
+
+/* A finger needs more to aim at than a shrunken circle. */
+.rung b::after {
+  content: "";
+  position: absolute;
+  inset: -0.3rem 0;
 }
 
 .rung:is(.too_slow, .too_fast, .silenced) b {
@@ -123,7 +136,7 @@ small {
 
 .rung:is(:enabled:hover, [aria-pressed="true"]) b {
   outline: 2px solid var(--paper);
-  outline-offset: 2px;
+  outline-offset: min(2px, var(--apart) - var(--circle) - 3px);
 }
 
 @container (width < 50rem) {

@@ -12,6 +12,10 @@ const fastest_octave = 16.0
 // ladder.css fades out this much of the rail at each end.
 const faded_percent = 1.0
 
+// These are in pixels. Where the levels are crowded, their circles shrink to keep this gap.
+const widest_circle = 25.6
+const circle_gap = 3.0
+
 // Two roles' bands meet in the middle of their handover.
 table octaves_in(role: Role) -> F64 {
   :too_slow => melody_begins - slowest_octave
@@ -30,16 +34,20 @@ fn is_heard(level: Level) -> Bool {
     and main_role(journey.pace.octave(level)) is :melody | :rhythm | :tone
 }
 
+// The room that something this wide needs at a level, measured from where the rail stops fading.
+fn room_at(level: Level, rail_width: F64, width: F64) -> Label {
+  percent = percent_of_axis(journey.pace.octave(level) - slowest_octave) - faded_percent
+  middle = percent * rail_width / 100.0
+  Label { level, left: middle - width / 2.0, right: middle + width / 2.0 }
+}
+
+fn unfaded(rail_width: F64) -> F64 { (100.0 - 2.0 * faded_percent) * rail_width / 100.0 }
+
 // The levels that show their figures. Those that are heard get first pick, from the largest down.
 fn labeled_levels(rail_width: F64, label_width: F64) -> List<Level> {
-  percent = rail_width / 100.0
-  wanted = @levels.sorted_by(level => not is_heard(level)).map(level => {
-    middle =
-      (percent_of_axis(journey.pace.octave(level) - slowest_octave) - faded_percent) * percent
-    Label { level, left: middle - label_width / 2.0, right: middle + label_width / 2.0 }
-  })
-
-  with_room(wanted, (100.0 - 2.0 * faded_percent) * percent).map(label => label.level)
+  wanted = @levels.sorted_by(level => not is_heard(level))
+  shown = with_room(wanted.map(it => room_at(it, rail_width, label_width)), unfaded(rail_width))
+  shown.map(label => label.level)
 }
 
 pub view Ladder() {
@@ -47,6 +55,13 @@ pub view Ladder() {
   var label_width = 0.0
 
   live labeled = labeled_levels(@rail_width, @label_width)
+  live spacing = percent_of_axis(F64(journey.pace.in_drawing).log2()) * @rail_width / 100.0
+  live circle = (@spacing - circle_gap).clamp(0.0, widest_circle)
+
+  fn is_circle_whole(level: Level) -> Bool {
+    room = room_at(level, @rail_width, @circle)
+    0.0 <= room.left and room.right <= unfaded(@rail_width)
+  }
 
   fn watch_rail(rail: HTMLElement) {
     ResizeObserver(_ => @rail_width = rail.get_bounding_client_rect().width).observe(rail)
@@ -68,8 +83,17 @@ pub view Ladder() {
     <div class="legend" aria-hidden="true">
       <b>"Level"</b><small>"Repeats"</small><small>"Segments"</small>
     </div>
-    <div class="rail" role="group" aria-label="Levels" on.mount={watch_rail(element)}>
-      for level in @levels { <Rung level={level} has_room={@labeled.has(level)}/> }
+    <div
+      class="rail"
+      role="group"
+      aria-label="Levels"
+      style.--circle="{@circle}px"
+      style.--apart="{@spacing}px"
+      on.mount={watch_rail(element)}
+    >
+      for level in @levels {
+        <Rung level={level} has_circle={is_circle_whole(level)} has_room={@labeled.has(level)}/>
+      }
 
       // These are never seen. They're as wide as figures get, in whatever font the browser has.
       <div class="gauge" on.mount={watch_gauge(element)}>
@@ -86,7 +110,7 @@ table tip(role: Role, restores_all: Bool) -> Str {
   _         | false => "Follow this level, and silence the larger ones"
 }
 
-view Rung(level: Level, has_room: Bool) {
+view Rung(level: Level, has_circle: Bool, has_room: Bool) {
   live octave = journey.pace.octave(level)
   live role = main_role(@octave)
   live is_followed = level > 1 and level == journey.score.first_level
@@ -104,7 +128,13 @@ view Rung(level: Level, has_room: Bool) {
       () => journey.follow(if @is_followed { 1 } else { level }),
     )}
   >
-    <b><span class="sr-only">"Level "</span>"{level}"</b>
+    if has_circle {
+      <b class.long={level >= 100}>
+        <span class="sr-only">"Level "</span><span class="digits">"{level}"</span>
+      </b>
+    } else {
+      <span class="sr-only">"Level {level}"</span>
+    }
     <span class="sr-only">{@role.label}</span>
     if has_room {
       <small>{rate_text(@octave)}</small>

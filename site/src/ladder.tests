@@ -57,7 +57,8 @@ test "following a level silences the larger ones, until it's clicked again or is
 
 // The rate and the count that show under a level's number.
 fn figures_of(tab: BrowserTab, level: Int) -> List<Text> {
-  index = tab.texts(css(".rung b")).find("Level {level}") else panic("level {level} isn't drawn")
+  index = tab.texts(css(".rung")).find_where(it => it.starts_with("Level {level} "))
+    else panic("level {level} isn't drawn")
   tab.texts(css(".rung:nth-of-type({index + 1}) small"))
 }
 
@@ -72,6 +73,34 @@ fn are_figures_clear(tab: BrowserTab) -> Bool {
       and box.y + box.height <= rail.y + rail.height
       and boxes.count(other => spaced.overlaps(other)) == 1
   })
+}
+
+// Whether every circle that shows is whole and clear of the others, and has room for its number.
+// Every level that can be followed has one.
+fn are_circles_clear(tab: BrowserTab) -> Bool {
+  rail = tab.bounding_box(css(".rail"))
+  boxes = tab.bounding_boxes(css(".rung b"))
+  numbers = tab.bounding_boxes(css(".rung b .digits"))
+  are_whole = boxes.all(box => {
+    spaced = BoundingBox { ..box, x: box.x - 2.0, width: box.width + 4.0 }
+    rail.x + 0.01 * rail.width <= box.x + 0.1
+      and box.x + box.width <= rail.x + 0.99 * rail.width + 0.1
+      and boxes.count(other => spaced.overlaps(other)) == 1
+  })
+
+  are_whole
+    and numbers.all(number => number.width <= boxes[0].width - 2.0)
+    and tab.count(css(".rung:enabled b")) == tab.count(css(".rung:enabled"))
+}
+
+test "on a phone, Breakers' circles are clear of each other, and whole or hidden" {
+  tab = open_page()
+  tab.resize(390, 844)
+  tab.click("Breakers")
+  for _ in 0..40 { tab.press("up") }
+  settle()
+  expect are_circles_clear(tab) and figures_of(tab, 13) == ["22.3 s", "4,782,969 segments"]
+  expect tab.count(css(".rung b")) < tab.count(css(".rung"))
 }
 
 test "crowded figures aren't cut off or run together, and a wide window has all that are heard" {
@@ -101,7 +130,7 @@ test "a phone shows the figures of the largest level, or of the one that's follo
 
 const heard = ".rung:enabled:not(.silenced)"
 
-test "at any width and zoom, the figures are clear, and the largest level that's heard has its own" {
+test "at any width and zoom, circles and figures are clear, and the largest heard has its figures" {
   set_time_limit(120s)
   tab = open_page()
   tab.set_frame_rate(1)
@@ -117,7 +146,7 @@ test "at any width and zoom, the figures are clear, and the largest level that's
     for width in [360, 600, 895, 896, 1024, 1180, 1920, 1280] {
       tab.resize(width, 700)
       wait(1s)
-      expect are_figures_clear(tab)
+      expect are_figures_clear(tab) and are_circles_clear(tab)
       expect tab.texts(css(".rung:nth-child(1 of {heard}) small")).size == 2
     }
 
