@@ -104,9 +104,12 @@ async function scrollIn(octaves) {
   await tab.send("Input.dispatchMouseEvent", { ...wheel, ...place })
 }
 
+const button = label =>
+  `[...document.querySelectorAll("button")].find(it => it.innerText === "${label}")`
+const click = label => evaluate(`${button(label)}.click()`)
+
 async function zoomToBuzz() {
-  const buttons = "[...document.querySelectorAll('button')]"
-  await evaluate(`${buttons}.find(it => it.innerText === "Buzz").click()`)
+  await click("Buzz")
   await levelOneReaches("128 Hz")
 }
 
@@ -194,6 +197,48 @@ async function holdTheMap() {
   await hear("it dies away when the finger lifts", it => it.peak < 1e-4)
 }
 
+const readout = "[...document.querySelectorAll('.readout span')].map(it => it.innerText).join(' ')"
+const pageSays = text => until(`the page says "${text}"`, readout, shown => shown === text)
+
+// The keys reach the page after they were pressed, as they do when it's busy painting.
+async function recordAndReplay() {
+  await visit(ramp)
+  await zoomToBuzz()
+  await sleep(1000)
+  await click("Record")
+  await pageSays("Waiting for a walk ")
+  const start = Date.now() / 1000
+  const steps = [[keyDown, keys.space, 0], [keyDown, keys.g, 3], [keyUp, keys.space, 4], [keyUp, keys.g, 6]]
+  for (const [send, key, at] of steps) {
+    await sleep(Math.max(1000 * (start + at) + 300 - 40 * at - Date.now(), 0))
+    await send({ ...key, timestamp: start + at })
+  }
+  await click("Finish")
+  await pageSays("Your take 0:06.0")
+  await hear("the walk dies away", it => it.peak < 1e-4)
+
+  await click("Replay")
+  await hear("a replay plays Space's buzz", it => it.pitch === 0 && it.peak > 0.12)
+  await hear("and then G's", it => it.pitch === 7)
+  await pageSays("Your take 0:06.0")
+  await hear("and then dies away", it => it.peak < 1e-4)
+
+  await click("Replay")
+  await hear("it can be replayed again", it => it.pitch === 0)
+  await pressOnVolume(keys.home)
+  await hear("the volume slider silences a replay", it => it.peak < 1e-4)
+  await pageSays("Your take 0:06.0")
+  await pressOnVolume(keys.end)
+  await sleep(500)
+
+  await tab.send("Page.setDownloadBehavior", { behavior: "deny" })
+  await click("Save sound")
+  await until("saving makes no sound", `[listen().peak, !!${button("Save sound")}]`, ([peak, isDone]) => {
+    assert(peak < 1e-4, `not ok: saving was heard at ${peak}`)
+    return isDone
+  })
+}
+
 try {
   await tab.send("Page.enable")
   await tab.send("Emulation.setFocusEmulationEnabled", { enabled: true })
@@ -201,6 +246,7 @@ try {
   await playTheRamp()
   await playTheNotch()
   await holdTheMap()
+  await recordAndReplay()
 } finally {
   await tab.close()
 }

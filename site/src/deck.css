@@ -7,6 +7,7 @@
   padding: 0.4rem 1rem;
   border: solid var(--line);
   border-width: 0 0 1px 1px;
+  outline: none;
 }
 
 /* A button is as wide as its longest label, so that nothing moves when it's pressed. */

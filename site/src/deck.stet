@@ -1,4 +1,5 @@
 // The row of buttons for the take.
+import browser
 import icons { Icon }
 import ./journey
 import ./keys
@@ -11,7 +12,21 @@ live is_recording = journey.mode is :waiting | :recording
 live is_replaying = journey.mode == :replaying
 
 pub view Deck() {
-  <div id="deck" class="deck" role="group" aria-label="Take">
+  // While nothing has the focus, Stet hands the page copies of the keys' events, which have lost
+  // the time that they were pressed.
+  task hold_focus {
+    run while @is_recording
+
+    loop {
+      if document.active_element?.tag_name == "BODY" {
+        document.element("div#deck").focus(prevent_scroll: true)
+      }
+
+      await sleep(50ms)
+    }
+  }
+
+  <div id="deck" class="deck" role="group" aria-label="Take" tabindex="-1">
     <RecordButton/>
     <ReplayButton/>
     <Readout/>

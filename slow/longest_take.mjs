@@ -1,0 +1,152 @@
+#!/usr/bin/env node
+// Records the longest "Play it for me" while the map paints five frames a second, and checks that
+// the walk, its replay and its file keep time with each other. It takes some five minutes:
+//
+//     stet build && SITE=site/tmp/site slow/longest_take.mjs
+import assert from "node:assert/strict"
+import { setTimeout as sleep } from "node:timers/promises"
+import { openTab, serve } from "../test/support/chromium.mjs"
+
+// This runs in the page, before its own code. A sound's outline is its loudness every 10 ms.
+function watchPage() {
+  const ear = `registerProcessor("ear", class extends AudioWorkletProcessor {
+    sum = 0
+    count = 0
+    process([[samples = new Float32Array(128)]]) {
+      for (const sample of samples) {
+        this.sum += sample * sample
+        if (++this.count < sampleRate / 100) continue
+        this.port.postMessage(Math.sqrt(this.sum))
+        this.sum = this.count = 0
+      }
+      return true
+    }
+  })`
+  window.heard = []
+  const connect = AudioNode.prototype.connect
+  let tap
+  AudioNode.prototype.connect = function (target, ...rest) {
+    if (target instanceof AudioDestinationNode) {
+      if (!tap) {
+        tap = new GainNode(this.context)
+        const script = URL.createObjectURL(new Blob([ear], { type: "text/javascript" }))
+        this.context.audioWorklet.addModule(script).then(() => {
+          const node = new AudioWorkletNode(this.context, "ear", { numberOfOutputs: 0 })
+          node.port.onmessage = event => heard.push(event.data)
+          connect.call(tap, node)
+        })
+      }
+      connect.call(this, tap)
+    }
+    return connect.call(this, target, ...rest)
+  }
+
+  const clearRect = CanvasRenderingContext2D.prototype.clearRect
+  CanvasRenderingContext2D.prototype.clearRect = function (...box) {
+    for (const start = performance.now(); performance.now() < start + 200; ) {}
+    clearRect.apply(this, box)
+  }
+
+  navigator.clipboard.writeText = async text => { window.copied = text }
+  const createObjectURL = URL.createObjectURL
+  URL.createObjectURL = blob => {
+    if (blob.type !== "text/javascript") blob.arrayBuffer().then(bytes => {
+      const samples = new Int16Array(bytes, 44)
+      const left = at => Array.from({ length: 480 }, (_, i) => samples[2 * (480 * at + i)])
+      window.saved = {
+        peak: samples.reduce((most, it) => Math.max(most, Math.abs(it)), 0),
+        outline: Array.from({ length: samples.length / 960 }, (_, at) => Math.hypot(...left(at))),
+      }
+    })
+    return createObjectURL(blob)
+  }
+}
+
+const site = await serve(process.env.SITE)
+const tab = await openTab()
+
+async function evaluate(expression) {
+  const options = { expression, returnByValue: true, userGesture: true }
+  const reply = await tab.send("Runtime.evaluate", options)
+  assert.equal(reply.exceptionDetails, undefined)
+  return reply.result.value
+}
+
+async function until(expression) {
+  const deadline = Date.now() + 180_000
+  while (!(await evaluate(`!!(${expression})`))) {
+    assert(Date.now() < deadline, `not ok: ${expression}`)
+    await sleep(200)
+  }
+}
+
+const button = label =>
+  `[...document.querySelectorAll("button")].find(it => it.innerText === "${label}")`
+const click = label => evaluate(`${button(label)}.click()`)
+
+function correlation(one, other) {
+  const centered = values => {
+    const mean = values.reduce((sum, it) => sum + it) / values.length
+    return values.map(it => it - mean)
+  }
+  const [xs, ys] = [centered(one), centered(other)]
+  return xs.reduce((sum, x, i) => sum + x * ys[i], 0) / Math.hypot(...xs) / Math.hypot(...ys)
+}
+
+// Finds ten seconds of the file in what was heard. Both sounds are timed from their first samples.
+function expectInTime(what, heard, file) {
+  const start = heard.findIndex(it => it > 1e-3)
+  for (const second of [15, 60, 109]) {
+    const part = file.slice(100 * second, 100 * second + 1000)
+    const matches = Array.from({ length: 101 }, (_, i) => {
+      const from = start + 100 * second + i - 50
+      return { lateMs: 10 * (i - 50), likeness: correlation(part, heard.slice(from, from + 1000)) }
+    })
+    const best = matches.reduce((one, other) => other.likeness > one.likeness ? other : one)
+    const report = `at ${second} s, ${what} matches the file: ${JSON.stringify(best)}`
+    assert(Math.abs(best.lateMs) <= 50 && best.likeness > 0.8, `not ok: ${report}`)
+    console.log(`ok: ${report}`)
+  }
+}
+
+try {
+  await tab.send("Page.enable")
+  await tab.send("Page.setBypassCSP", { enabled: true })
+  await tab.send("Page.setDownloadBehavior", { behavior: "deny" })
+  await tab.send("Emulation.setFocusEmulationEnabled", { enabled: true })
+  await tab.send("Page.addScriptToEvaluateOnNewDocument", { source: `(${watchPage})()` })
+  await tab.send("Page.navigate", { url: site })
+  await until(button("Record"))
+
+  // This wakes the sound, so that the walk is heard from its start.
+  await click("Play it for me")
+  await click("Stop")
+  await sleep(4000)
+  await evaluate("heard.length = 0")
+  await click("Record")
+  await click("Play it for me")
+  await until(button("Record"))
+  const walk = await evaluate("heard")
+  await click("Stop")
+
+  await click("Copy a link to this take")
+  await until("window.copied")
+  assert((await evaluate("copied")).length <= 8000)
+
+  const began = Date.now()
+  await click("Save sound")
+  await until("window.saved")
+  const { peak, outline } = await evaluate("saved")
+  assert.deepEqual([peak, outline.length], [29_204, 12_200])
+  console.log(`ok: the file of 122 s took ${(Date.now() - began) / 1000} s to make`)
+  expectInTime("the walk", walk, outline)
+
+  await sleep(3000)
+  await evaluate("heard.length = 0")
+  await click("Replay")
+  await until(button("Stop replay"))
+  await until(button("Replay"))
+  expectInTime("the replay", await evaluate("heard"), outline)
+} finally {
+  await tab.close()
+}
