@@ -5,6 +5,7 @@ import ./desk
 import ./drawing { Drawing }
 import ./presets { Preset }
 import ./roles { Level, Semitones, Zoom }
+import ./score { Score }
 import ./session { Session }
 import ./takes { Take }
 
@@ -36,11 +37,16 @@ pub live is_held = not @holds.is_empty()
 pub live is_diving = @holds.any(it => it.holder == :dive)
 pub live drawing = @session.shown.course.traveler.drawing
 pub live own_drawing = @session.own_drawing()
-pub live jumps = @session.jumps
 pub live score = @session.score()
 pub live pace = @score.pace
 pub live zoom = @pace.zoom
 pub live wanted_zoom = @session.shown.course.wanted_zoom()
+
+// What the map and the graphs show. It only changes in a frame, since painting straight after a
+// move would hold up the news of it on its way to the speakers.
+pub data Picture { score: Score, jumps: Int }
+live latest_picture = Picture { score: @score, jumps: @session.jumps }
+pub var picture = Picture { score: @session.score(), jumps: 0 }
 
 fn ticks_in(milliseconds: F64) -> F64 { milliseconds * F64(ticks_a_second) / 1000.0 }
 
@@ -137,11 +143,14 @@ pub fn stop_replay() {
 }
 
 task travel {
-  run while @session.shown.course.is_moving() or @mode is :recording | :replaying
+  run while @session.shown.course.is_moving()
+    or @mode is :recording | :replaying
+    or @picture != @latest_picture
 
   loop {
     frame = await Window.next_frame()
     @session.show(ticks_in(frame))
+    @picture = @latest_picture
   }
 }
 

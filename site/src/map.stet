@@ -55,16 +55,15 @@ pub view CoastMap() {
   }
 
   task paint {
-    restart on @size, journey.score, journey.jumps
+    restart on @size, journey.picture
 
     measured = @size else return
+    journey.Picture { score, jumps } = journey.picture
 
     // A replay can start anywhere, so the frame before is no guide to which side is land.
-    if replace(edit @jumps_painted, journey.jumps) != journey.jumps {
-      @colors = Shading(journey.drawing)
-    }
-
-    paint_map(document.element("canvas#map"), measured, journey.score, edit @colors)
+    if jumps != @jumps_painted { @colors = Shading(score.traveler.drawing) }
+    @jumps_painted = jumps
+    paint_map(document.element("canvas#map"), measured, score, edit @colors)
   }
 
   <canvas

@@ -4,7 +4,7 @@ import ./roles { Role }
 import ./traces { past_count, sample_count, trace_of }
 
 pub view Scope(role: Role) {
-  live heights = trace_of(role, journey.score)
+  live heights = trace_of(role, journey.picture.score)
   live points =
     List.filled_by(@heights.size, x => "{x},{(100.0 - 100.0 * @heights[x]).to_fixed(1)}")
 
