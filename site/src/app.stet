@@ -17,6 +17,9 @@ import ./speaker { VolumeSlider }
 
 const config = site.Config { base: "./" }
 
+// Nothing but the end of a recording can change the take that the browser keeps.
+claim never uses Storage.set except [recorder.finish]
+
 type Shortcut = undo | redo
 
 const commands = [

@@ -23,6 +23,8 @@ pub fn parse(text: Str) -> Drawing? {
 
 // The take goes after the #, since a server might refuse so long an address.
 pub fn to_take(page_address: Str, kept: Take) -> Text? {
+  claim if result is some(text) { text.size <= 8000 }
+
   whole = "{page_address}#take={pack(kept)}"
   if whole.size <= longest_link { whole } else { none }
 }

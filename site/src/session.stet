@@ -59,14 +59,18 @@ pub fn Session.replay_ticks(self) -> Int? {
   if @activity is :replaying(replay) { replay.ticks } else { none }
 }
 
-// The player's drawing, which a replay hides.
-pub fn Session.own_drawing(self) -> Drawing {
-  if @activity is :replaying(replay) { return replay.own.traveler.drawing }
-  @settled.course.traveler.drawing
+// The player's drawing, place, zoom and followed level, which a replay hides.
+fn Session.own_course(self) -> read Course {
+  if @activity is :replaying(replay) { replay.own } else { @settled.course }
 }
+
+pub fn Session.own_drawing(self) -> Drawing { @own_course().traveler.drawing }
 
 // Moves on to a frame.
 pub fn Session.show(edit self, time: F64) {
+  // A replay leaves the player's own course alone, as it plays and when it runs out.
+  claim if old @mode() == :replaying { identical(@own_course(), old @own_course()) }
+
   @time = max(@time, time)
   @shown.advance_to(tick_at(time))
   @settled.advance_to(tick_at(time) - longest_delay)
@@ -92,6 +96,10 @@ pub fn Session.make(edit self, move: Move) {
 
 // Makes the replay's course the player's. If their drawing was another, this gives it back.
 pub fn Session.take_over(edit self) -> Drawing? {
+  claim @mode() != :replaying
+  claim identical(@own_course().traveler, old @settled.course.traveler)
+  claim result == if @own_drawing() == old @own_drawing() { none } else { some(old @own_drawing()) }
+
   if @activity is not :replaying(_) { return none }
   earlier = @own_drawing()
   @activity = :playing
@@ -117,6 +125,8 @@ pub fn Session.start_at(edit self, take course: Course) {
 }
 
 pub fn Session.record(edit self) {
+  claim if old @mode() == :replaying { identical(self, old self) }
+
   if @activity is :playing { @activity = :waiting }
   @record_if_walking()
 }
@@ -129,21 +139,30 @@ fn Session.record_if_walking(edit self) {
 
 // Stops recording, and gives the take if it has a walk in it.
 pub fn Session.finish(edit self) -> Take? {
+  claim if old @mode() != :recording { result is none }
+
   if @activity is :replaying(_) { return none }
   :recording(recording) = replace(edit @activity, :playing) else return none
   recording.finish(@settled.tick)
 }
 
 pub fn Session.replay(edit self, kept: Take) {
+  // It never interrupts a recording, and it keeps the player's drawing, place and zoom.
+  claim @mode() == if old @mode() == :playing { Mode.replaying } else { old @mode() }
+  claim identical(@own_course().traveler, old @own_course().traveler)
+  claim @own_course().zoom == old @own_course().zoom and @own_course().aim == old @own_course().aim
+
   if @activity is not :playing { return }
   @make(:rest)
   began = @shown.tick
-  @activity = :replaying(Replay { own: @shown.course, began, ticks: kept.ticks })
+  @activity = :replaying(Replay { own: @settled.course, began, ticks: kept.ticks })
   @jump_to(kept.playback(began))
   @heard = @settled
 }
 
 pub fn Session.stop_replay(edit self) {
+  claim @mode() != :replaying and identical(@own_course(), old @own_course())
+
   :replaying(replay) = @activity else return
   own = Playback(replay.own, @shown.tick)
 

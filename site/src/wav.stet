@@ -28,12 +28,28 @@ pub fn file_of(samples: [F32], sample_rate: u32) -> List<u8>? {
 
 // One gain for all of the samples takes the largest to `loudest`.
 fn normalized(samples: [F32]) -> List<i16>? {
+  // Nothing is louder than 1 dB under full scale, so nothing clips.
+  claim if result is some(levels) {
+    levels.size == samples.size and every level in levels { -29_204 <= level <= 29_204 }
+  }
+
   var peak = 0.0
-  for sample in samples { peak = max(peak, F64(sample).abs()) }
+  for at, sample in samples {
+    invariant 0.0 <= peak <= 1e39 and every earlier in 0..at { F64(samples[earlier]).abs() <= peak }
+
+    if not sample.is_finite() { panic("the synthesizer's samples are numbers") }
+    peak = max(peak, F64(sample).abs())
+  }
+
   if peak < faintest { return none }
-  samples.map(sample => level_of(F64(sample) / peak))
+  samples.map(sample => level_of(F64(sample), peak))
 }
 
-fn level_of(share: F64) -> i16 {
-  i16((share * F64(loudest)).round().to_int() else panic("the synthesizer's samples are numbers"))
+fn level_of(sample: F64, peak: F64) -> i16 {
+  proved require -peak <= sample <= peak and 1e-6 <= peak <= 1e39
+  claim -29_204 <= result <= 29_204
+
+  share = sample / peak
+  prove -1.000_001 <= share <= 1.000_001
+  i16((share * F64(loudest)).round().to_int_clamped())
 }
