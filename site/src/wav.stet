@@ -49,7 +49,5 @@ fn level_of(sample: F64, peak: F64) -> i16 {
   proved require -peak <= sample <= peak and 1e-6 <= peak <= 1e39
   claim -29_204 <= result <= 29_204
 
-  share = sample / peak
-  prove -1.000_001 <= share <= 1.000_001
-  i16((share * F64(loudest)).round().to_int_clamped())
+  i16((sample / peak * F64(loudest)).round().to_int_clamped())
 }
