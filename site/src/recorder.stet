@@ -23,7 +23,7 @@ pub live is_unsaved = @packed.has_failed
 pub fn offer(take from_link: Take?) { @received = from_link }
 
 pub fn finish() {
-  was_waiting = journey.mode == :waiting
+  was_recording = journey.mode is :waiting | :recording
   if journey.finish_recording() is some(recorded) {
     @packed.set(pack(recorded))
     @received = none
@@ -31,7 +31,7 @@ pub fn finish() {
     if @packed.has_failed {
       toasts.show("This browser can't keep the take, so a reload will lose it.", kind: :warning)
     }
-  } else if was_waiting {
+  } else if was_recording {
     toasts.show("There was no walk, so nothing was recorded.")
   }
 }

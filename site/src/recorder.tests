@@ -49,7 +49,7 @@ test "only a take with a walk in it replaces the one that's kept" {
   tab = open_page()
   record_space(tab, 1s)
   tab.click("Record")
-  tab.press("up")
+  tab.press(each("up", "g"))  // This press of G is too short to be a walk.
   wait(500ms)
   tab.click("Finish")
   expect tab.is_visible("There was no walk, so nothing was recorded.")
