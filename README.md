@@ -16,9 +16,9 @@ It's written in Stet, whose pages are experimental. It has only been tried in Ch
 - **Zoom** by scrolling, dragging or pinching the map, or with the up and down arrows. Up zooms in, which shrinks the traveler's ruler and so slows them down. A dot or the volume that was reached by Tab keeps the arrows for itself. After either is used by mouse or touch, Up and Down zoom, and no arrow changes it.
 - **Draw** by sketching a line across the paper, or dragging its dots. A tap adds a dot and a double tap removes one, as Delete does to one that has the focus. The arrows move a dot that was reached by Tab. Ctrl+Z undoes.
 - **Follow a level** by clicking its number. That silences the larger ones, so you can hear it change roles.
-- **Share** a coast by its link. The drawing is kept in the address, and nowhere else. A change goes there as soon as it's finished, or within 0.4 s if it follows some 20 quick ones.
+- **Share** a coast by its link. Your drawing is kept in the address, and nowhere else. A change goes there as soon as it's finished, or within 0.4 s if it follows some 20 quick ones.
 
-On a phone, the map stays in view as the page scrolls, and the paper is just below it, or beside it if the phone is on its side.
+On a phone, the map stays in view as the page scrolls, and the paper comes soon after it, or beside it if the phone is on its side.
 
 A drawing has two to seven bends, and can't be so wild that its coast would nearly fill the plane. The island starts as a triangle, 1,000 km on a side. The walk never ends, and the zoom ends after 1,000 halvings of the speed, which is over 300 levels down.
 
@@ -28,18 +28,24 @@ A drawing has two to seven bends, and can't be so wild that its coast would near
 - **There's one take,** which the browser keeps, or else the page says that it can't. Only a new take with a walk in it replaces it.
 - **Replay** plays it on the whole page. When it ends, or is stopped by its button, Escape or leaving the window, your own drawing, place, zoom and followed level come back. Recording and replaying never run together.
 - **Take over** from a replay by walking, zooming, following or drawing. The drawing that's showing becomes yours, and Undo brings back your earlier one. Undo itself counts as drawing. Redo stops the replay first, since taking over would leave nothing to redo.
-- **Save sound** downloads a WAV file: stereo, 16 bits, 48 kHz, with the echo and two more seconds. One gain puts its peak 1 dB under full scale. A silent take gives no file.
+- **Save sound** downloads a WAV file: stereo, 16 bits, 48 kHz, with the echo and two more seconds. One gain puts its peak 1 dB under full scale. A silent take gives no file. The longest needs some 20 seconds, and meanwhile the button shows its progress and cancels it.
 - **Copy a link to this take** gives all of it in 8,000 characters at most, or says that it won't fit. The link opens on the take's first moment, silent. Its take is offered until the visitor records one or leaves, and isn't kept in place of their own. A damaged link is refused whole.
 
 ## The rules that it keeps
 
-**A take is what was played.** Every replay, file and link has the same notes and beats, within 50 ms of when they were played, at any depth and however slowly the map paints.
+**A take is what was played.** Every replay, file and link has the same notes and beats, within 50 ms of when they were played, at any depth and however slowly the map paints. The walk moves on in ticks of 10 ms, and a move counts from when its key or pointer was used, even if the page hears of it up to two seconds late. The map, the speakers and the file each work the walk out from those moves, so a change to how course.stet moves needs a new version in packing.stet. The zoom that's wanted is a whole number of thousandths of an octave.
+- Proved: a take starts with a walk, lasts two minutes at most, and has its moves in order. No link to one is over 8,000 characters.
+- Only tested: that a take comes to exactly the same place as its walk at every tick, whatever the frames did, and reads back the same from its link. That a link which is cut short or changed in one place is refused. That the takes which should fit do, and that the rules on clicks and false tones hold for replays and files, which use the same synthesizer.
+- slow/longest_take.mjs records two minutes at five frames a second, and compares the walk and its replay with the file.
+- While the page is busy painting, a key is heard late as it's played, and on time in the take. Escape and leaving the window count from when the page hears of them.
 
 **Listening to a take never loses your drawing or your own take.**
+- Proved: starting a replay keeps your drawing, place and zoom, and playing it, stopping it or letting it run out leaves those and the followed level as they were put aside. Taking over hands back your earlier drawing just when it differs. Neither a recording nor a replay can start during the other. Only finishing a recording writes to the browser's storage.
+- Only tested: that the drawing which is handed back goes to Undo, that the address stays yours, that the followed level is put aside unchanged, and that a recording with no walk keeps the old take.
 
 **A saved file never clips.**
-
-**The levels' circles are clear of each other, and a number is whole or hidden.**
+- Proved: once the gain is applied, no sample is louder than 1 dB under full scale.
+- Only tested: that the peak does reach that, that those samples are the ones written to the file, and that its echo is the speakers'.
 
 **Each level has the previous level's segment count times the number in the drawing.**
 - Proved: a whole level, as the small pictures draw it, has exactly that many segments. The count that's written for a level is that number too, up to seven digits.
@@ -75,7 +81,7 @@ The sound zooms by 30 octaves a second at most. It fades across a leap of more t
 
 **The sound doesn't clip.** That's only tested, with and without the echo, on generated drawings and on the loudest that a search found. That one reaches about 0.8 of full scale. The echo is tested to be as loud at every sample rate from 3 to 96 kHz. By choice, there's no limiter.
 
-**Land and sea keep their colors through a zoom or a walk.** A new drawing is shaded as if the map had zoomed in from the whole island. After that, each frame is shaded whichever way agrees with most of the frame before. That's only tested, on the presets and on generated drawings. The rule has limits on a coast that crosses itself:
+**Land and sea keep their colors through a zoom or a walk.** A new drawing, or the start or end of a replay, is shaded as if the map had zoomed in from the whole island. After that, each frame is shaded whichever way agrees with most of the frame before. That's only tested, on the presets and on generated drawings. The rule has limits on a coast that crosses itself:
 - Which side is land is a guess, and a later visit may guess differently. After a deep zoom, a very tangled coast can even come back as a lake, until its drawing is changed.
 - Where the shore that's drawn changes, the color beside it does too. A tangled coast gains bends and strands as the map zooms. One that's folded almost flat on itself can be too crowded to trace, and then its shore jumps across the whole map and takes the color with it.
 
@@ -83,9 +89,11 @@ The sound zooms by 30 octaves a second at most. It fades across a leap of more t
 - Proved: of the spaces that the levels ask for, those that are given out are within the width that's allowed, and at least 4 pixels apart. The first is given out if it fits, and so is any other that fits and is clear of those.
 - Only tested, at the browser's usual text size: that those spaces are where the figures are really drawn, at widths from 360 up. That the followed level always shows both figures, or else the largest that's heard, and that at 1280 wide, every level that's heard does.
 
+**The levels' circles are clear of each other, and a number is whole or hidden.** They shrink where the levels are crowded, and one that the rail's end would cut is hidden. Every level that can be followed has one. That's only tested, at widths from 360 up.
+
 It's also proved that every copy is smaller than the whole, by a formula for length that's only tested, that the traveler is always on a real segment of every level, and that lighting a level never splits more than 700 segments at once. Which drawings are accepted is only tested. The ranges of the zoom, the keys, the volume and the sample rate are in their types, and are checked at run time wherever the compiler can't prove them.
 
-Otherwise the controls, the figures, the graphs and the map are only tested, in a browser, and so is the page's giving the right drawing, zoom and key to the rules. Those tests have no audio thread, so test/speakers.mjs plays the built page and listens to what it sends to the speakers: a held key, a higher one, the volume, scrolling, the echo, the silence after letting go, the loudest drawing, and holding the map by mouse and by touch.
+Otherwise the controls, the figures, the graphs and the map are only tested, in a browser, and so is the page's giving the right drawing, zoom and key to the rules. Those tests have no audio thread, so test/speakers.mjs plays the built page and listens to what it sends to the speakers: a held key, a higher one, the volume, scrolling, the echo, the silence after letting go, the loudest drawing, holding the map by mouse and by touch, a take whose keys came late, its replay, and the silence while it's saved.
 
 ## The code
 
@@ -94,12 +102,13 @@ It's all in site/src.
 | Part | Files |
 |-|-|
 | The shape | drawing, editing, sketch, presets, link, coast, measures, point |
-| The music | stairs, roles, traveler, score, timbre, oscillator, synth, reverb |
+| The music | stairs, roles, traveler, course, score, timbre, oscillator, synth, performer, reverb |
+| Takes | takes, session, packing, mixdown, convolver, wav |
 | What to show | survey, outline, shading, traces, labels, wording |
-| State | journey, desk, speaker, sharing |
-| Views | app, map, painting, glow, guide, keys, ruler, ladder, scope, panel, paper, thumbnail |
+| State | journey, desk, speaker, sharing, recorder, saving |
+| Views | app, map, painting, glow, guide, keys, ruler, deck, ladder, scope, panel, paper, thumbnail |
 
-The first three parts have no vars or views. Of Stet's own parts, the page uses the look, icons, tooltips, toasts, shortcuts, extra/gestures and extra/undo. It leaves these:
+The first four parts have no vars or views. Of Stet's own parts, the page uses the look, icons, tooltips, toasts, shortcuts, storage, worker, extra/gestures and extra/undo. It leaves these:
 
 - extra/zoomable enlarges a finished picture, and this coast is rebuilt at each zoom.
 - extra/data_table has fixed rows, and the levels slide along an axis.
