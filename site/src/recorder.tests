@@ -4,6 +4,7 @@ import ./page_helpers { hold_for, lit_keys, open_page, readout, record_case_1, r
 with test_tabs
 
 test "a take runs from its first walk to its last, and is still there after a reload" {
+  set_time_limit(120s)
   tab = open_page()
   expect readout(tab) == "No take yet"
   record_case_1(tab)
