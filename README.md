@@ -16,6 +16,7 @@ It's written in Stet, whose pages are experimental. It has only been tried in Ch
 - **Zoom** by scrolling, dragging or pinching the map, or with the up and down arrows. Up zooms in, which shrinks the traveler's ruler and so slows them down. A dot or the volume that was reached by Tab keeps the arrows for itself. After either is used by mouse or touch, Up and Down zoom, and no arrow changes it.
 - **Draw** by sketching a line across the paper, or dragging its dots. A tap adds a dot and a double tap removes one, as Delete does to one that has the focus. The arrows move a dot that was reached by Tab. Ctrl+Z undoes.
 - **Follow a level** by clicking its number. That silences the larger ones, so you can hear it change roles.
+- **In tune** bends the pitch to match other instruments, and shows the keynote. It's off when the plain address or a coast's link is opened. A second finger can change it while the first is walking, and once it's been tabbed to, so can Enter or Space.
 - **Share** a coast by its link. Your drawing is kept in the address, and nowhere else. A change goes there as soon as it's finished, or within 0.4 s if it follows some 20 quick ones.
 
 On a phone, the map stays in view as the page scrolls, and the paper comes soon after it, or beside it if the phone is on its side.
@@ -24,12 +25,12 @@ A drawing has two to seven bends, and can't be so wild that its coast would near
 
 ## Takes
 
-- **Record** waits for a walk, and the take starts there. It holds the drawing, the place, the zoom and the followed level, and every change to them, but not the volume. "Finish", Escape or two minutes ends it, and a rest at its end is dropped. After Record is pressed, Space walks until Tab is next pressed, and Enter finishes.
+- **Record** waits for a walk, and the take starts there. It holds the drawing, the place, the zoom, the followed level and the In tune switch, and every change to them, but not the volume. "Finish", Escape or two minutes ends it, and a rest at its end is dropped. After Record is pressed, Space walks until Tab is next pressed, and Enter finishes.
 - **There's one take,** which the browser keeps, or else the page says that it can't. Only a new take with a walk in it replaces it.
-- **Replay** plays it on the whole page. When it ends, or is stopped by its button, Escape or leaving the window, your own drawing, place, zoom and followed level come back. Recording and replaying never run together.
-- **Take over** from a replay by walking, zooming, following or drawing. The drawing that's showing becomes yours, and Undo brings back your earlier one. Undo itself counts as drawing. Redo stops the replay first, since taking over would leave nothing to redo.
+- **Replay** plays it on the whole page. When it ends, or is stopped by its button, Escape or leaving the window, your own drawing, place, zoom, followed level and switch come back. Recording and replaying never run together.
+- **Take over** from a replay by walking, zooming, following, drawing or changing the switch. The drawing that's showing becomes yours, and Undo brings back your earlier one. Undo itself counts as drawing. Redo stops the replay first, since taking over would leave nothing to redo.
 - **Save sound** downloads a WAV file: stereo, 16 bits, 48 kHz, with the echo and two more seconds. One gain puts its peak 1 dB under full scale. A silent take gives no file. The longest needs some 20 seconds, and meanwhile the button shows its progress and cancels it.
-- **Copy a link to this take** gives all of it in 8,000 characters at most, or says that it won't fit. The link opens on the take's first moment, silent. Its take is offered until the visitor records one or leaves, and isn't kept in place of their own. A damaged link is refused whole.
+- **Copy a link to this take** gives all of it in 8,000 characters at most, or says that it won't fit. The link opens on the take's first moment, silent, with the switch as it was then. Until the visitor first walks or replays, the caption says that someone sent a take, and points to Replay. On a phone, a link's take has its buttons just under the caption. Its take is offered until the visitor records one or leaves, and isn't kept in place of their own. A damaged link is refused whole.
 
 ## The rules that it keeps
 
@@ -72,6 +73,10 @@ A drawing has two to seven bends, and can't be so wild that its coast would near
   - That one such change starts no pile of oscillators, and that nothing of a walk is heard again after a rest.
 
 The sound zooms by 30 octaves a second at most. It fades across a leap of more than six, as it does from one key to another.
+
+**With In tune on and the zoom settled, the tuned level's steady notes are within 3 cents of equal-tempered ones.** The tuned level is the largest that's heard and repeats at least 80 times a second, at the present key's pace, or in a rest at the last key's. The keynote is the note nearest to that rate, with A at 440 Hz, and a tie goes up. The whole sound is bent by the gap, and the melody steps from the keynote. Nothing but the pitch changes, and with the switch off nothing does.
+
+A moving zoom still slides the pitch smoothly. The bend comes in over the zoom's last half semitone, so "Play it for me", which never settles, is only bent as it sets off.
 
 **Detail that's too fast to hear is dropped before it can cause false tones.** The tone is a sum of sine waves.
 - Proved: the synthesizer never starts on a sine at or above half the sample rate. A level's harmonics stop short of 16 kHz, and none of its 24 is left out unless it reaches that, or 45% of the sample rate. The waves are made in steps of 1.5 ms at most, and their loudness is applied in stretches of 0.2 ms at most, or of one sample. None of this says how strong a harmonic is.
