@@ -7,6 +7,7 @@ import ./drawing { Drawing }
 import ./roles { Level, Pace, Semitones, Zoom, deepest_zoom, main_role }
 import ./score { Score }
 import ./traveler { Traveler }
+import ./tuning { Tuning }
 
 pub const ticks_a_second = 100
 const tick_seconds = 1.0 / F64(ticks_a_second)
@@ -23,6 +24,10 @@ const dive_notches_a_tick = 4
 
 // A flight through more octaves than this would only be a flicker.
 const longest_flight = 16.0
+
+// The bend comes in over this many octaves at the end of a zoom. Any sooner, and a moving zoom would
+// go down in steps, which have false tones. Any later, and the pitch could overshoot its note.
+const bend_reach = 0.5 / 12.0
 
 // Everything that a player can do to the sound, but for the volume.
 pub type Move =
@@ -44,6 +49,7 @@ pub data Course {
   first_level: Level = 1,
   is_walking: Bool = false,
   is_diving: Bool = false,
+  is_in_tune: Bool = false,
 }
 
 pub fn Course.new(take drawing: Drawing, zoom: Zoom) -> Course {
@@ -111,5 +117,12 @@ pub fn Course.score_after(self, part: F64) -> Score {
   var score = Score { traveler: @traveler, pace: @pace(), first_level: @first_level }
   if @is_walking { score.traveler.walk(score.pace, part * tick_seconds) }
   score.pace.zoom = (@zoom + (@next_zoom() - @zoom) * part).clamp(0.0, deepest_zoom)
+  score.bend = @bend_at(score.pace.zoom)
   score
+}
+
+fn Course.bend_at(self, zoom: Zoom) -> F64 {
+  if not @is_in_tune { return 0.0 }
+  share = max(1.0 - (zoom - @wanted_zoom()).abs() / bend_reach, 0.0)
+  share * Tuning(Pace { ..@pace(), zoom: @wanted_zoom() }, @first_level).bend
 }

@@ -1,8 +1,9 @@
 // These tests listen for anything in the samples that isn't in the coast.
-import math { pi }
 import ./drawing { Drawing }
 import ./helpers { AnyDrawing, drawing_of }
-import ./listening { Player, decibels, power, stray_power, strength, zoom_for_period }
+import ./listening {
+  Player, decibels, faded_at_ends, power, stray_power, strength, zoom_for_period,
+}
 import ./presets { Preset }
 import ./roles { Semitones }
 import ./timbre { SampleRate }
@@ -74,9 +75,4 @@ test "a zoom leaves the gaps between a buzz's harmonics empty" (sample: AnyDrawi
       expect gap * gap / 2.0 <= power(samples) * decibels(-60.0)
     }
   }
-}
-
-// The cut ends of a recording would be heard at every frequency.
-fn faded_at_ends(samples: [F64]) -> List<F64> {
-  List.filled_by(samples.size, i => samples[i] * (pi * F64(i) / F64(samples.size)).sin().powi(4))
 }

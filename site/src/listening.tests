@@ -1,5 +1,5 @@
 // Plays the synthesizer as the page does, and measures its samples, for the tests that listen.
-import math { tau }
+import math { pi, tau }
 import ./drawing { Drawing }
 import ./point { Point }
 import ./presets { Preset }
@@ -79,6 +79,23 @@ pub fn pitch(samples: [F64], sample_rate: F64, highest: Int = 12) -> Int {
       .filled_by(highest + 13, i => i - 12)
       .max_by(it => strength(samples, 128.0 * (F64(it) / 12.0).exp2(), sample_rate))
     else panic("no pitch is that low")
+}
+
+// The cut ends of a recording would be heard at every frequency.
+pub fn faded_at_ends(samples: [F64]) -> List<F64> {
+  List.filled_by(samples.size, i => samples[i] * (pi * F64(i) / F64(samples.size)).sin().powi(4))
+}
+
+// The strongest frequency within a semitone of this one, to a tenth of a cent.
+pub fn hertz_near(samples: [F64], hertz: F64, sample_rate: F64) -> F64 {
+  faded = faded_at_ends(samples)
+  var best = hertz
+  for cents in [10.0, 1.0, 0.1] {
+    tries = List.filled_by(21, i => best * (F64(i - 10) * cents / 1200.0).exp2())
+    best = tries.max_by(it => strength(faded, it, sample_rate)) else panic("there are 21")
+  }
+
+  best
 }
 
 pub fn decibels(number: F64) -> F64 { 10.0.pow(number / 10.0) }

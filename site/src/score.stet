@@ -14,8 +14,8 @@ const melody_steps = 6.0
 // A drawing that's flatter than this isn't stretched to full height, so it fades toward silence.
 const least_relief = 0.05
 
-// The levels that are coarser than `first_level` are left out.
-pub data Score { traveler: Traveler, pace: Pace, first_level: Level = 1 }
+// The levels that are coarser than `first_level` are left out. The bend is in semitones.
+pub data Score { traveler: Traveler, pace: Pace, first_level: Level = 1, bend: F64 = 0.0 }
 
 // The height of each corner, from 0 for the lowest to 1 for the highest. Every role plays these.
 pub fn heights(drawing: Drawing) -> List<F64> {
@@ -72,6 +72,9 @@ pub fn Score.note(self) -> Int {
 
   12 * degree.floor_div(scale.size) + scale[degree.floor_mod(scale.size)]
 }
+
+// How many semitones every wave is raised above its level's rate.
+pub fn Score.bent_note(self) -> F64 { F64(@note()) + @bend }
 
 // The loudness, from 0 to 1. The slowest rhythm level has most of the say, so that the quicker ones
 // ruffle its beat and don't bury it.

@@ -46,7 +46,7 @@ pub type Synth {
 
 pub fn Synth.new(sample_rate: SampleRate, cue: Cue) -> Synth {
   series = harmonics(cue.score.traveler.drawing)
-  Synth { sample_rate, cue, score: cue.score, series, note: F64(cue.score.note()) }
+  Synth { sample_rate, cue, score: cue.score, series, note: cue.score.bent_note() }
 }
 
 pub fn Synth.follow(edit self, cue: Cue) {
@@ -64,6 +64,7 @@ pub fn Synth.follow(edit self, cue: Cue) {
 
   @score.pace.semitones = wanted.pace.semitones
   @score.first_level = wanted.first_level
+  @score.bend = wanted.bend
   @score.traveler = wanted.traveler
   @cue = cue
 }
@@ -109,7 +110,7 @@ fn Synth.glide(edit self, seconds: F64) {
   (from, reach) = (@score.pace.zoom, most_octaves_a_second * seconds)
   zoom = ease(from, @cue.score.pace.zoom, seconds / zoom_seconds).clamp(from - reach, from + reach)
   @score.pace.zoom = zoom.clamp(0.0, deepest_zoom)
-  @note = ease(@note, F64(@score.note()), seconds / glide_seconds)
+  @note = ease(@note, @score.bent_note(), seconds / glide_seconds)
 }
 
 fn Synth.apply_loudness(edit self, edit samples: [F64]) {

@@ -39,7 +39,7 @@ fn over_time(take score: Score, seconds: F64, height: fn(Score) -> F64) -> List<
 // A picture has a sample rate too, so it drops the detail that it couldn't show truly.
 fn waveform(score: Score) -> List<F64> {
   sample_rate = F64(sample_count) / tone_seconds
-  sounding = waves(score, harmonics(score.traveler.drawing), F64(score.note()), sample_rate)
+  sounding = waves(score, harmonics(score.traveler.drawing), score.bent_note(), sample_rate)
   partials = sounding.flat_map(wave => wave.partials)
   List.filled_by(sample_count + 1, index => {
     time = F64(index) / sample_rate
