@@ -39,6 +39,7 @@ pub type Move =
   | fly_to(Aim)
   | follow(Level)
   | redraw(Drawing)
+  | tune(Bool)
 
 pub data Course {
   traveler: Traveler,
@@ -84,6 +85,7 @@ pub fn Course.make(edit self, move: Move) {
     }
     :follow(level) => @first_level = level
     :redraw(drawing) => @traveler.move_to(drawing)
+    :tune(is_on) => @is_in_tune = is_on
   }
 
   @stop_following_if_unheard()

@@ -69,6 +69,7 @@ pub type AnyKind =
   | fly_to(Aim)
   | follow(u8)
   | redraw(AnyDrawing)
+  | tune(Bool)
 
 pub fn AnyMove.move(self) -> Move {
   match @kind {
@@ -81,6 +82,7 @@ pub fn AnyMove.move(self) -> Move {
     :fly_to(aim) => :fly_to(aim)
     :follow(level) => :follow(Int(level) % 12 + 1)
     :redraw(sample) => :redraw(sample.drawing())
+    :tune(is_on) => :tune(is_on)
   }
 }
 

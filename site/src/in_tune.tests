@@ -80,6 +80,14 @@ test "a followed level is tuned, and a walk after a rest starts on its note" {
   expect has_pitch(samples, 151, 154, 1479.98) and has_pitch(samples, 160, 200, 1479.98)
 }
 
+test "the switch bends a walk that's under way, and lets it go again" {
+  start = Course { ..Course(Preset.fjords.drawing(), 10.5), first_level: 6 }
+  samples = walk(start, [(30, :tune(true)), (60, :tune(false))], 90)
+  for index, hertz in [1485.54, 1479.98, 1485.54] {
+    expect has_pitch(samples, 30 * index + 5, 30 * index + 30, hertz)
+  }
+}
+
 test "after any zoom on any coast, the tuned level is heard on an equal-tempered note" (
   sample: AnyDrawing,
   from: Zoom,
@@ -105,7 +113,7 @@ test "after any zoom on any coast, the tuned level is heard on an equal-tempered
 test "the switch changes nothing but the bend" (sample: AnyDrawing, moves: List<AnyMove>) {
   var plain = Course(sample.drawing(), 10.5), tuned = in_tune(sample.drawing(), 10.5)
   for any_move in moves {
-    plain.make(any_move.move())
+    if any_move.kind is not :tune(_) { plain.make(any_move.move()) }
     plain.advance(any_move.wait)
     tuned.make(any_move.move())
     tuned.advance(any_move.wait)

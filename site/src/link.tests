@@ -17,6 +17,7 @@ const long_address = "https://example.com/" + "folder/".repeat(20)
 
 test "a minute with 200 key presses and ten seconds of the wildest scrolling fits in a link" {
   var session = Session(Course(Preset.ramparts.drawing(), 500.0)), chance = random.new(1)
+  session.make(:tune(each(false, true)))
   session.record()
   for tick in 0..6000 {
     session.reach(F64(tick))

@@ -9,11 +9,21 @@ import ./roles { Zoom }
 import ./takes { Take, Timed, longest_take }
 import ./traveler { Traveler, wheel_count }
 
-// Old takes have to keep their sound, so this also stands for the way that course.stet moves.
-const version = 1
-
+// Old takes have to keep their sound, so a version also stands for the way that course.stet moves.
 // A move's kind shares a number with the ticks since the move before.
-const kind_count = 8
+table Version | number: u8 | kind_count: Int {
+  plain       | 1          | 8
+  tuned       | 2          | 9
+}
+
+// A take that has no use for the In tune switch is written as before, so an old link still fits.
+fn version_for(kept: Take) -> Version {
+  if kept.start.is_in_tune or kept.moves.any(timed => timed.move is :tune(_)) {
+    :tuned
+  } else {
+    :plain
+  }
+}
 
 type Damaged {}
 
@@ -21,12 +31,14 @@ type Damaged {}
 data Latest { aim: Aim, bends: List<Bend> = [] }
 
 pub fn pack(kept: Take) -> Text {
-  var out: List<u8> = [version], latest = Latest { aim: kept.start.aim }, tick = 0
+  version = version_for(kept)
+  var out: List<u8> = [version.number], latest = Latest { aim: kept.start.aim }, tick = 0
   put_start(edit out, edit latest, kept.start)
+  if version == :tuned { put_flag(edit out, kept.start.is_in_tune) }
   put_number(edit out, kept.ticks)
   put_number(edit out, kept.moves.size)
   for timed in kept.moves {
-    put_number(edit out, (timed.tick - tick) * kind_count + kind_of(timed.move))
+    put_number(edit out, (timed.tick - tick) * version.kind_count + kind_of(timed.move))
     put_details(edit out, edit latest, timed.move)
     tick = timed.tick
   }
@@ -46,14 +58,16 @@ pub fn unpack(text: Str) -> Take? {
 
 fn read_take(body: [u8]) -> Take {
   var input = cursor.new(body), latest = Latest { aim: 0 }
-  if input.u8() != version { fail Damaged {} }
-  start = read_start(edit input, edit latest)
+  number = input.u8()
+  version = Version.all.first_where(it => it.number == number) else fail Damaged {}
+  var start = read_start(edit input, edit latest)
+  if version == :tuned { start.is_in_tune = read_flag(edit input) }
   ticks = read_number(edit input, longest_take)
   var moves = List<Timed>(), tick = 0
   for _ in 0..read_number(edit input, body.size) {
-    head = read_number(edit input, longest_take * kind_count)
-    tick += head / kind_count
-    moves.push(Timed { tick, move: read_move(edit input, edit latest, head % kind_count) })
+    head = read_number(edit input, longest_take * version.kind_count)
+    tick += head / version.kind_count
+    moves.push(Timed { tick, move: read_move(edit input, edit latest, head % version.kind_count) })
   }
 
   if not input.is_at_end() { fail Damaged {} }
@@ -71,7 +85,7 @@ fn put_start(edit out: List<u8>, edit latest: Latest, start: Course) {
 
   out.put_le64(start.zoom.bits())
   for number in [start.aim, start.semitones, start.first_level - 1] { put_number(edit out, number) }
-  out.push(if start.is_diving { 1 } else { 0 })
+  put_flag(edit out, start.is_diving)
 }
 
 fn read_start(edit input: Cursor, edit latest: Latest) -> Course {
@@ -87,7 +101,7 @@ fn read_start(edit input: Cursor, edit latest: Latest) -> Course {
     semitones: read_number(edit input, 12),
     first_level: 1 + read_number(edit input, wheel_count),
     is_walking: true,
-    is_diving: read_number(edit input, 1) == 1,
+    is_diving: read_flag(edit input),
   }
 }
 
@@ -100,6 +114,7 @@ table kind_of(move: Move) -> Int {
   :fly_to(_) => 5
   :follow(_) => 6
   :redraw(_) => 7
+  :tune(_)   => 8
 }
 
 fn put_details(edit out: List<u8>, edit latest: Latest, move: Move) {
@@ -109,6 +124,7 @@ fn put_details(edit out: List<u8>, edit latest: Latest, move: Move) {
     :aim(aim) | :fly_to(aim) => leb128.put_zigzag(edit out, aim - replace(edit latest.aim, aim))
     :follow(level) => put_number(edit out, level - 1)
     :redraw(drawing) => put_drawing(edit out, edit latest, drawing)
+    :tune(is_on) => put_flag(edit out, is_on)
   }
 }
 
@@ -123,7 +139,8 @@ fn read_move(edit input: Cursor, edit latest: Latest, kind: Int) -> Move {
       if kind == 4 { :aim(latest.aim) } else { :fly_to(latest.aim) }
     }
     6 => :follow(1 + read_number(edit input, wheel_count))
-    else => :redraw(read_drawing(edit input, edit latest))
+    7 => :redraw(read_drawing(edit input, edit latest))
+    else => :tune(read_flag(edit input))
   }
 }
 
@@ -165,6 +182,12 @@ fn read_number(edit input: Cursor, most: Size) -> Size {
   if number > most { fail Damaged {} }
   number
 }
+
+fn put_flag(edit out: List<u8>, flag: Bool) {
+  out.push(if flag { 1 } else { 0 })
+}
+
+fn read_flag(edit input: Cursor) -> Bool { read_number(edit input, 1) == 1 }
 
 fn read_change(edit input: Cursor, from: Int, least: Int, most: Int) -> Int {
   change = input.zigzag_varint()

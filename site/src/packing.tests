@@ -39,9 +39,18 @@ fn every_kind() -> Take {
   take_of(Course(koch(), 10.5), moves, 500)
 }
 
+// The same, but it starts in tune, and the switch goes off and on again at its end.
+fn every_kind_in_tune() -> Take {
+  plain = every_kind()
+  switches: List<(Int, Move)> = [(420, :tune(false)), (450, :tune(true))]
+  moves = plain.moves.map(timed => (timed.tick, timed.move)) + switches
+  take_of(Course { ..plain.start, is_in_tune: true }, moves, plain.ticks)
+}
+
 test "a text that's cut short, added to or changed in any one place is refused" {
-  text = pack(every_kind())
-  expect unpack(text) == every_kind() and unpack(text + "A") is none
+  kept = each(every_kind(), every_kind_in_tune())
+  text = pack(kept)
+  expect unpack(text) == kept and unpack(text + "A") is none
   for at in 0..text.size {
     expect unpack(text[..at]) is none and unpack(text[..at] + text[at + 1..]) is none
     for other in ["A", "B", "_", "%"] {
@@ -53,8 +62,8 @@ test "a text that's cut short, added to or changed in any one place is refused" 
 test "a forged text with a good checksum is refused, or else is a take that plays" (
   changes: List<(u8, u8)>,
 ) {
-  var bytes =
-    codec.from_base64_exact(pack(every_kind()), codec.base64_url_safe) else panic("that's base64")
+  text = pack(each(every_kind(), every_kind_in_tune()))
+  var bytes = codec.from_base64_exact(text, codec.base64_url_safe) else panic("that's base64")
   bytes.truncate(bytes.size - 4)
 
   // The middle is all wheels, so this changes the ends.
@@ -79,4 +88,9 @@ test "a take of version 1 keeps its text, and still leads to the same place" {
   place = List.filled_by(16, index => "{playback.course.traveler.segment(index + 1)}").join("")
   text = pack(every_kind())
   expect "{text.size} {text[text.size - 6..]} {place}" == "548 VYVf3q 0002130203312331"
+}
+
+test "a take of version 2 keeps its text" {
+  text = pack(every_kind_in_tune())
+  expect "{text.size} {text[text.size - 6..]}" == "558 60HHtA"
 }

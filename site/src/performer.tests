@@ -20,7 +20,7 @@ test "a take's notes and rests come at their ticks" {
 }
 
 test "at five frames a second, a dive and a deep zoom sound the same live as in their take" {
-  sample_rate = 12_800.0
+  (sample_rate, is_tuned) = (12_800.0, each(false, true))
   var session = Session(Course(ramp(), 10.5))
   var first = Performer(sample_rate, session.heard, 100), heard = List<F64>()
   session.record()
@@ -30,6 +30,7 @@ test "at five frames a second, a dive and a deep zoom sound the same live as in 
     move: Move? = match frame {
       0 => :dive
       10 => :aim(60_000)
+      15 => :tune(is_tuned)
       20 => :walk(7)
       else => none
     }
@@ -79,6 +80,17 @@ test "no move in a take makes a click" (
 ) {
   start = Course(sample.drawing(), F64(eighths) / 8.0)
   kept = take_of(start, [(2, moves.0.move()), (4, moves.1.move())], 6)
+  var performer = Performer(48_000.0, kept.playback(0), 100)
+  expect loudest_click(List.filled(100, 0.0) + performer.listen(8)) < 1e-4
+}
+
+test "the In tune switch makes no click, nor does any move while it's on" (
+  sample: AnyDrawing,
+  eighths: u8,
+  any_move: AnyMove,
+) {
+  moves: List<(Int, Move)> = [(2, :tune(true)), (4, any_move.move()), (6, :tune(false))]
+  kept = take_of(Course(sample.drawing(), F64(eighths) / 8.0), moves, 8)
   var performer = Performer(48_000.0, kept.playback(0), 100)
   expect loudest_click(List.filled(100, 0.0) + performer.listen(8)) < 1e-4
 }

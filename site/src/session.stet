@@ -59,7 +59,7 @@ pub fn Session.replay_ticks(self) -> Int? {
   if @activity is :replaying(replay) { replay.ticks } else { none }
 }
 
-// The player's drawing, place, zoom and followed level, which a replay hides.
+// The player's drawing, place, zoom, followed level and switch, which a replay hides.
 fn Session.own_course(self) -> read Course {
   if @activity is :replaying(replay) { replay.own } else { @settled.course }
 }
@@ -147,10 +147,11 @@ pub fn Session.finish(edit self) -> Take? {
 }
 
 pub fn Session.replay(edit self, kept: Take) {
-  // It never interrupts a recording, and it keeps the player's drawing, place and zoom.
+  // It never interrupts a recording, and it keeps the player's drawing, place, zoom and switch.
   claim @mode() == if old @mode() == :playing { Mode.replaying } else { old @mode() }
   claim identical(@own_course().traveler, old @own_course().traveler)
   claim @own_course().zoom == old @own_course().zoom and @own_course().aim == old @own_course().aim
+  claim @own_course().is_in_tune == old @own_course().is_in_tune
 
   if @activity is not :playing { return }
   @make(:rest)
