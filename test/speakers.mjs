@@ -37,14 +37,26 @@ function tapSpeakers() {
     return Math.hypot(along(Math.cos), along(Math.sin))
   }
 
+  function lastTenth(ear) {
+    const samples = new Float32Array(ear.fftSize)
+    ear.getFloatTimeDomainData(samples)
+    return samples.slice(-tap.context.sampleRate / 10)
+  }
+
+  // How many cents the strongest pitch near this one is above it.
+  window.centsFrom = hertz => {
+    const heard = tap ? lastTenth(ears[0]) : []
+    if (peak(heard) < 0.05) return null
+    const samples = heard.map((it, i) => it * Math.sin(Math.PI * i / heard.length) ** 4)
+    const semitones = 12 * Math.log2(hertz / 128)
+    const strengths = Array.from({ length: 121 }, (_, i) => strength(samples, semitones + (i - 60) / 100))
+    return strengths.indexOf(Math.max(...strengths)) - 60
+  }
+
   // Measures the last tenth of a second. The pitch is in semitones above 128 Hz.
   window.listen = () => {
     if (!tap) return { peak: 0, echo: 0, pitch: null }
-    const [left, right] = ears.map(ear => {
-      const samples = new Float32Array(ear.fftSize)
-      ear.getFloatTimeDomainData(samples)
-      return samples.slice(-tap.context.sampleRate / 10)
-    })
+    const [left, right] = ears.map(lastTenth)
     const strengths = Array.from({ length: 25 }, (_, i) => strength(left, i - 12))
     return {
       peak: Math.max(peak(left), peak(right)),
@@ -160,6 +172,27 @@ async function playTheRamp() {
   await hear("it dies away when Space is let go", it => it.peak < 1e-4)
 }
 
+const hearHertz = (what, hertz) =>
+  until(`${what}, at ${hertz} Hz`, `centsFrom(${hertz})`, it => it !== null && Math.abs(it) <= 1)
+
+async function playInTune() {
+  const flipSwitch = () => evaluate("document.querySelector('[role=switch]').click()")
+  await visit(ramp)
+  await zoomToBuzz()
+  await keyDown(keys.space)
+  await hearHertz("the buzz starts out flat", 128)
+  await flipSwitch()
+  await hearHertz("In tune bends it to a C", 130.81)
+  await keyDown(keys.g)
+  await hearHertz("G plays a G", 196)
+  await keyUp(keys.g)
+  await scrollIn(0.5)
+  await hearHertz("a zoom settles on an F sharp", 92.5)
+  await flipSwitch()
+  await hearHertz("it's unbent with the switch off", 90.51)
+  await keyUp(keys.space)
+}
+
 async function playTheNotch() {
   await visit(notch)
   await zoomToBuzz()
@@ -244,6 +277,7 @@ try {
   await tab.send("Emulation.setFocusEmulationEnabled", { enabled: true })
   await tab.send("Page.addScriptToEvaluateOnNewDocument", { source: `(${tapSpeakers})()` })
   await playTheRamp()
+  await playInTune()
   await playTheNotch()
   await holdTheMap()
   await recordAndReplay()

@@ -77,6 +77,9 @@ header p {
 
   .sea, .controls { border-left: 0 }
   .controls { justify-content: center }
+
+  /* The switch and the volume share the row under the keys. */
+  .controls > :global(.segmented) { order: 1 }
 }
 
 /* On its side, a phone has no room below the map. */

@@ -14,6 +14,7 @@ import ./panel { Panel }
 import ./recorder
 import ./ruler { Measurements, ZoomButtons }
 import ./speaker { VolumeSlider }
+import ./tuner { TuneSwitch }
 
 const config = site.Config { base: "./" }
 
@@ -73,7 +74,7 @@ view Page() {
     </header>
     <div class="sea"><CoastMap/><Measurements/></div>
     <Guide/>
-    <div class="controls"><Keys/><ZoomButtons/><VolumeSlider/></div>
+    <div class="controls"><Keys/><TuneSwitch/><ZoomButtons/><VolumeSlider/></div>
     <Deck/>
     <Ladder/>
     <Panel/>

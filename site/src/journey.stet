@@ -33,6 +33,7 @@ pub live mode = @session.mode()
 pub live elapsed = @session.elapsed()
 pub live replay_ticks = @session.replay_ticks()
 pub live is_walking = @session.shown.course.is_walking
+pub live is_in_tune = @session.shown.course.is_in_tune
 pub live is_held = not @holds.is_empty()
 pub live is_diving = @holds.any(it => it.holder == :dive)
 pub live drawing = @session.shown.course.traveler.drawing
@@ -119,6 +120,8 @@ pub fn dive() { hold(:dive) }
 
 // Silences the levels above this one, so that it can be heard on its way from role to role.
 pub fn follow(level: Level) { make(:follow(level)) }
+
+pub fn tune(is_on: Bool) { make(:tune(is_on)) }
 
 pub fn record() {
   catch_up()

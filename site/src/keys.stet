@@ -17,8 +17,8 @@ table PaceKey | letter: Str | semitones: Semitones {
   octave      | "K"         | 12
 }
 
-// Someone who has tabbed to a button expects Space to press it. Someone who has clicked one
-// doesn't.
+// Someone who has tabbed to a button or the switch expects Space to press it. Someone who has
+// clicked one doesn't.
 var is_tabbing = false
 
 pub fn take_back_space() { @is_tabbing = false }
@@ -61,7 +61,7 @@ pub fn lift(event: KeyEvent) {
 
 fn is_for_walking(event: KeyEvent) -> Bool {
   if event.code == "Space" {
-    return not @is_tabbing or document.query_selector("button:focus") is none
+    return not @is_tabbing or document.query_selector("button:focus, [role=switch]:focus") is none
   }
 
   event.code.starts_with("Key")

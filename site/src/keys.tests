@@ -36,13 +36,13 @@ test "Space walks after a bend has been tabbed to and moved" {
   expect tab.is_focused("Bend 2") and lit_keys(tab) == ["A"]
 }
 
-test "wherever Tab leads, Space walks unless it has a button to press" {
+test "wherever Tab leads, Space walks unless it has a button or the switch to press" {
   set_time_limit(120s)
   tab = open_page()
   var walked_on = List<Text>()
   while not tab.is_focused("Copy a link to this coast") {
     tab.key_down("space")
-    is_on_button = tab.count(css("button:focus")) == 1
+    is_on_button = tab.count(css("button:focus, [role=switch]:focus")) == 1
     expect lit_keys(tab).is_empty() == is_on_button
     if not is_on_button and tab.count(css("main :focus")) == 1 {
       walked_on.push(tab.attribute(css("main :focus"), "aria-label") else "")

@@ -81,13 +81,29 @@ test "on a phone, a take's link opens with the map, Replay and Save sound in vie
   for target in [css("#map"), "Replay", "Save sound"] { expect is_in_view(tab, target, 360, 640) }
 }
 
+test "at 360 by 640, the switch can be tapped, and a sharp's name is whole" {
+  set_time_limit(120s)
+  tab = open_phone(360, 640)
+  tab.tap("Fjords")
+  tab.scroll_by("Fjords", 0.0, 200.0)
+  tab.tap("In tune")
+  expect tab.texts(css("#keynote")) == ["G♯"] and tab.is_checked("In tune")
+  for target in [css(".keys"), "In tune", css("#keynote")] {
+    expect is_in_view(tab, target, 360, 640)
+  }
+
+  expect not tab.overflows_horizontally(css("html, .controls, #keynote"))
+}
+
 test "at 1280 by 800, everything shows without scrolling" {
   tab = open_page()
+  tab.click("In tune")
   record_space(tab, 1s)
   start_replay(tab)
-  for target in [css("h1"), css(".deck"), css(".ladder"), "Copy a link to this coast"] {
+  for target in [css("h1"), css(".deck"), css(".ladder"), "In tune", "Copy a link to this coast"] {
     expect is_in_view(tab, target, 1280, 800)
   }
 
   expect tab.bounding_box(css(".deck")).height < 50.0
+  expect tab.bounding_box(css(".controls")).height < 65.0
 }
