@@ -64,6 +64,11 @@ header p {
     height: auto;
   }
 
+  /* Someone who was sent a take sees the caption and Replay together. */
+  main.shared {
+    grid-template-areas: "title" "sea" "guide" "deck" "drawing" "controls" "levels" "notes";
+  }
+
   header { padding: 0.5rem 1rem }
   h1 { margin: 0; font-size: 1.5rem }
   header p { font-size: 0.75rem }
@@ -93,6 +98,11 @@ header p {
       "sea deck" auto
       "sea levels" auto
       "sea notes" auto / minmax(0, 1fr) 22.5rem;
+  }
+
+  main.shared {
+    grid-template-areas:
+      "sea title" "sea guide" "sea deck" "sea drawing" "sea controls" "sea levels" "sea notes";
   }
 
   .sea { height: 100svh }

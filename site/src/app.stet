@@ -13,6 +13,7 @@ import ./map { CoastMap }
 import ./panel { Panel }
 import ./recorder
 import ./ruler { Measurements, ZoomButtons }
+import ./sharing
 import ./speaker { VolumeSlider }
 import ./tuner { TuneSwitch }
 
@@ -57,6 +58,7 @@ fn listen_for_escape() {
 view Page() {
   <main
     class="dark"
+    class.shared={sharing.opened_take}
     on.mount={listen_for_escape()}
     on.keydown={journey.as_of(event.time_stamp, () => press_key(event))}
     on.keyup={journey.as_of(event.time_stamp, () => keys.lift(event))}

@@ -1,19 +1,21 @@
 // A few words on what's being heard and what to try next, and a button that does it all hands-free.
 import icons { Icon }
 import ./journey
+import ./recorder
 import ./roles { main_role }
 import ./speaker
 
-table Caption | title: Str     | text: Str {
-  keys        | "Hold Space"   | "It sends a traveler along the coast. Scroll as you hold it, to change the size of their ruler."
-  touch       | "Hold the map" | "It sends a traveler along the coast. Slide up or down to change the size of their ruler."
-  buzz        | "A buzz"       | "Your bends rush by so fast that they are the waveform. Zoom in to slow them down."
-  beat        | "A beat"       | "The same bends now pulse the loudness, and smaller copies have taken over the tone."
-  tune        | "A tune"       | "Each large bend is a note. Zoom out to speed them into a beat, or in to go deeper."
-  deep        | "And so on"    | "Inside each buzz is another tune. Pick a numbered level below, and follow it down."
-  straight    | "Silence"      | "A straight coast has no bends to hear. Drag a dot up or down."
-  held_back   | "Once more"    | "Your browser starts the sound after the first touch. Lift your finger, and hold again."
-  no_sound    | "No sound"     | "This browser won't let the page make sound, but you can still explore the coast."
+table Caption | title: Str      | text: Str {
+  keys        | "Hold Space"    | "It sends a traveler along the coast. Scroll as you hold it, to change the size of their ruler."
+  touch       | "Hold the map"  | "It sends a traveler along the coast. Slide up or down to change the size of their ruler."
+  shared      | "A shared take" | "Someone sent you a take of their walk. Press Replay, below, to hear it."
+  buzz        | "A buzz"        | "Your bends rush by so fast that they are the waveform. Zoom in to slow them down."
+  beat        | "A beat"        | "The same bends now pulse the loudness, and smaller copies have taken over the tone."
+  tune        | "A tune"        | "Each large bend is a note. Zoom out to speed them into a beat, or in to go deeper."
+  deep        | "And so on"     | "Inside each buzz is another tune. Pick a numbered level below, and follow it down."
+  straight    | "Silence"       | "A straight coast has no bends to hear. Drag a dot up or down."
+  held_back   | "Once more"     | "Your browser starts the sound after the first touch. Lift your finger, and hold again."
+  no_sound    | "No sound"      | "This browser won't let the page make sound, but you can still explore the coast."
 }
 
 var has_touch_screen = Window.matches_media("(pointer: coarse)")
@@ -22,6 +24,7 @@ live caption = choose_caption()
 
 fn choose_caption() -> Caption {
   if speaker.status == :unavailable { return :no_sound }
+  if recorder.is_received and not journey.has_walked { return :shared }
   if journey.drawing.bends.all(bend => bend.y == 0) { return :straight }
   if not journey.is_walking {
     return if @has_touch_screen { :touch } else { :keys }

@@ -1,5 +1,9 @@
 import test_tabs { BrowserTab, css, open_blank_tab, role, wait }
-import ./page_helpers { lit_keys, open_page }
+import ./course { Course }
+import ./drawing { Drawing }
+import ./helpers { drawing_of, koch, take_of }
+import ./packing { pack }
+import ./page_helpers { lit_keys, open_page, start_replay }
 
 with test_tabs
 
@@ -65,4 +69,32 @@ test "on a phone, the first hold says why it's silent, and the second plays" {
     expect title(tab) == expected
     tab.finger_up()
   }
+}
+
+fn link_to_take(drawing: Drawing) -> Text {
+  "/#take={pack(take_of(Course(drawing, 6.0), [], 100))}"
+}
+
+test "a take's link says that it was sent and points to Replay, until that's pressed" {
+  tab = open_page(link_to_take(koch()))
+  expect title(tab) == "A shared take"
+  expect tab.is_visible("Someone sent you a take of their walk. Press Replay, below, to hear it.")
+  start_replay(tab)
+  expect title(tab) == "A beat"
+  wait(1200ms)
+  expect title(tab) == "Hold Space"
+}
+
+test "a zoom leaves a shared take's caption, the briefest walk ends it, and a new link has its own" {
+  tab = open_page(link_to_take(koch()))
+  tab.press("up")
+  expect title(tab) == "A shared take"
+  tab.press("g")
+  expect title(tab) == "Hold Space"
+
+  // A take can start on a straight coast, and still have something to hear.
+  tab.visit(link_to_take(drawing_of([(100, 0), (200, 0)])))
+  expect title(tab) == "A shared take"
+  tab.visit("/")
+  expect title(tab) == "Hold Space"
 }

@@ -21,6 +21,9 @@ data Hold { holder: Holder, semitones: Semitones }
 var session = Session(Course(first_drawing, first_zoom))
 var holds: List<Hold> = []
 
+// Whether there's been a walk or a replay since the address was opened.
+pub var has_walked = false
+
 // When the player did what's being handled, in ticks.
 var event_time: F64? = none
 
@@ -79,6 +82,7 @@ pub fn start_at(first: Course) {
   release_all()
   catch_up()
   @session.start_at(first)
+  @has_walked = false
 }
 
 pub fn redraw(changed: Drawing) { make(:redraw(changed)) }
@@ -88,6 +92,7 @@ pub fn hold(holder: Holder, raised_by: Semitones = 0) {
   @holds.retain(it => it.holder != holder)
   @holds.push(Hold { holder, semitones: raised_by })
   make(if holder == :dive { :dive } else { :walk(raised_by) })
+  @has_walked = true
 }
 
 pub fn release(holder: Holder) { release_where(it => it == holder) }
@@ -138,6 +143,7 @@ pub fn replay(kept: Take) {
   release_all()
   catch_up()
   @session.replay(kept)
+  @has_walked = true
 }
 
 pub fn stop_replay() {

@@ -76,9 +76,13 @@ test "a take is recorded, replayed, saved and sent by touch, at 360 wide" {
   expect tab.copied() is some(address) and address.contains("#take=")
 }
 
-test "on a phone, a take's link opens with the map, Replay and Save sound in view" {
-  tab = open_phone(360, 640, "/#take={pack(take_of(Course(koch(), 6.0), [], 100))}")
-  for target in [css("#map"), "Replay", "Save sound"] { expect is_in_view(tab, target, 360, 640) }
+test "on a phone, a take's link opens with the map, its caption, Replay and Save sound in view" {
+  set_time_limit(120s)
+  (width, height) = each((360, 640), (360, 560), (640, 360))
+  tab = open_phone(width, height, "/#take={pack(take_of(Course(koch(), 6.0), [], 100))}")
+  for target in [css("#map"), css(".caption"), "Replay", "Save sound"] {
+    expect is_in_view(tab, target, width, height)
+  }
 }
 
 test "at 360 by 640, the switch can be tapped, and a sharp's name is whole" {

@@ -17,6 +17,9 @@ const save_interval = 400ms
 // The drawing that the address stands for.
 var addressed = journey.first_drawing
 
+// This outlasts the link's take, so that the page isn't laid out anew when the visitor records.
+pub var opened_take = false
+
 // A take's link can arrive without a reload, as can the way back from it.
 task open_address {
   restart on router.url
@@ -34,8 +37,9 @@ task open_address {
   }
 
   @addressed = journey.own_drawing
+  @opened_take = recorder.is_received
 
-  // On a phone, Replay is below the first screen.
+  // On a phone, Replay may be off the screen.
   await next_draw()
   if recorder.is_received { Window.scroll_into_view("deck") }
 }
