@@ -60,8 +60,15 @@ progress {
 @media (width < 56rem) {
   .deck {
     display: grid;
-    grid-template-columns: minmax(0, 1fr) minmax(max-content, 1fr);
+    grid-template-columns: minmax(8.25rem, auto) auto;
     border-left: 0;
+  }
+
+  /* At their usual size, the second row's labels would leave no room beside them at 360 wide. */
+  button {
+    padding-inline: 0.625rem;
+    font-size: 0.875rem;
+    white-space: normal;
   }
 
   .record, .replay, .save { width: auto }

@@ -99,6 +99,14 @@ test "at 360 by 640, the switch can be tapped, and a sharp's name is whole" {
   expect not tab.overflows_horizontally(css("html, .controls, #keynote"))
 }
 
+// A button's icon and words are centered together, so the gap before the icon is on both sides.
+test "at 360 wide, Save sound has room on both sides, on a row with the button for a link" {
+  tab = open_phone(360, 640)
+  (button, icon) = (tab.bounding_box("Save sound"), tab.bounding_box(css(".save svg")))
+  expect icon.x - button.x >= 10.0 and tab.bounding_box("Copy a link to this take").y == button.y
+  expect not tab.overflows_horizontally(css("html, .deck, .deck button"))
+}
+
 test "at 1280 by 800, everything shows without scrolling" {
   tab = open_page()
   tab.click("In tune")
