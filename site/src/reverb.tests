@@ -1,7 +1,11 @@
 import math { pi }
+import ./drawing { Drawing }
 import ./helpers { AnyDrawing, drawing_of }
 import ./listening { Player, peak, power }
 import ./point { Point }
+import ./roles { Zoom }
+import ./timbre { SampleRate }
+import ./tuning { Tuning }
 
 // The fast Fourier transform, of a power of two of points. A direction of 1 undoes one of -1, apart
 // from a factor of their count.
@@ -66,12 +70,15 @@ test "the echo has a hundredth of a clap's energy, whatever the sample rate" {
   expect left[1..].sum(it => it * it).is_near(0.01, 0.001)
 }
 
-// This is the loudest drawing that a search found, at zooms where the cove rings with its strongest
-// partials.
+// This is the loudest drawing that a search found.
+fn deep_notch() -> Drawing {
+  drawing_of([(37, -30), (74, -30), (111, 0), (148, 0), (185, 0), (222, 0), (259, 0)])
+}
+
+// At these zooms, the cove rings with its strongest partials.
 test "a coast with one deep notch is loud with its echo, but well short of clipping" {
-  notch = drawing_of([(37, -30), (74, -30), (111, 0), (148, 0), (185, 0), (222, 0), (259, 0)])
   (sample_rate, zoom) = each((8000.0, 3.265), (8000.0, 5.09), (16_000.0, 4.68), (44_100.0, 4.8))
-  var player = Player(sample_rate, notch, zoom)
+  var player = Player(sample_rate, deep_notch(), zoom)
   (left, right) = at_speakers(player.play(1.0), sample_rate)
   expect 0.7 < peak(left + right) < 0.8
 }
@@ -86,6 +93,23 @@ test "no drawing clips with its echo, during a zoom or after it" (
   samples = player.scroll_to(3.0 + F64(to) / 25.0, 0.1) + player.play(0.4)
   (left, right) = at_speakers(samples, 8000.0)
   expect peak(left + right) < 0.95
+}
+
+fn peak_in_tune(sample_rate: SampleRate, drawing: Drawing, zoom: Zoom, seconds: F64) -> F64 {
+  var player = Player(sample_rate, drawing, zoom)
+  player.cue.score.bend = Tuning(player.cue.score.pace, 1).bend
+  (left, right) = at_speakers(player.play(seconds), sample_rate)
+  peak(left + right)
+}
+
+// A bend slides the waves against the beat, so it has loudest zooms of its own.
+test "the notch is well short of clipping when it's in tune" {
+  (sample_rate, zoom) = each((8000.0, 3.04), (44_100.0, 4.84), (48_000.0, 4.42))
+  expect 0.7 < peak_in_tune(sample_rate, deep_notch(), zoom, 1.3) < 0.8
+}
+
+test "no drawing clips with its echo when it's in tune" (sample: AnyDrawing, zoom: u8) {
+  expect peak_in_tune(8000.0, sample.drawing(), 3.0 + F64(zoom) / 25.0, 0.5) < 0.95
 }
 
 // A zoom shifts the levels against each other, so it can line up their peaks.
