@@ -7,7 +7,7 @@ import ./drawing { Drawing }
 import ./roles { Level, Pace, Semitones, Zoom, deepest_zoom, main_role }
 import ./score { Score }
 import ./traveler { Traveler }
-import ./tuning { Tuning }
+import ./tuning { Tuning, is_on_note }
 
 pub const ticks_a_second = 100
 const tick_seconds = 1.0 / F64(ticks_a_second)
@@ -25,8 +25,9 @@ const dive_notches_a_tick = 4
 // A flight through more octaves than this would only be a flicker.
 const longest_flight = 16.0
 
-// The bend comes in over this many octaves at the end of a zoom. Any sooner, and a moving zoom would
-// go down in steps, which have false tones. Any later, and the pitch could overshoot its note.
+// The bend comes in over this many octaves at the end of a zoom. Any sooner, and a moving zoom
+// would go down in steps, which have false tones. Any later, and the pitch could overshoot its
+// note.
 const bend_reach = 0.5 / 12.0
 
 // Everything that a player can do to the sound, but for the volume.
@@ -66,6 +67,8 @@ pub fn Course.wanted_zoom(self) -> Zoom { F64(@aim) / notches_an_octave }
 pub fn Course.pace(self) -> Pace {
   Pace { in_drawing: @traveler.drawing.segment_count(), zoom: @zoom, semitones: @semitones }
 }
+
+fn Course.wanted_pace(self) -> Pace { Pace { ..@pace(), zoom: @wanted_zoom() } }
 
 pub fn Course.is_moving(self) -> Bool { @is_walking or @zoom != @wanted_zoom() }
 
@@ -116,6 +119,18 @@ fn Course.stop_following_if_unheard(edit self) {
 
 // What's seen and heard this far through the coming tick, from 0 to 1.
 pub fn Course.score_after(self, part: F64) -> Score {
+  // The switch bends nothing while it's off, and never by more than half a semitone.
+  claim if not @is_in_tune { result.bend == 0.0 }
+  claim if @first_level <= 1000 and 0.0 <= part <= 1.0 { result.bend.abs() <= 0.5 + 1e-6 }
+
+  // Once the zoom has settled, the tuned level is on its keynote.
+  spec tuning = Tuning(@wanted_pace(), @first_level)
+  claim if @is_in_tune and @zoom == @wanted_zoom() and @first_level <= 1000 and 0.0 <= part <= 1.0 {
+    result.pace == @wanted_pace()
+      and result.bend == tuning.bend
+      and is_on_note(@wanted_pace().octave(tuning.level), tuning.bend, tuning.keynote)
+  }
+
   var score = Score { traveler: @traveler, pace: @pace(), first_level: @first_level }
   if @is_walking { score.traveler.walk(score.pace, part * tick_seconds) }
   score.pace.zoom = (@zoom + (@next_zoom() - @zoom) * part).clamp(0.0, deepest_zoom)
@@ -124,7 +139,11 @@ pub fn Course.score_after(self, part: F64) -> Score {
 }
 
 fn Course.bend_at(self, zoom: Zoom) -> F64 {
+  claim if @is_in_tune and zoom == @wanted_zoom() and @first_level <= 1000 {
+    result == Tuning(@wanted_pace(), @first_level).bend
+  }
+
   if not @is_in_tune { return 0.0 }
   share = max(1.0 - (zoom - @wanted_zoom()).abs() / bend_reach, 0.0)
-  share * Tuning(Pace { ..@pace(), zoom: @wanted_zoom() }, @first_level).bend
+  share * Tuning(@wanted_pace(), @first_level).bend
 }

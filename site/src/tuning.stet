@@ -14,10 +14,42 @@ pub data Tuning { level: Level, keynote: Int, bend: F64 }
 
 // The levels that are coarser than `first_level` aren't heard.
 pub fn Tuning.new(pace: Pace, first_level: Level) -> Tuning {
+  // Octave 6.32192809 is just under 80 Hz, which is 6.3219280949.
+  claim result.level >= first_level
+  claim if first_level <= 1000 {
+    result.level <= 1000 and pace.octave(result.level) > 6.32192809
+  }
+
+  claim every larger in first_level..result.level { pace.octave(larger) < 6.3219280948 }
+
+  // The bend reaches the keynote, and that's the nearest note.
+  claim if first_level <= 1000 {
+    is_on_note(pace.octave(result.level), result.bend, result.keynote)
+      and result.bend.abs() <= 0.5 + 1e-9
+  }
+
+  proof roles.level_at_divides_the_levels(pace, slowest_octave)
   level = max(pace.level_at(slowest_octave), first_level)
-  semitones = 12.0 * (pace.octave(level) - octave_of_a)
-  keynote = nearest_note(semitones)
-  Tuning { level, keynote, bend: F64(keynote) - semitones }
+  proof roles.a_rate_has_limits(pace, level)
+  (keynote, bend) = nearest_to(pace.octave(level))
+  Tuning { level, keynote, bend }
+}
+
+// The note that's nearest to a rate, and the bend that reaches it.
+fn nearest_to(octave: F64) -> (Int, F64) {
+  claim if -4000.0 <= octave <= 4000.0 {
+    is_on_note(octave, result.1, result.0) and result.1.abs() <= 0.5 + 1e-9
+  }
+
+  semitones = 12.0 * (octave - octave_of_a)
+  note = nearest_note(semitones)
+  (note, F64(note) - semitones)
+}
+
+// Whether a rate, once it's bent, is within a thousandth of a cent of the note that's this many
+// semitones above 440 Hz, which is octave 8.7813597135.
+pub spec fn is_on_note(octave: F64, bend: F64, note: Int) -> Bool {
+  (12.0 * (octave - 8.7813597135) + bend - F64(note)).abs() <= 1e-5
 }
 
 // A tie goes up, even below the A.
