@@ -34,14 +34,14 @@ A drawing has two to seven bends, and can't be so wild that its coast would near
 
 ## The rules that it keeps
 
-**A take is what was played.** Every replay, file and link has the same notes and beats, within 50 ms of when they were played, at any depth and however slowly the map paints. The walk moves on in ticks of 10 ms, and a move counts from when its key or pointer was used, even if the page hears of it up to two seconds late. The map, the speakers and the file each work the walk out from those moves, so a change to how course.stet moves needs a new version in packing.stet. The zoom that's wanted is a whole number of thousandths of an octave.
+**A take is what was played.** Every replay, file and link has the same notes and beats, within 50 ms of when they were played, at any depth and however slowly the map paints. The walk moves on in ticks of 10 ms, and a move counts from when its key or pointer was used, even if the page hears of it up to two seconds late. The map, the speakers and the file each work the walk out from those moves, so a change to how course.stet moves needs a new version in packing.stet. A take that uses In tune is version 2, and any other is still version 1, which plays with the switch off. The zoom that's wanted is a whole number of thousandths of an octave.
 - Proved: a take starts with a walk, lasts two minutes at most, and has its moves in order. No link to one is over 8,000 characters.
 - Only tested: that a take comes to exactly the same place as its walk at every tick, whatever the frames did, and reads back the same from its link. That a link which is cut short or changed in one place is refused. That the takes which should fit do, and that the rules on clicks and false tones hold for replays and files, which use the same synthesizer.
 - slow/longest_take.mjs records two minutes at five frames a second, and compares the walk and its replay with the file.
 - While the page is busy painting, a key is heard late as it's played, and on time in the take. Escape and leaving the window count from when the page hears of them.
 
 **Listening to a take never loses your drawing or your own take.**
-- Proved: starting a replay keeps your drawing, place and zoom, and playing it, stopping it or letting it run out leaves those and the followed level as they were put aside. Taking over hands back your earlier drawing just when it differs. Neither a recording nor a replay can start during the other. Only finishing a recording writes to the browser's storage.
+- Proved: starting a replay keeps your drawing, place, zoom and switch, and playing it, stopping it or letting it run out leaves those and the followed level as they were put aside. Taking over hands back your earlier drawing just when it differs. Neither a recording nor a replay can start during the other. Only finishing a recording writes to the browser's storage.
 - Only tested: that the drawing which is handed back goes to Undo, that the address stays yours, that the followed level is put aside unchanged, and that a recording with no walk keeps the old take.
 
 **A saved file never clips.**
@@ -65,7 +65,7 @@ A drawing has two to seven bends, and can't be so wild that its coast would near
   - At the rates above a level has just that role, and it has none once it's an octave past either end. Between two roles, its shares add up to the whole. No share ever jumps: a hundredth of an octave moves it by a hundredth at most.
   - The note, the loudness and the waves each read every level that has a share in them, and no other. Following a level leaves out the larger ones.
   - The role that's chosen as a level's name is one that it plays at least as much as any other.
-  - Each time that the synthesizer retunes, every level that has left the tone is set to fade to nothing, and a wave that's already sounding follows its level's rate by a twentieth of an octave at most. That leaves out the melody's note.
+  - Each time that the synthesizer retunes, every level that has left the tone is set to fade to nothing, and a wave that's already sounding follows its level's rate by a twentieth of an octave at most. That leaves out the melody's note and In tune's bend.
 - Only tested:
   - Turning a logarithm into a pitch, or into the traveler's speed.
   - How much say each level gets. Through a handover, no level's part of the note skips a step of the scale, and neither the loudness nor a level's tone jumps. A handover keeps to the scale, even when two levels take their steps at once, which on the presets moves the note by up to five semitones. Strikes merge into a swell between 16 and 32 a second.
@@ -75,8 +75,10 @@ A drawing has two to seven bends, and can't be so wild that its coast would near
 The sound zooms by 30 octaves a second at most. It fades across a leap of more than six, as it does from one key to another.
 
 **With In tune on and the zoom settled, the tuned level's steady notes are within 3 cents of equal-tempered ones.** The tuned level is the largest that's heard and repeats at least 80 times a second, at the present key's pace, or in a rest at the last key's. The keynote is the note nearest to that rate, with A at 440 Hz, and a tie goes up. The whole sound is bent by the gap, and the melody steps from the keynote. Nothing but the pitch changes, and with the switch off nothing does.
+- Proved, down to level 1,000, about a rate's logarithm and allowing for rounding: the tuned level is the largest that reaches 80 Hz and that following hasn't silenced. Once the zoom has settled, the bend in the score puts its rate on the nearest equal-tempered note. The bend is never over half a semitone, and with the switch off there's none.
+- Only tested: that the synthesizer plays that bend, to within a cent, on every level alike and under the melody's notes. That a tie goes up, and the keynote's name. That the walk, the beat and the figures are as they are with the switch off, and that a file with it off is just what it was before there was a switch. That the switch makes no click, that a bent sound doesn't clip, and that the dive still leaves the gaps between harmonics empty.
 
-A moving zoom still slides the pitch smoothly. The bend comes in over the zoom's last half semitone, so "Play it for me", which never settles, is only bent as it sets off.
+A moving zoom still slides the pitch smoothly. The bend comes in over the zoom's last half semitone, so "Play it for me", which never settles, is only bent as it sets off. Stepping from note to note on the way would add false tones.
 
 **Detail that's too fast to hear is dropped before it can cause false tones.** The tone is a sum of sine waves.
 - Proved: the synthesizer never starts on a sine at or above half the sample rate. A level's harmonics stop short of 16 kHz, and none of its 24 is left out unless it reaches that, or 45% of the sample rate. The waves are made in steps of 1.5 ms at most, and their loudness is applied in stretches of 0.2 ms at most, or of one sample. None of this says how strong a harmonic is.
@@ -98,7 +100,7 @@ A moving zoom still slides the pitch smoothly. The bend comes in over the zoom's
 
 It's also proved that every copy is smaller than the whole, by a formula for length that's only tested, that the traveler is always on a real segment of every level, and that lighting a level never splits more than 700 segments at once. Which drawings are accepted is only tested. The ranges of the zoom, the keys, the volume and the sample rate are in their types, and are checked at run time wherever the compiler can't prove them.
 
-Otherwise the controls, the figures, the graphs and the map are only tested, in a browser, and so is the page's giving the right drawing, zoom and key to the rules. Those tests have no audio thread, so test/speakers.mjs plays the built page and listens to what it sends to the speakers: a held key, a higher one, the volume, scrolling, the echo, the silence after letting go, the loudest drawing, holding the map by mouse and by touch, a take whose keys came late, its replay, and the silence while it's saved.
+Otherwise the controls, the figures, the graphs and the map are only tested, in a browser, and so is the page's giving the right drawing, zoom and key to the rules. Those tests have no audio thread, so test/speakers.mjs plays the built page and listens to what it sends to the speakers: a held key, a higher one, In tune, the volume, scrolling, the echo, the silence after letting go, the loudest drawing, holding the map by mouse and by touch, a take whose keys came late, its replay, and the silence while it's saved.
 
 ## The code
 
@@ -107,13 +109,13 @@ It's all in site/src.
 | Part | Files |
 |-|-|
 | The shape | drawing, editing, sketch, presets, link, coast, measures, point |
-| The music | stairs, roles, traveler, course, score, timbre, oscillator, synth, performer, reverb |
+| The music | stairs, roles, traveler, course, tuning, score, timbre, oscillator, synth, performer, reverb |
 | Takes | takes, session, packing, mixdown, convolver, wav |
 | What to show | survey, outline, shading, traces, labels, wording |
 | State | journey, desk, speaker, sharing, recorder, saving |
-| Views | app, map, painting, glow, guide, keys, ruler, deck, ladder, scope, panel, paper, thumbnail |
+| Views | app, map, painting, glow, guide, keys, tuner, ruler, deck, ladder, scope, panel, paper, thumbnail |
 
-The first four parts have no vars or views. Of Stet's own parts, the page uses the look, icons, tooltips, toasts, shortcuts, storage, worker, extra/gestures and extra/undo. It leaves these:
+The first four parts have no vars or views. Of Stet's own parts, the page uses the look and its switch, icons, tooltips, toasts, shortcuts, storage, worker, extra/gestures and extra/undo. It leaves these:
 
 - extra/zoomable enlarges a finished picture, and this coast is rebuilt at each zoom.
 - extra/data_table has fixed rows, and the levels slide along an axis.
