@@ -60,12 +60,6 @@ pub proof fn the_zoom_and_the_key_move_every_rate(pace: Pace, level: Level) {
   stairs.every_step_moves_with_the_bottom(top.stairs(), pace.stairs(), level - 1)
 }
 
-pub proof fn a_rate_has_limits(pace: Pace, level: Level) {
-  claim if level <= 1000 { -1001.0 <= pace.octave(level) <= 3011.0 }
-
-  levels_are_octaves_apart(pace.in_drawing)
-}
-
 proof fn levels_are_octaves_apart(in_drawing: SegmentCount) {
   claim 1.5 <= F64(in_drawing).log2() <= 3.0
   claim (F64(in_drawing).log2().exp2() - F64(in_drawing)).abs() <= 1e-9

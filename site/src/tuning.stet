@@ -30,7 +30,6 @@ pub fn Tuning.new(pace: Pace, first_level: Level) -> Tuning {
 
   proof roles.level_at_divides_the_levels(pace, slowest_octave)
   level = max(pace.level_at(slowest_octave), first_level)
-  proof roles.a_rate_has_limits(pace, level)
   (keynote, bend) = nearest_to(pace.octave(level))
   Tuning { level, keynote, bend }
 }
