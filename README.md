@@ -34,15 +34,17 @@ A drawing has two to seven bends, and can't be so wild that its coast would near
 
 ## The rules that it keeps
 
+The proofs about rates and tuning allow for rounding, and hold down to level 1,000, which no zoom reaches. They're about the rates that the page works out, as logarithms. Turning those into the pitch that you hear, or into the traveler's speed, is only tested.
+
 **A take is what was played.** Every replay, file and link has the same notes and beats, within 50 ms of when they were played, at any depth and however slowly the map paints. The walk moves on in ticks of 10 ms, and a move counts from when its key or pointer was used, even if the page hears of it up to two seconds late. The map, the speakers and the file each work the walk out from those moves, so a change to how course.stet moves needs a new version in packing.stet. A take that uses In tune is version 2, and any other is still version 1, which plays with the switch off. The zoom that's wanted is a whole number of thousandths of an octave.
 - Proved: a take starts with a walk, lasts two minutes at most, and has its moves in order. No link to one is over 8,000 characters.
 - Only tested: that a take comes to exactly the same place as its walk at every tick, whatever the frames did, and reads back the same from its link. That a link which is cut short or changed in one place is refused. That the takes which should fit do, and that the rules on clicks and false tones hold for replays and files, which use the same synthesizer.
 - slow/longest_take.mjs records two minutes at five frames a second, and compares the walk and its replay with the file.
 - While the page is busy painting, a key is heard late as it's played, and on time in the take. Escape and leaving the window count from when the page hears of them.
 
-**Listening to a take never loses your drawing or your own take.**
-- Proved: starting a replay keeps your drawing, place, zoom and switch, and playing it, stopping it or letting it run out leaves those and the followed level as they were put aside. Taking over hands back your earlier drawing just when it differs. Neither a recording nor a replay can start during the other. Only finishing a recording writes to the browser's storage.
-- Only tested: that the drawing which is handed back goes to Undo, that the address stays yours, that the followed level is put aside unchanged, and that a recording with no walk keeps the old take.
+**Listening to a take never loses your drawing or your own take.** Opening a take's link does put its drawing in place of yours, and the browser's Back returns to yours.
+- Proved: a replay puts your drawing, place, zoom and switch aside unchanged, and they come back when it's stopped or runs out. Taking over hands back your earlier drawing just when it differs. Neither a recording nor a replay can start during the other. Only finishing a recording writes to the browser's storage.
+- Only tested: that the drawing which is handed back goes to Undo, that the address stays yours, that the followed level comes back too, and that a recording with no walk keeps the old take. No proof covers opening a link.
 
 **A saved file never clips.**
 - Proved: once the gain is applied, no sample is louder than 1 dB under full scale.
@@ -60,28 +62,27 @@ A drawing has two to seven bends, and can't be so wild that its coast would near
 | 1.4 to 16 Hz | Rhythm: a corner's height is how hard it strikes |
 | 32 Hz to 8 kHz | Tone: the heights are the waveform |
 
-- Proved, with a billionth allowed for rounding, down to level 1,000, which no zoom reaches:
-  - Each level's rate is the one before times the number in the drawing. Level 1 starts at 128 Hz, and the zoom and the keys scale every rate alike. These proofs are about a rate's logarithm.
+- Proved:
+  - Each level's rate is the one before times the number in the drawing. Level 1 starts at 128 Hz, and the zoom and the keys scale every rate alike.
   - At the rates above a level has just that role, and it has none once it's an octave past either end. Between two roles, its shares add up to the whole. No share ever jumps: a hundredth of an octave moves it by a hundredth at most.
   - The note, the loudness and the waves each read every level that has a share in them, and no other. Following a level leaves out the larger ones.
   - The role that's chosen as a level's name is one that it plays at least as much as any other.
-  - Each time that the synthesizer retunes, every level that has left the tone is set to fade to nothing, and a wave that's already sounding follows its level's rate by a twentieth of an octave at most. That leaves out the melody's note and In tune's bend.
+  - A level that has left the tone is set to fade to nothing. One that's sounding never leaps by more than a twentieth of an octave, not counting the melody's note and In tune's bend.
 - Only tested:
-  - Turning a logarithm into a pitch, or into the traveler's speed.
   - How much say each level gets. Through a handover, no level's part of the note skips a step of the scale, and neither the loudness nor a level's tone jumps. A handover keeps to the scale, even when two levels take their steps at once, which on the presets moves the note by up to five semitones. Strikes merge into a swell between 16 and 32 a second.
   - That scrolling slows a playing sound from a buzz to a beat to a tune, that its pitch keeps up with the map, that a faded level does fall silent, and that no zoom, new key or new coast makes a click.
   - That one such change starts no pile of oscillators, and that nothing of a walk is heard again after a rest.
 
 The sound zooms by 30 octaves a second at most. It fades across a leap of more than six, as it does from one key to another.
 
-**With In tune on and the zoom settled, the tuned level's steady notes are within 3 cents of equal-tempered ones.** The tuned level is the largest that's heard and repeats at least 80 times a second, at the present key's pace, or in a rest at the last key's. The keynote is the note nearest to that rate, with A at 440 Hz, and a tie goes up. The whole sound is bent by the gap, and the melody steps from the keynote. Nothing but the pitch changes, and with the switch off nothing does.
-- Proved, down to level 1,000, about a rate's logarithm and allowing for rounding: the tuned level is the largest that reaches 80 Hz and that following hasn't silenced. Once the zoom has settled, the bend in the score puts its rate on the nearest equal-tempered note. The bend is never over half a semitone, and with the switch off there's none.
-- Only tested: that the synthesizer plays that bend, to within a cent, on every level alike and under the melody's notes. That a tie goes up, and the keynote's name. That the walk, the beat and the figures are as they are with the switch off, and that a file with it off is just what it was before there was a switch. That the switch makes no click, that a bent sound doesn't clip, and that the dive still leaves the gaps between harmonics empty.
+**With In tune on and the zoom settled, the tuned level's steady notes are within 3 cents of equal-tempered ones.** The tuned level is the largest that's heard and repeats at least 80 times a second, at the present key's pace, or in a rest at the last key's. The keynote is the note nearest to that rate, with A at 440 Hz, and a tie goes up. The whole sound is bent by the gap, and the melody steps from the keynote. The other levels keep their ratios to the tuned one, so they can fall between notes. Nothing but the pitch changes, and with the switch off nothing does.
+- Proved: the tuned level is the largest that reaches 80 Hz and that following hasn't silenced. Once the zoom has settled, the bend that's worked out puts that level's rate on the nearest equal-tempered note. The bend is never over half a semitone, and with the switch off there's none.
+- Only tested: that a zoom does settle, and that the synthesizer plays that bend, to within a cent, on every level alike and under the melody's notes. That a tie goes up, and the keynote's name. That the walk, the beat and the figures are as they are with the switch off, and that a file with it off is just what it was before there was a switch. That the switch makes no click, that a bent sound doesn't clip, and that the dive still leaves the gaps between harmonics empty.
 
 A moving zoom still slides the pitch smoothly. The bend comes in over the zoom's last half semitone, so "Play it for me", which never settles, is only bent as it sets off. Stepping from note to note on the way would add false tones.
 
 **Detail that's too fast to hear is dropped before it can cause false tones.** The tone is a sum of sine waves.
-- Proved: the synthesizer never starts on a sine at or above half the sample rate. A level's harmonics stop short of 16 kHz, and none of its 24 is left out unless it reaches that, or 45% of the sample rate. The waves are made in steps of 1.5 ms at most, and their loudness is applied in stretches of 0.2 ms at most, or of one sample. None of this says how strong a harmonic is.
+- Proved: the synthesizer never makes a sine at or above half the sample rate. A level's harmonics stop short of 16 kHz, and none of its 24 is left out unless it reaches that, or 45% of the sample rate. The waves are made in steps of 1.5 ms at most, and their loudness is applied in stretches of 0.2 ms at most, or of one sample. None of this says how strong a harmonic is.
 - Only tested: that a harmonic fades as it nears that limit, that a steady buzz of any drawing holds nothing but its harmonics, and that a zoom at the dive's speed leaves the gaps between them empty. A harmonic that a glide pushes over the limit fades out at its old pitch.
 - The loudness is worked out once a stretch, so a beat does have faint false tones, which no proof covers. Tests hold them at least 75 dB under the sound for the presets, and 55 dB for generated drawings. The worst that a search found are 61 dB under it, which is accepted.
 - A change of note glides, and gets most of the way in 12 ms. The pitch moves once a step, so a glide has brief false tones too, which grow with its leap. Tests compare its first 30 ms with a model whose pitch moves at every sample. They hold the false tones at least 40 dB under the sound for Headland's first notes at Tune, 33 dB for every preset at Tune, and 20 dB for generated drawings, which can leap two octaves. None of that is proved.
