@@ -25,7 +25,7 @@ A drawing has two to seven bends, and can't be so wild that its coast would near
 
 ## Takes
 
-- **Record** waits for a walk, and the take starts there. It holds the drawing, the place, the zoom, the followed level and the In tune switch, and every change to them, but not the volume. "Finish", Escape or two minutes ends it, and a rest at its end is dropped. After Record is pressed, Space walks until Tab is next pressed, and Enter finishes.
+- **Record** waits for a walk, and the take starts there. It holds the drawing, the place, the zoom, the followed level and the In tune switch, and every change to them, but not the volume. "Finish", Escape or two minutes ends it, and a rest at its end is dropped. After Record is pressed, Space walks until Tab is next pressed, and Enter finishes. A press of that button within half a second of the last one that counted does nothing, by mouse, touch or keyboard. Escape finishes at any time.
 - **There's one take,** which the browser keeps, or else the page says that it can't. Only a new take with a walk in it replaces it.
 - **Replay** plays it on the whole page. When it ends, or is stopped by its button, Escape or leaving the window, your own drawing, place, zoom, followed level and switch come back. Recording and replaying never run together.
 - **Take over** from a replay by walking, zooming, following, drawing or changing the switch. The drawing that's showing becomes yours, and Undo brings back your earlier one. Undo itself counts as drawing. Redo stops the replay first, since taking over would leave nothing to redo.
@@ -45,6 +45,8 @@ The proofs about rates and tuning allow for rounding, and hold down to level 1,0
 **Listening to a take never loses your drawing or your own take.** Opening a take's link does put its drawing in place of yours, and the browser's Back returns to yours.
 - Proved: a replay puts your drawing, place, zoom and switch aside unchanged, and they come back when it's stopped or runs out. Taking over hands back your earlier drawing just when it differs. Neither a recording nor a replay can start during the other. Only finishing a recording writes to the browser's storage.
 - Only tested: that the drawing which is handed back goes to Undo, that the address stays yours, that the followed level comes back too, and that a recording with no walk keeps the old take. No proof covers opening a link.
+
+**One double click never replaces a finished take, or the one that it finishes, with a scrap.** That's only tested, on runs of presses by mouse, touch and keyboard.
 
 **A saved file never clips.**
 - Proved: once the gain is applied, no sample is louder than 1 dB under full scale.

@@ -8,6 +8,9 @@ import ./saving
 import ./sharing
 import ./wording { time_text }
 
+// Record and Finish are one button, so a double click would make a scrap of a take and keep it.
+const double_click_ms = 500.0
+
 live is_recording = journey.mode is :waiting | :recording
 live is_replaying = journey.mode == :replaying
 
@@ -41,7 +44,11 @@ pub view Deck() {
 }
 
 view RecordButton() {
-  fn press() {
+  var last_press: F64? = none
+
+  fn press(time_stamp: F64) {
+    if @last_press is some(last) and time_stamp - last < double_click_ms { return }
+    @last_press = time_stamp
     if @is_recording { return recorder.finish() }
     journey.record()
 
@@ -53,7 +60,7 @@ view RecordButton() {
     class="record"
     class.on={@is_recording}
     disabled={@is_replaying}
-    on.click={journey.as_of(event.time_stamp, () => press())}
+    on.click={journey.as_of(event.time_stamp, () => press(event.time_stamp))}
   >
     <Icon name={if @is_recording { icons.square } else { icons.circle }}/>
     if @is_recording { "Finish" } else { "Record" }

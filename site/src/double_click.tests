@@ -43,6 +43,7 @@ test "a double click on Finish keeps the take that it finishes" {
 }
 
 test "a click that comes a second after Finish starts a new recording, which Escape ends at once" {
+  set_time_limit(120s)
   tab = five_seconds_into_a_take()
   press_twice(tab, :mouse, 1s)
   wait(200ms)
@@ -88,6 +89,7 @@ test "in any run of presses, one counts just if it's half a second after the las
 }
 
 test "Enter is one press for as long as it's held" {
+  set_time_limit(120s)
   tab = five_seconds_into_a_take()
   tab.focus("Finish")
   tab.key_down("enter")

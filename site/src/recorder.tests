@@ -49,6 +49,7 @@ test "a take ends by itself at two minutes, and the walk goes on" {
 test "only a take with a walk in it replaces the one that's kept" {
   tab = open_page()
   record_space(tab, 1s)
+  wait(500ms)
   tab.click("Record")
   tab.press(each("up", "g"))  // This press of G is too short to be a walk.
   wait(500ms)
@@ -68,6 +69,7 @@ test "the page says when the browser can't keep a take, and still has it until a
   expect tab.is_visible("This browser can't keep the take, so a reload will lose it.")
   expect readout(tab) == "Until you reload 0:01.0"
   tab.set_storage_full(false)
+  wait(500ms)
   record_space(tab, 500ms)
   expect readout(tab) == "Your take 0:00.5"
 }

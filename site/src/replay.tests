@@ -194,8 +194,10 @@ test "Undo during a replay brings back my drawing, and Redo isn't lost to one" {
 test "a replay stops my own walk, and can't start while recording" {
   tab = open_page()
   record_space(tab, 500ms)
+  wait(500ms)
   tab.click("Record")
   expect tab.is_disabled("Replay")
+  wait(500ms)
   tab.click("Finish")
   tab.click("Play it for me")
   start_replay(tab)
