@@ -115,3 +115,33 @@ test "a take that won't fit gets a sentence, and nothing is copied" {
   expect tab.is_visible("This take won't fit in a link, but you can save its sound.")
   expect tab.copied() is none and readout(tab) == "Your take 0:20.0"
 }
+
+const headland = "/?coast=62_34_132_68_178_14_226_-30"
+
+fn preset_shown(tab: BrowserTab) -> List<Text> { tab.texts(css(".presets [aria-pressed=true]")) }
+
+// Whether the page has just opened `short_take`.
+fn is_open(tab: BrowserTab) -> Bool {
+  preset_shown(tab) == ["Snowflake"]
+    and tab.texts(css(".caption h2")) == ["A shared take"]
+    and readout(tab) == "Shared take 0:01.0"
+}
+
+test "a link that arrives during a recording opens, and the recording is kept" {
+  tab = open_page()
+  tab.click("Record")
+  hold_for(tab, "space", 1s)
+  tab.visit("/#take={short_take()}")
+  wait(200ms)
+  expect is_open(tab) and tab.address() == "/#take={short_take()}"
+  tab.visit("/")
+  expect readout(tab) == "Your take 0:01.0"
+}
+
+test "a take that follows a coast in the address opens, or is refused and leaves that coast" {
+  address = "{headland}#take={short_take()}"
+  tab = open_page(address)
+  expect is_open(tab)
+  tab.visit(address[..address.size - 20])
+  expect tab.is_visible(refusal) and preset_shown(tab) == ["Headland"]
+}
