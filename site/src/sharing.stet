@@ -24,6 +24,9 @@ pub var opened_take = false
 task open_address {
   restart on router.url
 
+  // Nothing that opening an address sets off can put another in its place.
+  claim never uses router.replace
+
   if router.arrival == :replaced { return }
   recorder.finish()
   recorder.stop_replay()

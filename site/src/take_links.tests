@@ -5,8 +5,8 @@ import ./link
 import ./mixdown { file_of }
 import ./packing { pack }
 import ./page_helpers {
-  hold_for, level_shown, lit_keys, open_page, points_of, readout, record_space, saved_file,
-  start_replay,
+  hold_for, level_shown, lit_keys, open_page, points_of, press_along, readout, record_space,
+  saved_file, start_replay,
 }
 
 with test_tabs
@@ -144,4 +144,61 @@ test "a take that follows a coast in the address opens, or is refused and leaves
   expect is_open(tab)
   tab.visit(address[..address.size - 20])
   expect tab.is_visible(refusal) and preset_shown(tab) == ["Headland"]
+}
+
+type Doing =
+  | nothing
+  | waiting_for_a_walk
+  | recording
+  | recording_on_another_link
+  | recording_on_this_link
+  | showing_a_refusal
+  | starting_a_replay
+  | replaying
+  | diving
+  | dragging
+  | saving
+
+fn begin(tab: BrowserTab, doing: Doing, page: Str, address: Str) {
+  if doing == :recording_on_another_link {
+    tab.visit("{page}#take={pack(take_of(Course(ramp(), 6.0), [], 50))}")
+  }
+
+  if doing == :recording_on_this_link { tab.visit(address) }
+  match doing {
+    :nothing => {}
+    :waiting_for_a_walk => tab.click("Record")
+    :recording | :recording_on_another_link | :recording_on_this_link => {
+      tab.click("Record")
+      hold_for(tab, "g", 600ms)
+    }
+    :showing_a_refusal => tab.visit("{page}#take=AQID")
+    :starting_a_replay => tab.click("Replay")
+    :replaying => start_replay(tab)
+    :diving => tab.click("Play it for me")
+    :dragging => press_along(tab, [(62, 34), (62, 50)])
+    :saving => tab.click("Save sound")
+  }
+}
+
+test "a take's link either opens or is refused in words, whatever the page was doing" {
+  set_time_limit(120s)
+  (page, cut) = (each("/", headland), each(0, 20))
+  whole = "{page}#take={short_take()}"
+  address = whole[..whole.size - cut]
+  tab = open_page(page)
+  tab.set_frame_rate(2)
+  record_space(tab, 600ms)
+  for doing in Doing.all {
+    tab.visit(page)
+    begin(tab, doing, page, address)
+    tab.visit(address)
+    wait(100ms)
+    if doing == :dragging { tab.pointer_up() }
+    expect (doing, is_open(tab), tab.is_visible(refusal)) == (doing, cut == 0, cut > 0)
+    expect tab.address() == address and lit_keys(tab).is_empty()
+    if cut > 0 {
+      expect preset_shown(tab) == ["Headland"] and readout(tab) == "Your take 0:00.6"
+    }
+  }
 }
