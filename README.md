@@ -30,7 +30,8 @@ A drawing has two to seven bends, and can't be so wild that its coast would near
 - **Replay** plays it on the whole page. When it ends, or is stopped by its button, Escape or leaving the window, your own drawing, place, zoom, followed level and switch come back. Recording and replaying never run together.
 - **Take over** from a replay by walking, zooming, following, drawing or changing the switch. The drawing that's showing becomes yours, and Undo brings back your earlier one. Undo itself counts as drawing. Redo stops the replay first, since taking over would leave nothing to redo.
 - **Save sound** downloads a WAV file: stereo, 16 bits, 48 kHz, with the echo and two more seconds. One gain puts its peak 1 dB under full scale. A silent take gives no file. The longest needs some 20 seconds, and meanwhile the button shows its progress and cancels it.
-- **Copy a link to this take** gives all of it in 8,000 characters at most, or says that it won't fit. The link opens on the take's first moment, silent, with the switch as it was then. Until the visitor first walks or replays, the caption says that someone sent a take, and points to Replay. On a phone, a link's take has its buttons just under the caption. Its take is offered until the visitor records one or leaves, and isn't kept in place of their own. A damaged link is refused whole.
+- **Copy a link to this take** gives all of it in 8,000 characters at most, or says that it won't fit. The link opens on the take's first moment, silent, with the switch as it was then. Until the visitor first walks or replays, the caption says that someone sent a take, and points to Replay. On a phone, a link's take has its buttons just under the caption. Its take is offered until the visitor records one or leaves, and isn't kept in place of their own. A damaged link is refused whole, in a notice that stays until it's dismissed or another address is opened.
+- **A take's link** opens on the take's own drawing, even if the address names a coast too. That coast is shown if the take is refused. A link that arrives without a reload finishes any recording, which is kept as your own take.
 
 ## The rules that it keeps
 
@@ -44,7 +45,11 @@ The proofs about rates and tuning allow for rounding, and hold down to level 1,0
 
 **Listening to a take never loses your drawing or your own take.** Opening a take's link does put its drawing in place of yours, and the browser's Back returns to yours.
 - Proved: a replay puts your drawing, place, zoom and switch aside unchanged, and they come back when it's stopped or runs out. Taking over hands back your earlier drawing just when it differs. Neither a recording nor a replay can start during the other. Only finishing a recording writes to the browser's storage.
-- Only tested: that the drawing which is handed back goes to Undo, that the address stays yours, that the followed level comes back too, and that a recording with no walk keeps the old take. No proof covers opening a link.
+- Only tested: that the drawing which is handed back goes to Undo, that the address stays yours, that the followed level comes back too, and that a recording with no walk keeps the old take. No proof covers what opening a link does to them.
+
+**A take's link either opens or is refused in words, whatever the page was doing.**
+- Proved: nothing that opening an address calls can replace that address.
+- Only tested: that the take does open or is refused, with or without a coast before it, during a recording, a replay, a walk, a drag or a save, and when it's the address that was there already.
 
 **One double click never replaces a finished take, or the one that it finishes, with a scrap.** That's only tested, on runs of presses by mouse, touch and keyboard.
 

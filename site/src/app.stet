@@ -20,7 +20,7 @@ import ./tuner { TuneSwitch }
 const config = site.Config { base: "./" }
 
 // Nothing but the end of a recording can change the take that the browser keeps.
-claim never uses Storage.set except [recorder.finish]
+claim never uses Storage.set except [recorder.keep_recording]
 
 type Shortcut = undo | redo
 

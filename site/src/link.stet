@@ -31,3 +31,6 @@ pub fn to_take(page_address: Str, kept: Take) -> Text? {
 
 // This reads what follows the #.
 pub fn parse_take(fragment: Str) -> Take? { unpack(try fragment.strip_prefix("take=")) }
+
+// Whether what follows the # starts as a take does, for as far as it goes.
+pub fn is_meant_as_take(fragment: Str) -> Bool { "take=".starts_with(fragment.first_bytes(5)) }

@@ -23,17 +23,24 @@ pub live is_unsaved = @packed.has_failed
 pub fn offer(take from_link: Take?) { @received = from_link }
 
 pub fn finish() {
+  if keep_recording() { sharing.drop_take_link() }
+}
+
+// Ends any recording, and says whether that made a take. This leaves the address alone.
+pub fn keep_recording() -> ignorable Bool {
   was_recording = journey.mode is :waiting | :recording
-  if journey.finish_recording() is some(recorded) {
-    @packed.set(pack(recorded))
-    @received = none
-    sharing.drop_take_link()
-    if @packed.has_failed {
-      toasts.show("This browser can't keep the take, so a reload will lose it.", kind: :warning)
-    }
-  } else if was_recording {
-    toasts.show("There was no walk, so nothing was recorded.")
+  recorded = journey.finish_recording() else {
+    if was_recording { toasts.show("There was no walk, so nothing was recorded.") }
+    return false
   }
+
+  @packed.set(pack(recorded))
+  @received = none
+  if @packed.has_failed {
+    toasts.show("This browser can't keep the take, so a reload will lose it.", kind: :warning)
+  }
+
+  true
 }
 
 // A hidden tab has no frames, but its timers still run.

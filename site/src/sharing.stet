@@ -14,29 +14,40 @@ import ./takes { Take }
 const longest_burst = 20
 const save_interval = 400ms
 
+const refusal = "That link's take is damaged or cut short, so it wasn't opened."
+
 // The drawing that the address stands for.
 var addressed = journey.first_drawing
 
 // This outlasts the link's take, so that the page isn't laid out anew when the visitor records.
 pub var opened_take = false
 
-// A take's link can arrive without a reload, as can the way back from it.
+// A take's link can arrive without a reload, as can the way back from it. It may even be the
+// address that's there already, and then the router has no change to report.
+var arrivals = 0
+
+task count_arrivals {
+  loop {
+    await Window.wait_for(["popstate"])
+    @arrivals += 1
+  }
+}
+
 task open_address {
-  restart on router.url
+  restart on @arrivals
 
   // Nothing that opening an address sets off can put another in its place.
   claim never uses router.replace
 
-  if router.arrival == :replaced { return }
-  recorder.finish()
+  recorder.keep_recording()
   recorder.stop_replay()
   desk.cancel()
-  recorder.offer(none)
-  journey.start_on(journey.first_drawing)
-  if router.query("coast") is some(text) {
-    open(text)
-  } else if not router.fragment().is_empty() {
-    open_take(router.fragment())
+  (coast, fragment) = (router.query("coast"), router.fragment())
+  received = link.parse_take(fragment)
+  recorder.offer(received)
+  match received {
+    some(sent) => journey.start_at(sent.first_moment())
+    none => open_coast(coast)
   }
 
   @addressed = journey.own_drawing
@@ -44,7 +55,12 @@ task open_address {
 
   // On a phone, Replay may be off the screen.
   await next_draw()
-  if recorder.is_received { Window.scroll_into_view("deck") }
+  if recorder.is_received {
+    Window.scroll_into_view("deck")
+  } else if not fragment.is_empty() and (coast is none or link.is_meant_as_take(fragment)) {
+    // A toast with a button goes when this task does, so it can't be taken for the next link's.
+    _ = await toasts.show_with_button(refusal, "OK", kind: :warning, duration: 0s)
+  }
 }
 
 task follow_drawing {
@@ -60,21 +76,12 @@ task follow_drawing {
   }
 }
 
-fn open(text: Str) {
-  match link.parse(text) {
+fn open_coast(coast: Str?) {
+  journey.start_on(journey.first_drawing)
+  match link.parse(coast else return) {
     some(drawing) => journey.start_on(drawing)
     none => toasts.show("That link's coast couldn't be read, so here's another.", kind: :warning)
   }
-}
-
-fn open_take(fragment: Str) {
-  received = link.parse_take(fragment) else {
-    refusal = "That link's take is damaged or cut short, so it wasn't opened."
-    return toasts.show(refusal, kind: :warning, duration: 0s)
-  }
-
-  journey.start_at(received.first_moment())
-  recorder.offer(received)
 }
 
 fn save() {

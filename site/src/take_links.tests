@@ -202,3 +202,23 @@ test "a take's link either opens or is refused in words, whatever the page was d
     }
   }
 }
+
+test "after a coast, a take is refused however little is left of it, and another fragment isn't" {
+  (fragment, is_refused) = each(("t", true), ("take=", true), ("take=%E0%A", true), ("_=_", false))
+  tab = open_page("/?coast=120_56_176_-36#{fragment}")
+  expect tab.is_visible(refusal) == is_refused and preset_shown(tab) == ["Breakers"]
+}
+
+test "a take opens without a complaint, even if the coast before it is damaged" {
+  tab = open_page("/?coast=1_2_3#take={short_take()}")
+  expect is_open(tab) and not tab.has_text(css("body"), "couldn't be read")
+}
+
+test "a refusal stays until it's dismissed" {
+  tab = open_page("/#take=AQID")
+  tab.click("Breakers")
+  wait(1m)
+  expect tab.is_visible(refusal)
+  tab.click("OK")
+  expect not tab.is_visible(refusal)
+}
