@@ -17,6 +17,7 @@ It's written in Stet, whose pages are experimental. It has only been tried in Ch
 - **Draw** by sketching a line across the paper, or dragging its dots. A tap adds a dot and a double tap removes one, as Delete does to one that has the focus. The arrows move a dot that was reached by Tab. Ctrl+Z undoes.
 - **Follow a level** by clicking its number. That silences the larger ones, so you can hear it change roles.
 - **In tune** bends the pitch to match other instruments, and shows the keynote. It's off when the plain address or a coast's link is opened. A second finger can change it while the first is walking, and once it's been tabbed to, so can Enter or Space.
+- **A second finger** can tap the five zoom buttons, the levels, the presets, Record and Finish while the first holds a key or the map. It presses as it lifts, unless it has slid away.
 - **Share** a coast by its link. Your drawing is kept in the address, and nowhere else. A change goes there as soon as it's finished, or within 0.4 s if it follows some 20 quick ones.
 
 On a phone, the map stays in view as the page scrolls, and the paper comes soon after it, or beside it if the phone is on its side.

@@ -6,6 +6,7 @@ import ./keys
 import ./recorder
 import ./saving
 import ./sharing
+import ./tap_button { TapButton }
 import ./wording { time_text }
 
 // Record and Finish are one button, so a double click would make a scrap of a take and keep it.
@@ -56,15 +57,15 @@ view RecordButton() {
     keys.take_back_space()
   }
 
-  <button
+  <TapButton
     class="record"
     class.on={@is_recording}
     disabled={@is_replaying}
-    on.click={journey.as_of(event.time_stamp, () => press(event.time_stamp))}
+    on.press={press(value)}
   >
     <Icon name={if @is_recording { icons.square } else { icons.circle }}/>
     if @is_recording { "Finish" } else { "Record" }
-  </button>
+  </TapButton>
 }
 
 view ReplayButton() {

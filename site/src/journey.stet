@@ -38,6 +38,7 @@ pub live replay_ticks = @session.replay_ticks()
 pub live is_walking = @session.shown.course.is_walking
 pub live is_in_tune = @session.shown.course.is_in_tune
 pub live is_held = not @holds.is_empty()
+pub live is_held_by_pointer = @holds.any(it => it.holder is :pointer(_))
 pub live is_diving = @holds.any(it => it.holder == :dive)
 pub live drawing = @session.shown.course.traveler.drawing
 pub live own_drawing = @session.own_drawing()

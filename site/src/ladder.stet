@@ -4,6 +4,7 @@ import ./journey
 import ./labels { Label, with_room }
 import ./roles { Level, Role, fade_begins, main_role, melody_begins, rhythm_begins, tone_begins }
 import ./scope { Scope }
+import ./tap_button { TapButton }
 import ./wording { count_text, rate_text }
 
 const slowest_octave = -8.0
@@ -116,17 +117,14 @@ view Rung(level: Level, has_circle: Bool, has_room: Bool) {
   live is_followed = level > 1 and level == journey.score.first_level
   live count = count_text(journey.pace.in_drawing, level)
 
-  <button
+  <TapButton
     class="plain rung {@role.name}"
     class.silenced={level < journey.score.first_level}
     style.left="{percent_of_axis(@octave - slowest_octave)}%"
     aria-pressed={@is_followed}
     disabled={@role is :too_slow | :too_fast}
     data-tip={tip(@role, @is_followed or level == 1)}
-    on.click={journey.as_of(
-      event.time_stamp,
-      () => journey.follow(if @is_followed { 1 } else { level }),
-    )}
+    on.press={journey.follow(if @is_followed { 1 } else { level })}
   >
     if has_circle {
       <b class.long={level >= 100}>
@@ -142,5 +140,5 @@ view Rung(level: Level, has_circle: Bool, has_room: Bool) {
     } else {
       <span class="sr-only">"{rate_text(@octave)} {@count} segments"</span>
     }
-  </button>
+  </TapButton>
 }

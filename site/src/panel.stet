@@ -6,6 +6,7 @@ import ./journey
 import ./paper { Paper }
 import ./presets { Preset }
 import ./sharing
+import ./tap_button { TapButton }
 import ./thumbnail { Thumbnail }
 import ./wording { count_text }
 
@@ -62,14 +63,14 @@ pub view Panel() {
 view Presets() {
   <div class="presets" role="group" aria-label="Coasts to start from">
     for preset in Preset.all {
-      <button
+      <TapButton
         class="plain"
         aria-pressed={journey.drawing == preset.drawing()}
-        on.click={journey.as_of(event.time_stamp, () => desk.choose(preset.drawing()))}
+        on.press={desk.choose(preset.drawing())}
       >
         <Thumbnail drawing={preset.drawing()} level={2}/>
         {preset.label}
-      </button>
+      </TapButton>
     }
   </div>
 }

@@ -3,6 +3,7 @@ import icons { Icon }
 import ./journey
 import ./measures { coast_meters, dimension, ruler_meters }
 import ./roles { Zoom, deepest_zoom }
+import ./tap_button { TapButton }
 import ./wording { length_text }
 
 // The zooms where level 1 plays each of its roles.
@@ -24,27 +25,27 @@ pub view Measurements() {
 
 pub view ZoomButtons() {
   <div class="segmented" role="group" aria-label="Zoom">
-    <button
+    <TapButton
       aria-label="Zoom out"
       disabled={journey.wanted_zoom == 0.0}
-      on.click={journey.as_of(event.time_stamp, () => journey.zoom_by(-1.0))}
+      on.press={journey.zoom_by(-1.0)}
     >
       <Icon name={icons.zoom_out}/>
-    </button>
+    </TapButton>
     for stop in Stop.all {
-      <button
+      <TapButton
         aria-pressed={journey.wanted_zoom == stop.zoom}
-        on.click={journey.as_of(event.time_stamp, () => journey.zoom_to(stop.zoom))}
+        on.press={journey.zoom_to(stop.zoom)}
       >
         {stop.label}
-      </button>
+      </TapButton>
     }
-    <button
+    <TapButton
       aria-label="Zoom in"
       disabled={journey.wanted_zoom == deepest_zoom}
-      on.click={journey.as_of(event.time_stamp, () => journey.zoom_by(1.0))}
+      on.press={journey.zoom_by(1.0)}
     >
       <Icon name={icons.zoom_in}/>
-    </button>
+    </TapButton>
   </div>
 }
