@@ -4,9 +4,8 @@
 // should hear, and a slow machine only makes it take longer.
 import assert from "node:assert/strict"
 import { setTimeout as sleep } from "node:timers/promises"
-import { openTab, serve } from "./support/chromium.mjs"
-
-const patienceMs = 30_000
+import { serve } from "./support/chromium.mjs"
+import { button, click, evaluate, keyDown, keyUp, keys, pageSays, tab, until } from "./support/page.mjs"
 
 // The ramp's corners are the notes 0, 4, 9 and -5. The notch is the loudest drawing that's known.
 const ramp = "75_30_150_60_225_-30"
@@ -67,21 +66,6 @@ function tapSpeakers() {
 }
 
 const site = await serve(process.env.SITE)
-const tab = await openTab()
-
-async function evaluate(expression) {
-  const reply = await tab.send("Runtime.evaluate", { expression, returnByValue: true })
-  assert.equal(reply.exceptionDetails, undefined)
-  return reply.result.value
-}
-
-async function until(what, expression, isRight) {
-  const deadline = Date.now() + patienceMs
-  for (let value; !isRight(value = await evaluate(expression)); await sleep(20)) {
-    assert(Date.now() < deadline, `not ok: ${what}. It ended with ${JSON.stringify(value)}`)
-  }
-  console.log(`ok: ${what}`)
-}
 
 const hear = (what, isRight) => until(what, "listen()", isRight)
 
@@ -89,15 +73,6 @@ async function visit(coast) {
   await tab.send("Page.navigate", { url: `${site}?coast=${coast}` })
   await until("the page opens", "document.querySelector('#map') !== null", Boolean)
 }
-
-const keys = {
-  space: { key: " ", code: "Space" },
-  g: { key: "g", code: "KeyG" },
-  home: { key: "Home", code: "Home", windowsVirtualKeyCode: 36 },
-  end: { key: "End", code: "End", windowsVirtualKeyCode: 35 },
-}
-const keyDown = key => tab.send("Input.dispatchKeyEvent", { type: "keyDown", ...key })
-const keyUp = key => tab.send("Input.dispatchKeyEvent", { type: "keyUp", ...key })
 
 async function pressOnVolume(key) {
   await evaluate("document.querySelector('[aria-label=Volume]').focus({ preventScroll: true })")
@@ -115,10 +90,6 @@ async function scrollIn(octaves) {
   const wheel = { type: "mouseWheel", deltaX: 0, deltaY: -200 * octaves }
   await tab.send("Input.dispatchMouseEvent", { ...wheel, ...place })
 }
-
-const button = label =>
-  `[...document.querySelectorAll("button")].find(it => it.innerText === "${label}")`
-const click = label => evaluate(`${button(label)}.click()`)
 
 async function zoomToBuzz() {
   await click("Buzz")
@@ -229,9 +200,6 @@ async function holdTheMap() {
   await touch("touchEnd")
   await hear("it dies away when the finger lifts", it => it.peak < 1e-4)
 }
-
-const readout = "[...document.querySelectorAll('.readout span')].map(it => it.innerText).join(' ')"
-const pageSays = text => until(`the page says "${text}"`, readout, shown => shown === text)
 
 // The keys reach the page after they were pressed, as they do when it's busy painting.
 async function recordAndReplay() {

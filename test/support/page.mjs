@@ -1,0 +1,38 @@
+// Opens a tab, which the script has to close, and has the steps that the scripts share.
+import assert from "node:assert/strict"
+import { setTimeout as sleep } from "node:timers/promises"
+import { openTab } from "./chromium.mjs"
+
+const patienceMs = 30_000
+
+export const tab = await openTab()
+
+export async function evaluate(expression) {
+  const reply = await tab.send("Runtime.evaluate", { expression, returnByValue: true })
+  assert.equal(reply.exceptionDetails, undefined)
+  return reply.result.value
+}
+
+export async function until(what, expression, isRight) {
+  const deadline = Date.now() + patienceMs
+  for (let value; !isRight(value = await evaluate(expression)); await sleep(20)) {
+    assert(Date.now() < deadline, `not ok: ${what}. It ended with ${JSON.stringify(value)}`)
+  }
+  console.log(`ok: ${what}`)
+}
+
+export const keys = {
+  space: { key: " ", code: "Space" },
+  g: { key: "g", code: "KeyG" },
+  home: { key: "Home", code: "Home", windowsVirtualKeyCode: 36 },
+  end: { key: "End", code: "End", windowsVirtualKeyCode: 35 },
+}
+export const keyDown = key => tab.send("Input.dispatchKeyEvent", { type: "keyDown", ...key })
+export const keyUp = key => tab.send("Input.dispatchKeyEvent", { type: "keyUp", ...key })
+
+export const button = label =>
+  `[...document.querySelectorAll("button")].find(it => it.innerText === "${label}")`
+export const click = label => evaluate(`${button(label)}.click()`)
+
+export const readout = "[...document.querySelectorAll('.readout span')].map(it => it.innerText).join(' ')"
+export const pageSays = text => until(`the page says "${text}"`, readout, shown => shown === text)
