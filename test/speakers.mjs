@@ -5,7 +5,9 @@
 import assert from "node:assert/strict"
 import { setTimeout as sleep } from "node:timers/promises"
 import { serve } from "./support/chromium.mjs"
-import { button, click, evaluate, keyDown, keyUp, keys, pageSays, tab, until } from "./support/page.mjs"
+import {
+  button, click, evaluate, keyDown, keyUp, keys, middleOf, mouse, pageSays, tab, touch, until,
+} from "./support/page.mjs"
 
 // The ramp's corners are the notes 0, 4, 9 and -5. The notch is the loudest drawing that's known.
 const ramp = "75_30_150_60_225_-30"
@@ -80,10 +82,7 @@ async function pressOnVolume(key) {
   await keyUp(key)
 }
 
-async function middleOfMap() {
-  const box = await evaluate("document.querySelector('#map').getBoundingClientRect().toJSON()")
-  return { x: box.x + box.width / 2, y: box.y + box.height / 2 }
-}
+const middleOfMap = () => middleOf("document.querySelector('#map')")
 
 async function scrollIn(octaves) {
   const place = await middleOfMap()
@@ -181,14 +180,11 @@ async function playTheNotch() {
 // Each way starts on a fresh page, since it has to wake the sound too.
 async function holdTheMap() {
   const place = await middleOfMap()
-  const mouse = type => tab.send("Input.dispatchMouseEvent", { type, button: "left", ...place })
-  const touch = (type, ...touchPoints) => tab.send("Input.dispatchTouchEvent", { type, touchPoints })
-
   await visit(ramp)
   await zoomToBuzz()
-  await mouse("mousePressed")
+  await mouse("mousePressed", place)
   await hear("holding the map by mouse plays", it => it.peak > 0.1)
-  await mouse("mouseReleased")
+  await mouse("mouseReleased", place)
   await hear("it dies away when the button is let go", it => it.peak < 1e-4)
 
   await visit(notch)

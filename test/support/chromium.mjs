@@ -8,9 +8,11 @@ import { extname, join } from "node:path"
 
 const contentTypes = { ".html": "text/html", ".js": "text/javascript", ".svg": "image/svg+xml" }
 
-export async function serve(folder) {
+// `reaches` is given each path, and may take its time. If it says no, the connection is dropped.
+export async function serve(folder, reaches = () => true) {
   const server = createServer(async (request, response) => {
     const { pathname } = new URL(request.url, "http://127.0.0.1")
+    if (!(await reaches(pathname))) return request.socket.destroy()
     const file = join(folder, pathname === "/" ? "index.html" : pathname)
     const body = await readFile(file).catch(() => null)
     const type = contentTypes[extname(file)] ?? "text/plain"

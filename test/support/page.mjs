@@ -23,7 +23,9 @@ export async function until(what, expression, isRight) {
 
 export const keys = {
   space: { key: " ", code: "Space" },
+  a: { key: "a", code: "KeyA" },
   g: { key: "g", code: "KeyG" },
+  escape: { key: "Escape", code: "Escape", windowsVirtualKeyCode: 27 },
   home: { key: "Home", code: "Home", windowsVirtualKeyCode: 36 },
   end: { key: "End", code: "End", windowsVirtualKeyCode: 35 },
 }
@@ -36,3 +38,28 @@ export const click = label => evaluate(`${button(label)}.click()`)
 
 export const readout = "[...document.querySelectorAll('.readout span')].map(it => it.innerText).join(' ')"
 export const pageSays = text => until(`the page says "${text}"`, readout, shown => shown === text)
+
+export const caption = "document.querySelector('.caption').innerText.replace(/\\s+/g, ' ')"
+
+// Loads the page afresh, even if only the fragment differs.
+export async function load(url) {
+  await tab.send("Page.navigate", { url: "about:blank" })
+  await tab.send("Page.navigate", { url })
+  await until("the page opens", "document.querySelector('#map') !== null", Boolean)
+}
+
+export async function middleOf(element) {
+  const box = await evaluate(`${element}.getBoundingClientRect().toJSON()`)
+  return { x: box.x + box.width / 2, y: box.y + box.height / 2 }
+}
+
+// Unlike `click`, these are a person's own, so the browser lets them start the sound.
+export const mouse = (type, place) =>
+  tab.send("Input.dispatchMouseEvent", { type, button: "left", clickCount: 1, ...place })
+export const touch = (type, ...touchPoints) => tab.send("Input.dispatchTouchEvent", { type, touchPoints })
+
+export async function press(label) {
+  const place = await middleOf(button(label))
+  await mouse("mousePressed", place)
+  await mouse("mouseReleased", place)
+}
