@@ -1,9 +1,13 @@
 #!/usr/bin/env node
 // Cuts the built page's connection before it has loaded its sound, which a page test can't do.
 import assert from "node:assert/strict"
+import { setTimeout as sleep } from "node:timers/promises"
 import { serve } from "./support/chromium.mjs"
 import { startListening } from "./support/ear.mjs"
-import { caption, evaluate, keyDown, keyUp, keys, load, press, tab, until } from "./support/page.mjs"
+import {
+  button, caption, click, evaluate, keyDown, keyUp, keys, load, middleOf, mouse, press, readout, tab,
+  touch, until,
+} from "./support/page.mjs"
 
 let isConnected = true
 const site = await serve(process.env.SITE, () => isConnected)
@@ -33,9 +37,66 @@ async function holdSpaceTwice() {
   await until("the drawing kept its Undo", preset, shown => shown === "Headland")
 }
 
+const map = "document.querySelector('#map')"
+
+// Each way to ask for sound, and how to stop asking.
+const ways = {
+  "a letter": [() => keyDown(keys.g), () => keyUp(keys.g)],
+  "the mouse on the map": [
+    async () => mouse("mousePressed", await middleOf(map)),
+    async () => mouse("mouseReleased", await middleOf(map)),
+  ],
+  "a finger on a key": [async () => touch("touchStart", await middleOf(button("A"))), () => touch("touchEnd")],
+  "Play it for me": [() => click("Play it for me"), () => click("Stop")],
+  "Replay": [() => click("Replay"), () => keyDown(keys.escape)],
+}
+
+async function recordBuzz() {
+  await click("Record")
+  await press("Play it for me")
+  await sleep(2000)
+  await keyDown(keys.escape)
+  await until("there's a take", readout, shown => shown.startsWith("Your take"))
+}
+
+async function failTwiceAndRecover(way, [start, stop]) {
+  await load(site)
+  isConnected = false
+  await press("Buzz")
+  await blamesConnection()
+  await start()
+  await sleep(300)
+  await blamesConnection()
+  await stop()
+  await sleep(300)
+
+  isConnected = true
+  await start()
+  await until(`${way} sounds once the connection is back`, "isSounding()", Boolean)
+  await until("the usual caption returns", caption, shown => shown.startsWith("A buzz"))
+  await stop()
+}
+
+// A page with no https has no audio worklet.
+async function blameTheBrowser(lack) {
+  await load(site)
+  await evaluate(`delete ${lack}`)
+  for (const [start, stop] of [ways["a letter"], ways.Replay]) {
+    await start()
+    await sleep(300)
+    await until(`the browser is blamed if it has no ${lack}`, caption, shown => shown.includes("This browser"))
+    await stop()
+  }
+}
+
 try {
   await startListening()
   await holdSpaceTwice()
+  await recordBuzz()
+  for (const [way, steps] of Object.entries(ways)) await failTwiceAndRecover(way, steps)
+  for (const lack of ["window.AudioContext", "BaseAudioContext.prototype.audioWorklet"]) {
+    await blameTheBrowser(lack)
+  }
 } finally {
   await tab.close()
 }
