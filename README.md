@@ -20,6 +20,8 @@ It's written in Stet, whose pages are experimental. It has only been tried in Ch
 - **A second finger** can tap the five zoom buttons, the levels, the presets, Record and Finish while the first holds a key or the map. It presses as it lifts, unless it has slid away.
 - **Share** a coast by its link. Your drawing is kept in the address, and nowhere else. A change goes there as soon as it's finished, or within 0.4 s if it follows some 20 quick ones.
 
+The sound is loaded at the first key or click. If that fails, the caption says to check the connection, and the next walk, Replay or other click tries again. It only blames a browser that can't make the sound, as on a page with no https.
+
 On a phone, the map stays in view as the page scrolls, and the paper comes soon after it, or beside it if the phone is on its side.
 
 A drawing has two to seven bends, and can't be so wild that its coast would nearly fill the plane. The island starts as a triangle, 1,000 km on a side. The walk never ends, and the zoom ends after 1,000 halvings of the speed, which is over 300 levels down.

@@ -15,6 +15,7 @@ table Caption | title: Str      | text: Str {
   deep        | "And so on"     | "Inside each buzz is another tune. Pick a numbered level below, and follow it down."
   straight    | "Silence"       | "A straight coast has no bends to hear. Drag a dot up or down."
   held_back   | "Once more"     | "Your browser starts the sound after the first touch. Lift your finger, and hold again."
+  not_loaded  | "No sound"      | "The sound couldn't be loaded. Check the connection, and then walk or replay to try again."
   no_sound    | "No sound"      | "This browser won't let the page make sound, but you can still explore the coast."
 }
 
@@ -25,6 +26,7 @@ live caption = choose_caption()
 fn choose_caption() -> Caption {
   if speaker.status == :unavailable { return :no_sound }
   if recorder.is_received and not journey.has_walked { return :shared }
+  if speaker.has_failed { return :not_loaded }
   if journey.drawing.bends.all(bend => bend.y == 0) { return :straight }
   if not journey.is_walking {
     return if @has_touch_screen { :touch } else { :keys }

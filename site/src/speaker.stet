@@ -17,13 +17,23 @@ var audio: AudioContext? = none
 var volume: Volume = 90
 var is_connected = false
 
+// Whether the last try at loading the sound failed.
+pub var has_failed = false
+
 // Whatever starts before this is true may lose its first notes.
-pub live is_ready = @status == :unavailable or (@is_connected and not resume.running)
+pub live is_ready =
+  @status == :unavailable or @audio is none or (@is_connected and not resume.running)
 
 // A browser only lets sound start in a click, a key press or the end of a touch.
 pub fn wake() {
   if @audio is none and window.supports("AudioContext") { @audio = AudioContext() }
-  if @audio is some(context) { resume(context) } else { @status = :unavailable }
+
+  // A page with no https has no audio worklet.
+  if @audio is some(context) and context.supports("audioWorklet") {
+    resume(context)
+  } else {
+    @status = :unavailable
+  }
 }
 
 action resume(context: AudioContext) {
@@ -31,6 +41,15 @@ action resume(context: AudioContext) {
 
   if @status == :asleep { @status = :awake }
   await context.resume() catch _ { @status = :unavailable }
+}
+
+// A context remembers that a script failed to load, so the next `wake` needs a new one.
+action give_up(context: AudioContext) {
+  overlap if running
+
+  resume.stop()
+  (@audio, @has_failed) = (none, true)
+  await context.close()
 }
 
 task play {
@@ -43,13 +62,10 @@ task play {
     context,
     () => Performer(sample_rate, first, 0),
     Performer.fill,
-  ) else {
-    @status = :unavailable
-    return
-  }
+  ) else return give_up(context)
 
   connect(context, node)
-  @is_connected = true
+  (@is_connected, @has_failed) = (true, false)
   var sent: Playback? = none
   loop {
     (playback, level, time, now) = (journey.heard, @volume, journey.time, journey.now())
