@@ -1,0 +1,73 @@
+#!/usr/bin/env node
+// Holds up the built page's sound as a take is replayed, and counts the notes that are heard.
+import assert from "node:assert/strict"
+import { setTimeout as sleep } from "node:timers/promises"
+import { serve } from "./support/chromium.mjs"
+import { startListening } from "./support/ear.mjs"
+import { click, evaluate, keyDown, keyUp, keys, load, press, readout, tab, until } from "./support/page.mjs"
+
+// This says whether the sound's script arrives, once it has taken its time.
+let soundArrives = () => true
+const site = await serve(process.env.SITE, path => !path.includes("/audio-") || soundArrives())
+
+const pageShows = start => until(`the page says "${start}"`, readout, shown => shown.startsWith(start))
+
+// Gives the link to six taps of A at Buzz. Each is 200 ms long, and starts 600 ms after the last.
+async function recordSixNotes() {
+  await load(site)
+  await click("Buzz")
+  await sleep(2500)
+  await click("Record")
+  const start = Date.now() / 1000
+  for (let note = 0; note < 6; note++) {
+    for (const [send, at] of [[keyDown, 0.6 * note], [keyUp, 0.6 * note + 0.2]]) {
+      await sleep(Math.max(1000 * (start + at) - Date.now(), 0))
+      await send({ ...keys.a, timestamp: start + at })
+    }
+  }
+  await click("Finish")
+  await evaluate("navigator.clipboard.writeText = async text => { window.copied = text }")
+  await click("Copy a link to this take")
+  return evaluate("copied")
+}
+
+// A whole note is over 200 ms, since it takes a moment to die away.
+async function expectWholeNotes(what, count) {
+  await sleep(300)
+  const notes = await evaluate("notes()")
+  assert(notes.length === count && notes.every(it => it >= 200), `not ok: ${what} had notes of [${notes}] ms`)
+  console.log(`ok: ${what} had notes of [${notes}] ms`)
+}
+
+async function waitForTheSound(link) {
+  soundArrives = () => sleep(4000, true)
+  await load(link)
+  await press("Replay")
+  await sleep(3000)
+  const shown = await evaluate(readout)
+  await pageShows("Replaying")
+  await pageShows("Shared take")
+  await expectWholeNotes("a replay whose sound took 4 s to load", 6)
+  assert.equal(shown.trim(), "Waiting for the sound")
+}
+
+async function escapeFromTheWait(link) {
+  soundArrives = () => sleep(4000, true)
+  await load(link)
+  await press("Replay")
+  await sleep(1000)
+  await keyDown(keys.escape)
+  for (const end = Date.now() + 4500; Date.now() < end; await sleep(100)) {
+    assert.match(await evaluate(readout), /^Shared take/)
+  }
+  await expectWholeNotes("a wait that Escape ended", 0)
+}
+
+try {
+  await startListening()
+  const link = await recordSixNotes()
+  await waitForTheSound(link)
+  await escapeFromTheWait(link)
+} finally {
+  await tab.close()
+}
