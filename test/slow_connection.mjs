@@ -63,11 +63,26 @@ async function escapeFromTheWait(link) {
   await expectWholeNotes("a wait that Escape ended", 0)
 }
 
+// The replay is shown in silence, and then a click lets the sound in.
+async function soundComesMidway(link, why, start) {
+  await load(link)
+  await start()
+  await pageShows("Replaying 0:01.")
+  await expectWholeNotes(`a replay that ${why}, so far,`, 0)
+  soundArrives = () => true
+  await press("Copy a link to this take")
+  await pageShows("Shared take")
+  await expectWholeNotes(`a replay that ${why} at first`, 6)
+}
+
 try {
   await startListening()
   const link = await recordSixNotes()
   await waitForTheSound(link)
   await escapeFromTheWait(link)
+  soundArrives = () => sleep(500, false)
+  await soundComesMidway(link, "couldn't load its sound", () => press("Replay"))
+  await soundComesMidway(link, "the browser held back", () => click("Replay"))
 } finally {
   await tab.close()
 }

@@ -118,10 +118,7 @@ fn replaying_over_fjords() -> BrowserTab {
 
 type Way = map | screen_key | dive | wheel | arrow | stop | follow | drag | nudge | preset
 
-test "any walk, zoom, follow or change of drawing takes over, and Undo leads back to my drawing" {
-  set_time_limit(120s)
-  tab = replaying_over_fjords()
-  way = Way.all[each(0..Way.all.size)]
+fn take_over(tab: BrowserTab, way: Way) {
   match way {
     :map => tab.click(css("#map"))
     :screen_key => tab.tap("G")
@@ -134,7 +131,13 @@ test "any walk, zoom, follow or change of drawing takes over, and Undo leads bac
     :nudge => tab.press_in("Bend 1", "up")
     :preset => tab.click("Snowflake")
   }
+}
 
+test "any walk, zoom, follow or change of drawing takes over, and Undo leads back to my drawing" {
+  set_time_limit(120s)
+  tab = replaying_over_fjords()
+  way = Way.all[each(0..Way.all.size)]
+  take_over(tab, way)
   expect readout(tab) == "Your take 0:01.0" and lit_keys(tab).is_empty() == (way != :dive)
   if way is :drag | :nudge | :preset { tab.click("Undo") }
   expect preset_shown(tab) == ["Headland"] and tab.address() == headland
@@ -203,4 +206,81 @@ test "a replay stops my own walk, and can't start while recording" {
   start_replay(tab)
   wait(1s)
   expect lit_keys(tab).is_empty() and tab.is_visible("Play it for me")
+}
+
+// Time stands still between a test's steps, so the sound is still loading after this.
+fn wait_for_sound(tab: BrowserTab) {
+  tab.reload()
+  tab.click("Replay")
+  expect readout(tab) == "Waiting for the sound"
+}
+
+fn expect_no_replay(tab: BrowserTab) {
+  expect readout(tab) == "Your take 0:05.0"
+  always(() => readout(tab) == "Your take 0:05.0", () => wait(2500ms))
+}
+
+fn recorded_five_seconds() -> BrowserTab {
+  tab = open_page()
+  tab.set_frame_rate(1)
+  record_space(tab, 5s)
+  tab.click("Fjords")
+  tab
+}
+
+test "a replay says that it's waiting for the sound, and then starts from its first moment" {
+  tab = recorded_five_seconds()
+  wait_for_sound(tab)
+  expect tab.texts(css(".caption h2")) == ["One moment"] and preset_shown(tab) == ["Fjords"]
+  expect tab.is_visible("Stop replay") and tab.is_disabled("Record")
+  wait(10ms)
+  expect readout(tab) == "Replaying 0:00.0 of 0:05.0" and preset_shown(tab) == ["Headland"]
+}
+
+test "whatever takes over from a replay ends the wait for its sound, and it never starts" {
+  set_time_limit(120s)
+  tab = recorded_five_seconds()
+  for way in Way.all {
+    tab.click("Headland")
+    wait_for_sound(tab)
+    take_over(tab, way)
+    expect_no_replay(tab)
+  }
+}
+
+type Interruption = button | escape | leaving | key | switch | undo | redo
+
+test "so does whatever else ends a replay" {
+  set_time_limit(120s)
+  tab = recorded_five_seconds()
+  for interruption in Interruption.all {
+    tab.reload()
+    for label in ["Breakers", "Fjords", "Snowflake", "Undo", "Replay"] { tab.click(label) }
+    expect readout(tab) == "Waiting for the sound"
+    match interruption {
+      :button => tab.click("Stop replay")
+      :escape => tab.press("escape")
+      :leaving => {
+        tab.hide()
+        tab.show()
+      }
+      :key => tab.press("g")
+      :switch => tab.click("In tune")
+      :undo => tab.click("Undo")
+      :redo => tab.click("Redo")
+    }
+
+    expect_no_replay(tab)
+  }
+}
+
+test "letting go of a key that was down before Replay was pressed doesn't end the wait" {
+  tab = recorded_five_seconds()
+  tab.reload()
+  tab.key_down("g")
+  tab.click("Replay")
+  expect lit_keys(tab).is_empty()
+  tab.key_up("g")
+  wait(30ms)
+  expect readout(tab).starts_with("Replaying")
 }
