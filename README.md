@@ -31,6 +31,7 @@ A drawing has two to seven bends, and can't be so wild that its coast would near
 - **Record** waits for a walk, and the take starts there. It holds the drawing, the place, the zoom, the followed level and the In tune switch, and every change to them, but not the volume. "Finish", Escape or two minutes ends it, and a rest at its end is dropped. After Record is pressed, Space walks until Tab is next pressed, and Enter finishes. A press of that button within half a second of the last one that counted does nothing, by mouse, touch or keyboard. Escape finishes at any time.
 - **There's one take,** which the browser keeps, or else the page says that it can't. Only a new take with a walk in it replaces it.
 - **Replay** plays it on the whole page. When it ends, or is stopped by its button, Escape or leaving the window, your own drawing, place, zoom, followed level and switch come back. Recording and replaying never run together.
+- **A replay waits** for as long as the sound is loading, says so, and then starts from its first moment. Meanwhile your own walk has stopped, and Record is disabled. Whatever stops a replay or takes over from one ends the wait for good, and leaves you on your own drawing. If the sound fails to load, or the browser holds it back for two seconds, the replay is shown in silence, and starts over if the sound comes before it ends.
 - **Take over** from a replay by walking, zooming, following, drawing or changing the switch. The drawing that's showing becomes yours, and Undo brings back your earlier one. Undo itself counts as drawing. Redo stops the replay first, since taking over would leave nothing to redo.
 - **Save sound** downloads a WAV file: stereo, 16 bits, 48 kHz, with the echo and two more seconds. One gain puts its peak 1 dB under full scale. A silent take gives no file. The longest needs some 20 seconds, and meanwhile the button shows its progress and cancels it.
 - **Copy a link to this take** gives all of it in 8,000 characters at most, or says that it won't fit. The link opens on the take's first moment, silent, with the switch as it was then. Until the visitor first walks or replays, the caption says that someone sent a take, and points to Replay. On a phone, a link's take has its buttons just under the caption. Its take is offered until the visitor records one or leaves, and isn't kept in place of their own. A damaged link is refused whole, in a notice that stays until it's dismissed or another address is opened.

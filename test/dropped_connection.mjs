@@ -59,12 +59,17 @@ async function recordBuzz() {
   await until("there's a take", readout, shown => shown.startsWith("Your take"))
 }
 
+async function expectItsShown(way) {
+  if (way === "Replay") await until("the replay is still shown", readout, shown => shown.startsWith("Replaying"))
+}
+
 async function failTwiceAndRecover(way, [start, stop]) {
   await load(site)
   isConnected = false
   await press("Buzz")
   await blamesConnection()
   await start()
+  await expectItsShown(way)
   await sleep(300)
   await blamesConnection()
   await stop()
@@ -81,8 +86,10 @@ async function failTwiceAndRecover(way, [start, stop]) {
 async function blameTheBrowser(lack) {
   await load(site)
   await evaluate(`delete ${lack}`)
-  for (const [start, stop] of [ways["a letter"], ways.Replay]) {
+  for (const way of ["a letter", "Replay"]) {
+    const [start, stop] = ways[way]
     await start()
+    await expectItsShown(way)
     await sleep(300)
     await until(`the browser is blamed if it has no ${lack}`, caption, shown => shown.includes("This browser"))
     await stop()

@@ -47,7 +47,7 @@ fn listen_for_escape() {
     event => if event.key == "Escape" {
       event.prevent_default()
       recorder.finish()
-      recorder.stop_replay()
+      journey.stop_replay()
       desk.cancel()
       journey.release_all()
     },

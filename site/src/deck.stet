@@ -13,7 +13,7 @@ import ./wording { time_text }
 const double_click_ms = 500.0
 
 live is_recording = journey.mode is :waiting | :recording
-live is_replaying = journey.mode == :replaying
+live is_replaying = journey.mode is :cued | :replaying
 
 pub view Deck() {
   // While nothing has the focus, Stet hands the page copies of the keys' events, which have lost
@@ -72,7 +72,7 @@ view ReplayButton() {
   <button
     class="replay"
     disabled={@is_recording or (recorder.offered is none and not @is_replaying)}
-    on.click={if @is_replaying { recorder.stop_replay() } else { recorder.replay() }}
+    on.click={if @is_replaying { journey.stop_replay() } else { recorder.replay() }}
   >
     <Icon name={if @is_replaying { icons.square } else { icons.play }}/>
     if @is_replaying { "Stop replay" } else { "Replay" }
@@ -100,6 +100,7 @@ fn status() -> Str {
   match journey.mode {
     :waiting => "Waiting for a walk"
     :recording => "Recording"
+    :cued => "Waiting for the sound"
     :replaying => "Replaying"
     :playing if recorder.offered is none => "No take yet"
     :playing if recorder.is_received => "Shared take"
@@ -109,7 +110,7 @@ fn status() -> Str {
 
 fn clock() -> Text {
   match journey.mode {
-    :waiting => ""
+    :waiting | :cued => ""
     :recording | :replaying => time_text(journey.elapsed)
     :playing => recorder.offered.map(it => time_text(it.ticks)) else ""
   }

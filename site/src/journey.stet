@@ -139,12 +139,17 @@ pub fn finish_recording() -> Take? {
   @session.finish()
 }
 
-pub fn replay(kept: Take) {
+pub fn cue_replay() {
   if @mode != :playing { return }
   release_all()
   catch_up()
-  @session.replay(kept)
-  @has_walked = true
+  @session.cue()
+}
+
+pub fn replay(kept: Take, has_sound: Bool) {
+  catch_up()
+  @session.replay(kept, has_sound: has_sound)
+  if @mode == :replaying { @has_walked = true }
 }
 
 pub fn stop_replay() {

@@ -114,6 +114,7 @@ test "a replay starts and ends without a click, and its last note dies away at i
   var samples = List.filled(100, 0.0) + performer.listen(4)
   session.reach(4.0)
   ending = each(Ending.runs_out, :stopped, :taken_over)
+  session.cue()
   session.replay(take_of(Course(ramp(), 0.0), [], if ending == :runs_out { 20 } else { 100 }))
   performer.play(session.heard, 4.0)
   samples.append(performer.listen(20))

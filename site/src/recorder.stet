@@ -51,25 +51,25 @@ task finish_when_full {
   finish()
 }
 
+// If the replay has been stopped or taken over meanwhile, journey.replay does nothing.
 pub action replay() {
-  skip if running
+  restart if running
 
   chosen = @offered else return
   speaker.wake()
+  desk.cancel()
+  journey.cue_replay()
+  await until not speaker.is_loading
 
   // A browser that's holding the sound back never says so, and then the replay is only seen.
-  for _ in 0..200 {
-    if speaker.is_ready { break }
-    await sleep(10ms)
+  await race(() => await sleep(2s), () => await until not speaker.is_starting)
+  if not speaker.is_playing {
+    // If the sound does come, the replay starts over, so that no note is missed.
+    journey.replay(chosen, has_sound: false)
+    await until speaker.is_playing
   }
 
-  desk.cancel()
-  journey.replay(chosen)
-}
-
-pub fn stop_replay() {
-  replay.stop()
-  journey.stop_replay()
+  journey.replay(chosen, has_sound: true)
 }
 
 task report_damage {

@@ -93,10 +93,9 @@ test "holding a key takes over from the replay's place, and one Undo brings my d
   expect level_shown(tab, 1) == "Level 1 melody 8.98 s 15 segments" and tab.address() == headland
   expect readout(tab) == "Your take 0:05.5"
 
-  // The graphs are of the traveler's place, which is where these two walks lead. The replay
-  // had waited 10 ms for the sound.
+  // The graphs are of the traveler's place, which is where these two walks lead.
   other = open_page()
-  hold_for(other, "space", 520ms)
+  hold_for(other, "space", 530ms)
   hold_for(other, "d", 2s)
   for graph in [".melody polyline", ".rhythm polyline"] {
     expect points_of(tab, graph) == points_of(other, graph)
@@ -233,7 +232,7 @@ test "a replay says that it's waiting for the sound, and then starts from its fi
   wait_for_sound(tab)
   expect tab.texts(css(".caption h2")) == ["One moment"] and preset_shown(tab) == ["Fjords"]
   expect tab.is_visible("Stop replay") and tab.is_disabled("Record")
-  wait(10ms)
+  wait(20ms)
   expect readout(tab) == "Replaying 0:00.0 of 0:05.0" and preset_shown(tab) == ["Headland"]
 }
 

@@ -11,8 +11,9 @@ const longest_delay = 2 * ticks_a_second
 // The player's own course is put aside until the replay ends.
 data Replay { own: Course, began: Int, ticks: Int }
 
-pub type Mode = playing | waiting | recording | replaying
-type Activity = playing | waiting | recording(Recording) | replaying(Replay)
+// A recording is `waiting` until there's a walk, and a replay is `cued` until there's sound.
+pub type Mode = playing | waiting | recording | cued | replaying
+type Activity = playing | waiting | recording(Recording) | cued | replaying(Replay)
 
 pub type Session {
   // No move can come before this one's tick any more.
@@ -41,6 +42,7 @@ pub fn Session.mode(self) -> Mode {
     :playing => :playing
     :waiting => :waiting
     :recording(_) => :recording
+    :cued => :cued
     :replaying(_) => :replaying
   }
 }
@@ -48,7 +50,7 @@ pub fn Session.mode(self) -> Mode {
 // How many ticks of a take have gone by.
 pub fn Session.elapsed(self) -> Int {
   match @activity {
-    :playing | :waiting => 0
+    :playing | :waiting | :cued => 0
     :recording(recording) => @shown.tick - recording.began
     :replaying(replay) => @shown.tick - replay.began
   }
@@ -85,7 +87,7 @@ pub fn Session.reach(edit self, time: F64) {
 
 pub fn Session.make(edit self, move: Move) {
   // The player has to take over from a replay first.
-  require @mode() != :replaying
+  require @mode() is not :cued | :replaying
 
   @settled.make(move)
   @heard = @settled
@@ -96,11 +98,11 @@ pub fn Session.make(edit self, move: Move) {
 
 // Makes the replay's course the player's. If their drawing was another, this gives it back.
 pub fn Session.take_over(edit self) -> Drawing? {
-  claim @mode() != :replaying
+  claim @mode() is not :cued | :replaying
   claim identical(@own_course().traveler, old @settled.course.traveler)
   claim result == if @own_drawing() == old @own_drawing() { none } else { some(old @own_drawing()) }
 
-  if @activity is not :replaying(_) { return none }
+  if @mode() is not :cued | :replaying { return none }
   earlier = @own_drawing()
   @activity = :playing
   @make(:rest)
@@ -125,7 +127,7 @@ pub fn Session.start_at(edit self, take course: Course) {
 }
 
 pub fn Session.record(edit self) {
-  claim if old @mode() == :replaying { identical(self, old self) }
+  claim if old @mode() is :cued | :replaying { identical(self, old self) }
 
   if @activity is :playing { @activity = :waiting }
   @record_if_walking()
@@ -141,29 +143,49 @@ fn Session.record_if_walking(edit self) {
 pub fn Session.finish(edit self) -> Take? {
   claim if old @mode() != :recording { result is none }
 
-  if @activity is :replaying(_) { return none }
+  if @mode() is :cued | :replaying { return none }
   :recording(recording) = replace(edit @activity, :playing) else return none
   recording.finish(@settled.tick)
 }
 
-pub fn Session.replay(edit self, kept: Take) {
+// Stops the player's walk, and stands by for a replay.
+pub fn Session.cue(edit self) {
   // It never interrupts a recording, and it keeps the player's drawing, place, zoom and switch.
-  claim @mode() == if old @mode() == :playing { Mode.replaying } else { old @mode() }
+  claim @mode() == if old @mode() == :playing { Mode.cued } else { old @mode() }
   claim identical(@own_course().traveler, old @own_course().traveler)
   claim @own_course().zoom == old @own_course().zoom and @own_course().aim == old @own_course().aim
   claim @own_course().is_in_tune == old @own_course().is_in_tune
 
   if @activity is not :playing { return }
   @make(:rest)
+  @activity = :cued
+}
+
+// Starts the replay that's cued, or takes the one that's playing back to its first moment.
+pub fn Session.replay(edit self, kept: Take, has_sound: Bool = true) {
+  // Once a replay or its wait has been ended, it can't start.
+  claim if old @mode() is :cued | :replaying {
+    @mode() == :replaying
+  } else {
+    identical(self, old self)
+  }
+
+  claim identical(@own_course(), old @own_course())
+
+  // A sound that came later would have only the end of the take, so it's given none of it.
+  claim if not has_sound { identical(@heard, old @heard) }
+
+  if @mode() is not :cued | :replaying { return }
   began = @shown.tick
-  @activity = :replaying(Replay { own: @settled.course, began, ticks: kept.ticks })
+  @activity = :replaying(Replay { own: @own_course(), began, ticks: kept.ticks })
   @jump_to(kept.playback(began))
-  @heard = @settled
+  if has_sound { @heard = @settled }
 }
 
 pub fn Session.stop_replay(edit self) {
-  claim @mode() != :replaying and identical(@own_course(), old @own_course())
+  claim @mode() is not :cued | :replaying and identical(@own_course(), old @own_course())
 
+  if @activity is :cued { @activity = :playing }
   :replaying(replay) = @activity else return
   own = Playback(replay.own, @shown.tick)
 

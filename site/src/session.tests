@@ -136,6 +136,7 @@ test "after a replay ends or is stopped, the player's own course is back, at res
   }
 
   own = Course { ..session.shown.course, is_walking: false, is_diving: false }
+  session.cue()
   session.replay(two_coasts())
   expect session.shown.course == two_coasts().start
   session.show(F64(tick + stop_after))
@@ -147,6 +148,7 @@ test "after a replay ends or is stopped, the player's own course is back, at res
 
 test "taking over keeps the replay's place, and gives back the earlier drawing if it differs" {
   var session = Session(Course(ramp(), 10.5))
+  session.cue()
   session.replay(two_coasts())
   tick = each(50, 150)
   session.reach(F64(tick))
@@ -159,10 +161,31 @@ test "taking over keeps the replay's place, and gives back the earlier drawing i
 test "recording and replaying never run together" {
   var session = armed()
   if each(false, true) { session.make(:walk(0)) }
+  session.cue()
   session.replay(two_coasts())
   expect session.mode() is :waiting | :recording
   _ = session.finish()
+  session.cue()
   session.replay(two_coasts())
   session.record()
   expect session.finish() is none and session.mode() == :replaying
+}
+
+test "a replay that's cued can't be recorded over or finished" {
+  var session = Session(Course(ramp(), 10.5))
+  session.cue()
+  session.record()
+  expect session.finish() is none and session.mode() == :cued
+}
+
+test "a replay that began without sound starts over with it, and still gives my course back" {
+  var session = Session(Course(ramp(), 10.5))
+  session.cue()
+  session.replay(two_coasts(), has_sound: false)
+  session.reach(150.0)
+  expect session.shown.course.is_walking and not session.heard.course.is_walking
+  session.replay(two_coasts())
+  expect session.heard == two_coasts().playback(150) and session.elapsed() == 0
+  session.show(350.0)
+  expect session.shown.course == Course(ramp(), 10.5)
 }

@@ -40,7 +40,7 @@ task open_address {
   claim never uses router.replace
 
   recorder.keep_recording()
-  recorder.stop_replay()
+  journey.stop_replay()
   desk.cancel()
   (coast, fragment) = (router.query("coast"), router.fragment())
   received = link.parse_take(fragment)

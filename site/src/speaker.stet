@@ -20,9 +20,11 @@ var is_connected = false
 // Whether the last try at loading the sound failed.
 pub var has_failed = false
 
+pub live is_loading = @audio is not none and not @is_connected
+pub live is_starting = resume.running
+
 // Whatever starts before this is true may lose its first notes.
-pub live is_ready =
-  @status == :unavailable or @audio is none or (@is_connected and not resume.running)
+pub live is_playing = @is_connected and not @is_starting and @status == :awake
 
 // A browser only lets sound start in a click, a key press or the end of a touch.
 pub fn wake() {
@@ -40,7 +42,12 @@ action resume(context: AudioContext) {
   overlap if running
 
   if @status == :asleep { @status = :awake }
-  await context.resume() catch _ { @status = :unavailable }
+  await context.resume() catch _ {
+    @status = :unavailable
+    return
+  }
+
+  @status = :awake
 }
 
 // A context remembers that a script failed to load, so the next `wake` needs a new one.

@@ -47,7 +47,6 @@ test "a deep take's link opens silent on its first moment, and has the notes tha
 
   // Taking over a moment before the end, and walking the rest, leads to where the sender stopped.
   tab.click("Replay")
-  wait(10ms)
   expect tab.is_visible("Stop replay")
   wait(19s)
   hold_for(tab, "space", 1s)
@@ -153,7 +152,7 @@ type Doing =
   | recording_on_another_link
   | recording_on_this_link
   | showing_a_refusal
-  | starting_a_replay
+  | waiting_for_sound
   | replaying
   | diving
   | dragging
@@ -173,7 +172,11 @@ fn begin(tab: BrowserTab, doing: Doing, page: Str, address: Str) {
       hold_for(tab, "g", 600ms)
     }
     :showing_a_refusal => tab.visit("{page}#take=AQID")
-    :starting_a_replay => tab.click("Replay")
+    :waiting_for_sound => {
+      tab.reload()
+      tab.click("Replay")
+      expect readout(tab) == "Waiting for the sound"
+    }
     :replaying => start_replay(tab)
     :diving => tab.click("Play it for me")
     :dragging => press_along(tab, [(62, 34), (62, 50)])
