@@ -3,6 +3,7 @@ import ./helpers { AnyDrawing, AnyMove, ramp, take_of }
 import ./listening { decibels, loudest_click, peak, pitch, power, stray_power }
 import ./presets { Preset }
 import ./session { Session }
+import ./takes { Take }
 
 fn Performer.listen(edit self, ticks: Int) -> List<F64> {
   var block = List.filled((F64(ticks) * @sample_rate / 100.0).to_int_clamped(), F32(0.0))
@@ -124,4 +125,36 @@ test "a replay starts and ends without a click, and its last note dies away at i
   performer.play(session.heard, 24.0)
   tail = performer.listen(10)
   expect pitch(tail, 48_000.0) == 0 and loudest_click(samples + tail) < 1e-4
+}
+
+// Plays a take as the page would have it played, a frame every 50 ms until it's well over. The
+// speakers hear of it this many ticks late, and the page's clock said so if `is_known`.
+fn replay_heard(kept: Take, late: Int, is_known: Bool) -> List<F64> {
+  var session = Session(Course(ramp(), 10.5))
+  var performer = Performer(12_800.0, session.heard, 100), samples = List<F64>()
+  session.cue()
+  session.replay(kept)
+  var sent = copy session.heard
+  performer.play(sent, if is_known { F64(late) } else { 0.0 })
+  for tick in 0..kept.ticks + 10 by 5 {
+    now = F64(tick + late)
+    session.show(now)
+    if session.heard == sent {
+      performer.keep_up_with(now)
+    } else {
+      performer.play(session.heard, now)
+    }
+
+    sent = session.heard
+    samples.append(performer.listen(5))
+  }
+
+  samples
+}
+
+test "a replay that reaches the speakers 160 ms late still has its first short note, and its last" {
+  kept = take_of(Course(ramp(), 0.0), [(8, :rest), (90, :walk(12))], 98)
+  samples = replay_heard(kept, 16, each(false, true))
+  expect pitch(samples[..1024], 12_800.0) == 0 and peak(samples[..1024]) > 0.1
+  expect pitch(samples[11_520..12_544], 12_800.0) == 12 and peak(samples[11_520..12_544]) > 0.1
 }
