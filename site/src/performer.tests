@@ -158,3 +158,14 @@ test "a replay that reaches the speakers 160 ms late still has its first short n
   expect pitch(samples[..1024], 12_800.0) == 0 and peak(samples[..1024]) > 0.1
   expect pitch(samples[11_520..12_544], 12_800.0) == 12 and peak(samples[11_520..12_544]) > 0.1
 }
+
+test "any take that's up to half a second late is heard just as its file has it" (
+  moves: (AnyMove, AnyMove, AnyMove),
+  late: u8,
+  is_known: Bool,
+) {
+  timed = [(0, moves.0.move()), (3, moves.1.move()), (9, moves.2.move())]
+  kept = take_of(Course(ramp(), 0.0), timed, 10)
+  var on_time = Performer(12_800.0, kept.playback(0), 100)
+  expect replay_heard(kept, Int(late) % 50, is_known) == on_time.listen(20)
+}
