@@ -14,6 +14,9 @@ pub const block_size = 128
 const most_behind = 2.0
 const most_ahead = 25.0
 
+// A jump would lose a replay's notes, so it may trail the page by much more.
+const most_behind_in_replay = 50.0
+
 pub type Performer {
   sample_rate: SampleRate,
   synth: Synth,
@@ -36,15 +39,31 @@ pub fn Performer.new(
 
 // Changes to a playback that the page sent when its own clock said `now`.
 pub fn Performer.play(edit self, take playback: Playback, now: F64) {
+  // However late a replay comes, it starts from its first moment.
+  claim if playback.last_tick() is not none {
+    identical(@playback, playback) and @time == F64(playback.tick)
+  }
+
+  if playback.last_tick() is not none {
+    (@playback, @time, @needs_cue) = (playback, F64(playback.tick), true)
+    return
+  }
+
+  // The page can come to a replay's end first, and then the sound is left to finish it.
+  if @playback.last_tick() is some(last) and playback.tick >= last {
+    if not playback.course.is_walking { return }
+  }
+
   if not @playback.course.is_walking or @time > now + most_ahead { @time = now }
   @time = max(@time, F64(playback.tick))
-  @keep_up_with(now)
   (@playback, @needs_cue) = (playback, true)
+  @keep_up_with(now)
 }
 
 // The sound falls behind whenever the device runs short of samples.
 pub fn Performer.keep_up_with(edit self, now: F64) {
-  if @time < now - most_behind { @time = now }
+  slack = if @playback.last_tick() is none { most_behind } else { most_behind_in_replay }
+  if @time < now - slack { @time = now }
 }
 
 pub fn Performer.fill(edit self, edit samples: [F32]) {

@@ -83,6 +83,9 @@ pub fn Take.playback(self, began: Int) -> Playback {
   playback
 }
 
+// When a take's playback ends. A walk that's being played has no end yet.
+pub fn Playback.last_tick(self) -> Int? { @moves.last()?.tick }
+
 // It never goes back.
 pub fn Playback.advance_to(edit self, tick: Int) {
   while @done < @moves.size and @moves[@done].tick <= tick {
