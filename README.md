@@ -18,7 +18,7 @@ It's written in Stet, whose pages are experimental. It has only been tried in Ch
 - **Follow a level** by clicking its number. That silences the larger ones, so you can hear it change roles.
 - **In tune** bends the pitch to match other instruments, and shows the keynote. It's off when the plain address or a coast's link is opened. A second finger can change it while the first is walking, and once it's been tabbed to, so can Enter or Space.
 - **A second finger** can tap the five zoom buttons, the levels, the presets, Record and Finish while the first holds a key or the map. It presses as it lifts, unless it has slid away.
-- **Share** a coast by its link. Your drawing is kept in the address, and nowhere else. A change goes there as soon as it's finished, or within 0.4 s if it follows some 20 quick ones.
+- **Share** a coast by its link. Your drawing is kept in the address, and nowhere else. A change goes there as soon as it's finished, or within 0.4 s if it follows some 20 quick ones. One limit is that "Copy a link to this coast" puts the coast in the address in place of a shared take, so a reload then loses that take.
 
 The sound is loaded at the first key or click. If that fails, the caption says to check the connection, and the next walk, Replay or other click tries again. It only blames a browser that can't make the sound, as on a page with no https.
 
@@ -52,10 +52,15 @@ The proofs about rates and tuning allow for rounding, and hold down to level 1,0
 - Only tested: that the drawing which is handed back goes to Undo, that the address stays yours, that the followed level comes back too, and that a recording with no walk keeps the old take. No proof covers what opening a link does to them.
 
 **A take's link either opens or is refused in words, whatever the page was doing.**
-- Proved: nothing that opening an address calls can replace that address.
+- Proved: opening an address never calls the router's `replace`, which is how the page changes it.
 - Only tested: that the take does open or is refused, with or without a coast before it, during a recording, a replay, a walk, a drag or a save, and when it's the address that was there already.
 
 **One double click never replaces a finished take, or the one that it finishes, with a scrap.** That's only tested, on runs of presses by mouse, touch and keyboard.
+
+**A replay that's heard has all of its take's notes, however long the sound took to load.**
+- Proved: stopping or taking over ends the wait, and a replay can't start unless it's being waited for or is already playing. One that's started without sound gives the speakers nothing. The synthesizer starts any replay that it's given at its first moment.
+- Only tested: that the page waits until the sound is ready, that each control does end the wait, and that a replay starts over when its sound comes midway. That a replay which reaches the speakers up to half a second late is heard whole, to its last note.
+- Its sound then trails the map by as much. On a device that falls further behind than that, it skips ahead.
 
 **A saved file never clips.**
 - Proved: once the gain is applied, no sample is louder than 1 dB under full scale.
@@ -92,6 +97,11 @@ The sound zooms by 30 octaves a second at most. It fades across a leap of more t
 
 A moving zoom still slides the pitch smoothly. The bend comes in over the zoom's last half semitone, so "Play it for me", which never settles, is only bent as it sets off. Stepping from note to note on the way would add false tones.
 
+In tune has three more limits, which are accepted:
+- A small scroll can first move the pitch the wrong way, as the bend lets go and comes back.
+- The keynote's name keeps changing during "Play it for me", though that isn't in tune.
+- A drawing that repeats itself, such as three even bumps, can sound higher than its keynote.
+
 **Detail that's too fast to hear is dropped before it can cause false tones.** The tone is a sum of sine waves.
 - Proved: the synthesizer never makes a sine at or above half the sample rate. A level's harmonics stop short of 16 kHz, and none of its 24 is left out unless it reaches that, or 45% of the sample rate. The waves are made in steps of 1.5 ms at most, and their loudness is applied in stretches of 0.2 ms at most, or of one sample. None of this says how strong a harmonic is.
 - Only tested: that a harmonic fades as it nears that limit, that a steady buzz of any drawing holds nothing but its harmonics, and that a zoom at the dive's speed leaves the gaps between them empty. A harmonic that a glide pushes over the limit fades out at its old pitch.
@@ -112,7 +122,7 @@ A moving zoom still slides the pitch smoothly. The bend comes in over the zoom's
 
 It's also proved that every copy is smaller than the whole, by a formula for length that's only tested, that the traveler is always on a real segment of every level, and that lighting a level never splits more than 700 segments at once. Which drawings are accepted is only tested. The ranges of the zoom, the keys, the volume and the sample rate are in their types, and are checked at run time wherever the compiler can't prove them.
 
-Otherwise the controls, the figures, the graphs and the map are only tested, in a browser, and so is the page's giving the right drawing, zoom and key to the rules. Those tests have no audio thread, so test/speakers.mjs plays the built page and listens to what it sends to the speakers: a held key, a higher one, In tune, the volume, scrolling, the echo, the silence after letting go, the loudest drawing, holding the map by mouse and by touch, a take whose keys came late, its replay, and the silence while it's saved.
+Otherwise the controls, the figures, the graphs and the map are only tested, in a browser, and so is the page's giving the right drawing, zoom and key to the rules. Those tests have no audio thread, so test/speakers.mjs plays the built page and listens to what it sends to the speakers: a held key, a higher one, In tune, the volume, scrolling, the echo, the silence after letting go, the loudest drawing, holding the map by mouse and by touch, a take whose keys came late, its replay, and the silence while it's saved. The other scripts in test/ listen to it with a dropped connection, a slow one and a second finger.
 
 ## The code
 
@@ -125,10 +135,11 @@ It's all in site/src.
 | Takes | takes, session, packing, mixdown, convolver, wav |
 | What to show | survey, outline, shading, traces, labels, wording |
 | State | journey, desk, speaker, sharing, recorder, saving |
-| Views | app, map, painting, glow, guide, keys, tuner, ruler, deck, ladder, scope, panel, paper, thumbnail |
+| Views | app, map, painting, glow, guide, keys, tuner, ruler, deck, ladder, scope, panel, paper, thumbnail, tap_button |
 
 The first four parts have no vars or views. Of Stet's own parts, the page uses the look and its switch, icons, tooltips, toasts, shortcuts, storage, worker, extra/gestures and extra/undo. It leaves these:
 
 - extra/zoomable enlarges a finished picture, and this coast is rebuilt at each zoom.
+- extra/gestures tells a tap from a drag by following the pointer's moves, which would have a button take a click that's let go outside it. So tap_button.stet measures its own taps.
 - extra/data_table has fixed rows, and the levels slide along an axis.
 - widgets/shortcuts only hears presses, so the keys for walking and zooming have their own handlers. So does Escape, which it can't hear while a tip shows.
