@@ -12,7 +12,7 @@ It's written in Stet, whose pages are experimental. It has only been tried in Ch
 
 ## Playing it
 
-- **Walk** by holding Space, a letter or the map. On a button that was tabbed to, Space presses it instead. The keys from A to K raise the pace up a major scale. The keys on the screen have QWERTY's letters, and stand for those places on the home row in any layout. "Play it for me" walks and zooms by itself, and one press of Escape stops any walk, even if it also closes a tip.
+- **Walk** by holding Space, a letter key or the map. On a button that was tabbed to, Space presses it instead. The keys from A to K raise the pace up a major scale. The keys on the screen have QWERTY's letters, and stand for those places on the home row in any layout. "Play it for me" walks and zooms by itself, and one press of Escape stops any walk, even if it also closes a tip.
 - **Zoom** by scrolling, dragging or pinching the map, or with the up and down arrows. Up zooms in, which shrinks the traveler's ruler and so slows them down. A dot or the volume that was reached by Tab keeps the arrows for itself. After either is used by mouse or touch, Up and Down zoom, and no arrow changes it.
 - **Draw** by sketching a line across the paper, or dragging its dots. A tap adds a dot and a double tap removes one, as Delete does to one that has the focus. The arrows move a dot that was reached by Tab. Ctrl+Z undoes.
 - **Follow a level** by clicking its number. That silences the larger ones, so you can hear it change roles.
@@ -28,7 +28,7 @@ A drawing has two to seven bends, and can't be so wild that its coast would near
 
 ## Takes
 
-- **Record** waits for a walk, and the take starts there. It holds the drawing, the place, the zoom, the followed level and the In tune switch, and every change to them, but not the volume. "Finish", Escape or two minutes ends it, and a rest at its end is dropped. After Record is pressed, Space walks until Tab is next pressed, and Enter finishes. A press of that button within half a second of the last one that counted does nothing, by mouse, touch or keyboard. Escape finishes at any time.
+- **Record** waits for a walk, and the take starts there. It holds the drawing, the place, the zoom, the followed level and the In tune switch, and every change to them, but not the volume. "Finish", Escape or two minutes ends it, and a rest at its end is dropped. After Record is pressed, Space walks until Tab is next pressed. A press of that button within half a second of the last one that counted does nothing, by mouse, touch or keyboard. Escape finishes at any time.
 - **There's one take,** which the browser keeps, or else the page says that it can't. Only a new take with a walk in it replaces it.
 - **Replay** plays it on the whole page. When it ends, or is stopped by its button, Escape or leaving the window, your own drawing, place, zoom, followed level and switch come back. Recording and replaying never run together.
 - **A replay waits** for as long as the sound is loading, says so, and then starts from its first moment. Meanwhile your own walk has stopped, and Record is disabled. Whatever stops a replay or takes over from one ends the wait for good, and leaves you on your own drawing. If the sound fails to load, or the browser holds it back for two seconds, the replay is shown in silence, and starts over if the sound comes before it ends.
@@ -36,6 +36,14 @@ A drawing has two to seven bends, and can't be so wild that its coast would near
 - **Save sound** downloads a WAV file: stereo, 16 bits, 48 kHz, with the echo and two more seconds. One gain puts its peak 1 dB under full scale. A silent take gives no file. The longest needs some 20 seconds, and meanwhile the button shows its progress and cancels it.
 - **Copy a link to this take** gives all of it in 8,000 characters at most, or says that it won't fit. The link opens on the take's first moment, silent, with the switch as it was then. Until the visitor first walks or replays, the caption says that someone sent a take, and points to Replay. On a phone, a link's take has its buttons just under the caption. Its take is offered until the visitor records one or leaves, and isn't kept in place of their own. A damaged link is refused whole, in a notice that stays until it's dismissed or another address is opened.
 - **A take's link** opens on the take's own drawing, even if the address names a coast too. That coast is shown if the take is refused. A link that arrives without a reload finishes any recording, which is kept as your own take.
+
+## Limits
+
+- Enter finishes a recording only while Finish has the focus.
+- Only the keys in the places of QWERTY's letters count as letters, so M on AZERTY doesn't walk.
+- A followed level at the very top of the tone can be silent, as Headland's level 4 is at Buzz.
+- A link that loads the page afresh drops an unfinished recording. A take's link does that whenever the address has a coast, as it has after any change to the drawing.
+- With no coast in the address, any stray fragment is called a damaged take.
 
 ## The rules that it keeps
 
