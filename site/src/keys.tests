@@ -1,5 +1,5 @@
 import test_tabs { css, role, wait }
-import ./page_helpers { lit_keys, open_page }
+import ./page_helpers { level_circle, lit_keys, open_page }
 
 with test_tabs
 
@@ -89,7 +89,7 @@ test "one Escape stops the walk, whatever has the focus or shows a tip" {
   tip = each(Tip.no_tip, :hovered, :tabbed_to)
   match tip {
     :no_tip => tab.focus(each("Volume", "Bend 1"))
-    :hovered => tab.hover(css(".rung b", text: "Level 1"))
+    :hovered => tab.hover(level_circle(1))
     :tabbed_to => tab.press_in("Bend 1", "shift+tab")
   }
 

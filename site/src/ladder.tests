@@ -1,9 +1,7 @@
 import test_tabs { BoundingBox, BrowserTab, css, wait }
-import ./page_helpers { open_page, settle }
+import ./page_helpers { level_circle, open_page, settle }
 
 with test_tabs
-
-fn rung(level: Int) -> Text { css(".rung b", text: "Level {level}") }
 
 test "each level has five times the segments of the last, goes five times as fast, and has a role" {
   tab = open_page()
@@ -44,11 +42,11 @@ test "level 1 is a tone at Buzz and a rhythm at Beat, and the highest key double
 
 test "following a level silences the larger ones, until it's clicked again or is out of hearing" {
   tab = open_page()
-  tab.click(rung(3))
+  tab.click(level_circle(3))
   expect tab.texts(css(".silenced b")) == ["Level 1", "Level 2"]
-  tab.click(rung(3))
+  tab.click(level_circle(3))
   expect tab.count(css(".silenced")) == 0
-  tab.click(rung(8))
+  tab.click(level_circle(8))
   expect tab.count(css(".silenced")) == 7
   for _ in 0..2 { tab.click("Zoom out") }
   settle()
@@ -122,9 +120,9 @@ test "a phone shows the figures of the largest level, or of the one that's follo
   tab.resize(390, 844)
   wait(200ms)
   expect figures_of(tab, 1) == ["11.3 s", "15 segments"]
-  tab.click(rung(3))
+  tab.click(level_circle(3))
   expect figures_of(tab, 3) == ["2.21 Hz", "375 segments"]
-  tab.click(rung(2))
+  tab.click(level_circle(2))
   expect figures_of(tab, 2) == ["2.26 s", "75 segments"] and are_figures_clear(tab)
 }
 

@@ -1,8 +1,9 @@
 import test_tabs { BrowserTab, css, open_blank_tab, wait }
 import ./course { Course }
-import ./helpers { koch, take_of }
-import ./packing { pack }
-import ./page_helpers { bends_shown, open_page, readout, record_space, start_replay }
+import ./helpers { koch }
+import ./page_helpers {
+  bends_shown, open_page, readout, record_space, short_take_link, start_replay,
+}
 
 with test_tabs
 
@@ -79,7 +80,7 @@ test "a take is recorded, replayed, saved and sent by touch, at 360 wide" {
 test "on a phone, a take's link opens with the map, its caption, Replay and Save sound in view" {
   set_time_limit(120s)
   (width, height) = each((360, 640), (360, 560), (640, 360))
-  tab = open_phone(width, height, "/#take={pack(take_of(Course(koch(), 6.0), [], 100))}")
+  tab = open_phone(width, height, short_take_link(Course(koch(), 6.0)))
   for target in [css("#map"), css(".caption"), "Replay", "Save sound"] {
     expect is_in_view(tab, target, width, height)
   }

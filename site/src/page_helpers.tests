@@ -1,5 +1,15 @@
 // Steps and questions that the page tests share.
 import test_tabs { BrowserTab, becomes_true, css, open_tab, wait }
+import ./course { Course, Move }
+import ./helpers { take_of }
+import ./packing { pack }
+
+pub const headland_link = "/?coast=62_34_132_68_178_14_226_-30"
+
+// The link to a take of one second, which starts on this course.
+pub fn short_take_link(start: Course, moves: [(Int, Move)] = [], page: Str = "/") -> Text {
+  "{page}#take={pack(take_of(start, moves, 100))}"
+}
 
 // Every frame paints the map, so a low frame rate keeps the tests quick.
 pub fn open_page(address: Str = "/") -> BrowserTab {
@@ -10,6 +20,15 @@ pub fn open_page(address: Str = "/") -> BrowserTab {
 }
 
 pub fn lit_keys(tab: BrowserTab) -> List<Text> { tab.texts(css(".keys [aria-pressed=true]")) }
+
+pub fn caption_title(tab: BrowserTab) -> Text {
+  [title] = tab.texts(css(".caption h2")) else panic("the page has one caption")
+  title
+}
+
+pub fn preset_shown(tab: BrowserTab) -> List<Text> {
+  tab.texts(css(".presets [aria-pressed=true]"))
+}
 
 // The ruler, the length of the coast and its dimension.
 pub fn measurements(tab: BrowserTab) -> List<Text> { tab.texts(css(".sea dd")) }
@@ -61,7 +80,7 @@ pub fn record_space(tab: BrowserTab, time: Duration) {
 }
 
 // This take has four seconds of Space, one of rest and two of K.
-pub fn record_case_1(tab: BrowserTab) {
+pub fn record_walk_rest_walk(tab: BrowserTab) {
   tab.click("Record")
   wait(3s)
   hold_for(tab, "space", 4s)
@@ -70,6 +89,9 @@ pub fn record_case_1(tab: BrowserTab) {
   wait(3s)
   tab.click("Finish")
 }
+
+// The circle that has a level's number, as a target.
+pub fn level_circle(level: Int) -> Text { css(".rung b", text: "Level {level}") }
 
 // The whole text of a level's place on the rail.
 pub fn level_shown(tab: BrowserTab, level: Int) -> Text {

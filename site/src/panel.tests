@@ -1,5 +1,5 @@
 import test_tabs { css }
-import ./page_helpers { bends_shown, open_page, points_of }
+import ./page_helpers { bends_shown, open_page, points_of, preset_shown }
 
 with test_tabs
 
@@ -16,5 +16,5 @@ test "choosing a coast twice is one step to undo" {
   tab.double_click("Breakers")
   expect bends_shown(tab) == [(120, 56), (176, -36)]
   tab.click("Undo")
-  expect tab.texts(css(".presets [aria-pressed=true]")) == ["Headland"]
+  expect preset_shown(tab) == ["Headland"]
 }

@@ -1,5 +1,7 @@
 import test_tabs { css, open_blank_tab, wait }
-import ./page_helpers { hold_for, lit_keys, open_page, readout, record_case_1, record_space }
+import ./page_helpers {
+  hold_for, lit_keys, open_page, readout, record_space, record_walk_rest_walk,
+}
 
 with test_tabs
 
@@ -7,7 +9,7 @@ test "a take runs from its first walk to its last, and is still there after a re
   set_time_limit(120s)
   tab = open_page()
   expect readout(tab) == "No take yet"
-  record_case_1(tab)
+  record_walk_rest_walk(tab)
   expect readout(tab) == "Your take 0:07.0"
   tab.reload()
   expect readout(tab) == "Your take 0:07.0"

@@ -1,15 +1,13 @@
 import test_tabs { BrowserTab, TestColor, css, wait }
 import ./page_helpers {
-  bends_shown, draw_along, hold_for, level_shown, lit_keys, open_page, points_of, readout,
-  record_case_1, record_space, settle, start_replay,
+  bends_shown, caption_title, draw_along, headland_link, hold_for, level_circle, level_shown,
+  lit_keys, open_page, points_of, preset_shown, readout, record_space, record_walk_rest_walk,
+  settle, start_replay,
 }
 
 with test_tabs
 
-const headland = "/?coast=62_34_132_68_178_14_226_-30"
-const fjords = "/?coast=52_30_112_46_128_-34_164_16_214_62_256_28"
-
-fn preset_shown(tab: BrowserTab) -> List<Text> { tab.texts(css(".presets [aria-pressed=true]")) }
+const fjords_link = "/?coast=52_30_112_46_128_-34_164_16_214_62_256_28"
 
 // The colors of the map on a coarse grid, which differ from one place on the coast to another.
 fn map_colors(tab: BrowserTab) -> List<TestColor> {
@@ -20,7 +18,7 @@ test "a replay shows the take's walks, rests and keys, and its progress" {
   set_time_limit(120s)
   tab = open_page()
   expect tab.is_disabled("Replay")
-  record_case_1(tab)
+  record_walk_rest_walk(tab)
   tab.reload()
   tab.set_frame_rate(25)
   start_replay(tab)
@@ -45,11 +43,11 @@ test "a replay shows the take's walks, rests and keys, and its progress" {
 }
 
 // This follows level 3 from 1 s, zooms in from 2 s, and is on Snowflake from 4.5 s to 5.5 s.
-fn record_case_3(tab: BrowserTab) {
+fn record_follow_zoom_draw(tab: BrowserTab) {
   tab.click("Record")
   tab.key_down("space")
   wait(1s)
-  tab.click(css(".rung b", text: "Level 3"))
+  tab.click(level_circle(3))
   wait(1s)
   for _ in 0..4 { tab.press("up") }
   settle()
@@ -62,7 +60,7 @@ fn record_case_3(tab: BrowserTab) {
 test "a replay follows, zooms and draws, and leaves my drawing, zoom, address and Undo alone" {
   set_time_limit(120s)
   tab = open_page()
-  record_case_3(tab)
+  record_follow_zoom_draw(tab)
   tab.click("Fjords")
   tab.click("Buzz")
   start_replay(tab)
@@ -70,13 +68,13 @@ test "a replay follows, zooms and draws, and leaves my drawing, zoom, address an
   expect tab.count(css(".silenced")) == 0
   wait(1500ms)
   expect level_shown(tab, 3) == "Level 3 rhythm 2.21 Hz 375 segments"
-  expect tab.count(css(".silenced")) == 2 and tab.address() == fjords
+  expect tab.count(css(".silenced")) == 2 and tab.address() == fjords_link
   wait(2800ms)
   expect level_shown(tab, 3) == "Level 3 melody 1.81 s 375 segments"
   wait(700ms)
   expect level_shown(tab, 3) == "Level 3 melody 2.83 s 192 segments"
   wait(3s)
-  expect preset_shown(tab) == ["Fjords"] and tab.address() == fjords
+  expect preset_shown(tab) == ["Fjords"] and tab.address() == fjords_link
   expect level_shown(tab, 1) == "Level 1 tone 128 Hz 21 segments"
   tab.click("Undo")
   expect preset_shown(tab) == ["Snowflake"]
@@ -85,12 +83,13 @@ test "a replay follows, zooms and draws, and leaves my drawing, zoom, address an
 test "holding a key takes over from the replay's place, and one Undo brings my drawing back" {
   set_time_limit(120s)
   tab = open_page()
-  record_case_3(tab)
+  record_follow_zoom_draw(tab)
   tab.click("Fjords")
   start_replay(tab)
   wait(500ms)
   hold_for(tab, "d", 2s)
-  expect level_shown(tab, 1) == "Level 1 melody 8.98 s 15 segments" and tab.address() == headland
+  expect level_shown(tab, 1) == "Level 1 melody 8.98 s 15 segments"
+    and tab.address() == headland_link
   expect readout(tab) == "Your take 0:05.5"
 
   // The graphs are of the traveler's place, which is where these two walks lead.
@@ -102,7 +101,7 @@ test "holding a key takes over from the replay's place, and one Undo brings my d
   }
 
   tab.click("Undo")
-  expect preset_shown(tab) == ["Fjords"] and tab.address() == fjords
+  expect preset_shown(tab) == ["Fjords"] and tab.address() == fjords_link
 }
 
 // With this, Headland's take is replaying, and my own drawing is Fjords.
@@ -125,7 +124,7 @@ fn take_over(tab: BrowserTab, way: Way) {
     :wheel => tab.scroll_by(css("#map"), 0.0, -100.0)
     :arrow => tab.press("up")
     :stop => tab.click("Beat")
-    :follow => tab.click(css(".rung b", text: "Level 3"))
+    :follow => tab.click(level_circle(3))
     :drag => draw_along(tab, [(62, 34), (62, 50)])
     :nudge => tab.press_in("Bend 1", "up")
     :preset => tab.click("Snowflake")
@@ -139,7 +138,7 @@ test "any walk, zoom, follow or change of drawing takes over, and Undo leads bac
   take_over(tab, way)
   expect readout(tab) == "Your take 0:01.0" and lit_keys(tab).is_empty() == (way != :dive)
   if way is :drag | :nudge | :preset { tab.click("Undo") }
-  expect preset_shown(tab) == ["Headland"] and tab.address() == headland
+  expect preset_shown(tab) == ["Headland"] and tab.address() == headland_link
   tab.click("Undo")
   expect preset_shown(tab) == ["Fjords"]
 }
@@ -153,7 +152,7 @@ test "however a replay stops, my own place, zoom and followed level come back" {
   tab.click("Fjords")
   tab.scroll_by(css("#map"), 0.0, -1000.0)
   hold_for(tab, "g", 2s)
-  tab.click(css(".rung b", text: "Level 5"))
+  tab.click(level_circle(5))
   wait(500ms)
   before = (map_colors(tab), tab.texts(css(".rung")), tab.count(css(".silenced")))
   start_replay(tab)
@@ -170,7 +169,7 @@ test "however a replay stops, my own place, zoom and followed level come back" {
   }
 
   expect (map_colors(tab), tab.texts(css(".rung")), tab.count(css(".silenced"))) == before
-  expect lit_keys(tab).is_empty() and tab.address() == fjords
+  expect lit_keys(tab).is_empty() and tab.address() == fjords_link
 }
 
 test "the volume, scrolling the panel and copying a link don't take over" {
@@ -178,8 +177,8 @@ test "the volume, scrolling the panel and copying a link don't take over" {
   tab.type("Volume", "20")
   tab.scroll_by(css("h1"), 0.0, 100.0)
   tab.click("Copy a link to this coast")
-  expect tab.copied() is some(address) and address.ends_with(headland)
-  expect tab.is_visible("Stop replay") and tab.address() == fjords
+  expect tab.copied() is some(address) and address.ends_with(headland_link)
+  expect tab.is_visible("Stop replay") and tab.address() == fjords_link
 }
 
 test "Undo during a replay brings back my drawing, and Redo isn't lost to one" {
@@ -230,7 +229,7 @@ fn recorded_five_seconds() -> BrowserTab {
 test "a replay says that it's waiting for the sound, and then starts from its first moment" {
   tab = recorded_five_seconds()
   wait_for_sound(tab)
-  expect tab.texts(css(".caption h2")) == ["One moment"] and preset_shown(tab) == ["Fjords"]
+  expect caption_title(tab) == "One moment" and preset_shown(tab) == ["Fjords"]
   expect tab.is_visible("Stop replay") and tab.is_disabled("Record")
   wait(20ms)
   expect readout(tab) == "Replaying 0:00.0 of 0:05.0" and preset_shown(tab) == ["Headland"]
@@ -249,7 +248,7 @@ test "whatever takes over from a replay ends the wait for its sound, and it neve
 
 type Interruption = button | escape | leaving | key | switch | undo | redo
 
-test "so does whatever else ends a replay" {
+test "a button, a key or leaving the window ends the wait for the sound, and the replay never starts" {
   set_time_limit(120s)
   tab = recorded_five_seconds()
   for interruption in Interruption.all {

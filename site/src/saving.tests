@@ -1,7 +1,7 @@
 import test_tabs { BrowserTab, becomes_true, css, wait }
 import ./listening { channels_of, peak, pitch }
 import ./page_helpers {
-  hold_for, lit_keys, open_page, record_case_1, record_space, saved_file, settle,
+  hold_for, lit_keys, open_page, record_space, record_walk_rest_walk, saved_file, settle,
 }
 
 with test_tabs
@@ -10,7 +10,7 @@ test "a take of 7 s is saved as 9 s at 48 kHz, with its peak at 0.891 and silenc
   set_time_limit(120s)
   tab = open_page()
   expect tab.is_disabled("Save sound")
-  record_case_1(tab)
+  record_walk_rest_walk(tab)
   file = saved_file(tab)
   expect (file.le16(22), file.le32(24), file.le16(34)) == (some(2), some(48_000), some(16))
   (left, right) = channels_of(file)

@@ -1,6 +1,6 @@
 // The first drawing's corners are 30, 64, 98, 44 and 0 above its lowest.
 import test_tabs { BrowserTab, css, wait }
-import ./page_helpers { open_page, points_of, settle }
+import ./page_helpers { level_circle, open_page, points_of, settle }
 
 with test_tabs
 
@@ -12,7 +12,7 @@ fn is_flat(heights: [F64]) -> Bool { heights.min() == heights.max() }
 
 test "the melody's graph shows the drawing's corners as the notes to come" {
   tab = open_page()
-  tab.click(css(".rung b", text: "Level 2"))
+  tab.click(level_circle(2))
 
   // A note lasts for 11.3 samples, and the present is sample 50.
   melody = graph(tab, :melody)

@@ -1,10 +1,10 @@
 import test_tabs { BrowserTab, css, open_tab, wait }
-import ./page_helpers { level_shown, lit_keys, open_page, readout, settle, start_replay }
+import ./page_helpers {
+  level_circle, level_shown, lit_keys, open_page, readout, settle, start_replay,
+}
 import ./presets { Preset }
 
 with test_tabs
-
-const level_2 = css(".rung b", text: "Level 2")
 
 fn tap_with_second_finger(tab: BrowserTab, target: Str) {
   tab.finger_down(target, 10.0, 10.0, finger: 2)
@@ -20,8 +20,8 @@ test "a second finger zooms, follows a level and chooses a coast while the first
   for (target, shown, silenced) in [
     ("Zoom in", "Level 2 melody 4.53 s 75 segments", 0),
     ("Buzz", "Level 2 tone 640 Hz 75 segments", 0),
-    (level_2, "Level 2 tone 640 Hz 75 segments", 1),
-    (level_2, "Level 2 tone 640 Hz 75 segments", 0),
+    (level_circle(2), "Level 2 tone 640 Hz 75 segments", 1),
+    (level_circle(2), "Level 2 tone 640 Hz 75 segments", 0),
     ("Snowflake", "Level 2 tone 512 Hz 48 segments", 0),
   ] {
     tap_with_second_finger(tab, target)
@@ -109,7 +109,7 @@ test "a tap counts once, whichever finger lands or lifts first" {
 test "a disabled button doesn't take a second finger's tap" {
   tab = open_page()
   tab.finger_down("A", 10.0, 10.0)
-  tap_with_second_finger(tab, level_2)
+  tap_with_second_finger(tab, level_circle(2))
   expect tab.is_disabled(css(".rung.too_fast"))
 
   // A test can only touch a disabled button by way of what's around it.

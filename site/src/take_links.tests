@@ -5,8 +5,8 @@ import ./link
 import ./mixdown { file_of }
 import ./packing { pack }
 import ./page_helpers {
-  hold_for, level_shown, lit_keys, open_page, points_of, press_along, readout, record_space,
-  saved_file, start_replay,
+  caption_title, headland_link, hold_for, level_shown, lit_keys, open_page, points_of, preset_shown,
+  press_along, readout, record_space, saved_file, short_take_link, start_replay,
 }
 
 with test_tabs
@@ -59,13 +59,14 @@ test "a deep take's link opens silent on its first moment, and has the notes tha
   expect lit_keys(tab).is_empty() and level_shown(tab, 1) == "Level 1 melody 11.3 s 15 segments"
 }
 
-fn short_take() -> Text {
-  pack(take_of(Course(koch(), 6.0), [(50, :redraw(ramp()))], 100))
+// This take starts on Snowflake, and changes its drawing halfway.
+fn snowflake_take_link(page: Str = "/") -> Text {
+  short_take_link(Course(koch(), 6.0), moves: [(50, :redraw(ramp()))], page: page)
 }
 
 test "a link's take can be saved and passed on, and the page makes the same sound as the rules" {
   set_time_limit(120s)
-  address = "/#take={short_take()}"
+  address = snowflake_take_link()
   tab = open_page(address)
   kept = link.parse_take(address[2..]) else panic("that's a take")
   expect saved_file(tab) == file_of(kept, 48_000)
@@ -73,7 +74,7 @@ test "a link's take can be saved and passed on, and the page makes the same soun
 }
 
 test "a link's take is still offered after the visitor draws, until they record their own" {
-  tab = open_page("/#take={short_take()}")
+  tab = open_page(snowflake_take_link())
   if each(false, true) {
     tab.click("Breakers")
     expect tab.address() == "/?coast=120_56_176_-36" and readout(tab) == "Shared take 0:01.0"
@@ -89,17 +90,17 @@ test "a link that arrives during a replay stops it, and Back returns to the visi
   tab = open_page()
   record_space(tab, 2s)
   start_replay(tab)
-  tab.visit("/#take={short_take()}")
+  tab.visit(snowflake_take_link())
   wait(200ms)
   expect readout(tab) == "Shared take 0:01.0" and lit_keys(tab).is_empty()
-  expect tab.texts(css(".presets [aria-pressed=true]")) == ["Snowflake"]
+  expect preset_shown(tab) == ["Snowflake"]
   tab.back()
   expect readout(tab) == "Your take 0:02.0" and tab.address() == "/"
-  expect tab.texts(css(".presets [aria-pressed=true]")) == ["Headland"]
+  expect preset_shown(tab) == ["Headland"]
 }
 
 test "a link that's cut short anywhere is refused" {
-  address = "/#take={short_take()}"
+  address = snowflake_take_link()
   tab = open_page(address[..each(3, 7, 100)])
   expect tab.is_visible(refusal) and tab.is_disabled("Replay") and tab.is_disabled("Save sound")
 }
@@ -115,14 +116,10 @@ test "a take that won't fit gets a sentence, and nothing is copied" {
   expect tab.copied() is none and readout(tab) == "Your take 0:20.0"
 }
 
-const headland = "/?coast=62_34_132_68_178_14_226_-30"
-
-fn preset_shown(tab: BrowserTab) -> List<Text> { tab.texts(css(".presets [aria-pressed=true]")) }
-
-// Whether the page has just opened `short_take`.
+// Whether the page has just opened `snowflake_take_link`.
 fn is_open(tab: BrowserTab) -> Bool {
   preset_shown(tab) == ["Snowflake"]
-    and tab.texts(css(".caption h2")) == ["A shared take"]
+    and caption_title(tab) == "A shared take"
     and readout(tab) == "Shared take 0:01.0"
 }
 
@@ -130,15 +127,15 @@ test "a link that arrives during a recording opens, and the recording is kept" {
   tab = open_page()
   tab.click("Record")
   hold_for(tab, "space", 1s)
-  tab.visit("/#take={short_take()}")
+  tab.visit(snowflake_take_link())
   wait(200ms)
-  expect is_open(tab) and tab.address() == "/#take={short_take()}"
+  expect is_open(tab) and tab.address() == snowflake_take_link()
   tab.visit("/")
   expect readout(tab) == "Your take 0:01.0"
 }
 
 test "a take that follows a coast in the address opens, or is refused and leaves that coast" {
-  address = "{headland}#take={short_take()}"
+  address = snowflake_take_link(page: headland_link)
   tab = open_page(address)
   expect is_open(tab)
   tab.visit(address[..address.size - 20])
@@ -160,7 +157,7 @@ type Doing =
 
 fn begin(tab: BrowserTab, doing: Doing, page: Str, address: Str) {
   if doing == :recording_on_another_link {
-    tab.visit("{page}#take={pack(take_of(Course(ramp(), 6.0), [], 50))}")
+    tab.visit(short_take_link(Course(ramp(), 6.0), page: page))
   }
 
   if doing == :recording_on_this_link { tab.visit(address) }
@@ -186,8 +183,8 @@ fn begin(tab: BrowserTab, doing: Doing, page: Str, address: Str) {
 
 test "a take's link either opens or is refused in words, whatever the page was doing" {
   set_time_limit(120s)
-  (page, cut) = (each("/", headland), each(0, 20))
-  whole = "{page}#take={short_take()}"
+  (page, cut) = (each("/", headland_link), each(0, 20))
+  whole = snowflake_take_link(page: page)
   address = whole[..whole.size - cut]
   tab = open_page(page)
   tab.set_frame_rate(2)
@@ -213,7 +210,7 @@ test "after a coast, a take is refused however little is left of it, and another
 }
 
 test "a take opens without a complaint, even if the coast before it is damaged" {
-  tab = open_page("/?coast=1_2_3#take={short_take()}")
+  tab = open_page(snowflake_take_link(page: "/?coast=1_2_3"))
   expect is_open(tab) and not tab.has_text(css("body"), "couldn't be read")
 }
 

@@ -1,10 +1,9 @@
 import test_tabs { BrowserTab, css, wait }
 import ./course { Course }
-import ./helpers { koch, take_of }
-import ./packing { pack }
+import ./helpers { koch }
 import ./page_helpers {
-  hold_for, level_shown, lit_keys, open_page, points_of, readout, record_space, settle,
-  start_replay,
+  hold_for, level_circle, level_shown, lit_keys, open_page, points_of, readout, record_space,
+  settle, short_take_link, start_replay,
 }
 
 with test_tabs
@@ -70,7 +69,7 @@ test "following a level tunes that one, and the switch can be changed during the
   tab.click("In tune")
   tab.key_down("a")
   expect switch_shown(tab) == "G♯"
-  tab.click(css(".rung b", text: "Level 6"))
+  tab.click(level_circle(6))
   expect switch_shown(tab) == "F♯"
   tab.click("In tune")
   expect switch_shown(tab) == "off" and lit_keys(tab) == ["A"]
@@ -154,7 +153,7 @@ test "a take's link opens with the switch as the take began, and Back turns it o
   is_in_tune = each(false, true)
   tab = open_page()
   tab.click("In tune")
-  tab.visit("/#take={pack(take_of(Course { ..Course(koch(), 6.0), is_in_tune }, [], 100))}")
+  tab.visit(short_take_link(Course { ..Course(koch(), 6.0), is_in_tune }))
   expect switch_shown(tab) == if is_in_tune { "C" } else { "off" }
   tab.back()
   expect switch_shown(tab) == "off"
