@@ -2,7 +2,7 @@
 // every sample. Whatever differs is counted as a false tone.
 import math { tau }
 import ./helpers { AnyDrawing }
-import ./listening { decibels, power, walking }
+import ./listening { decibels, power, samples_from, walking }
 import ./point { Point }
 import ./presets { Preset }
 import ./roles { Semitones, Zoom }
@@ -73,14 +73,14 @@ fn powers_of_glide(sample_rate: SampleRate, take cue: Cue) -> (F64, F64) {
   half = (0.03 * sample_rate).to_int_clamped().ceil_div(64) * 64
   run_up = F64(half) / sample_rate
   cue.score.traveler.walk(cue.score.pace, -run_up)
-  var synth = Synth(sample_rate, cue), block = List.filled(2 * half, F32(0.0))
-  synth.fill(edit block)
+  var synth = Synth(sample_rate, cue)
+  samples = samples_from(2 * half, (edit block) => synth.fill(edit block))
 
   // A step plays the pitch that's due at its end, so the glide runs about half a step early.
   step = step_seconds(sample_rate)
   early = glide_seconds - step / ((step / glide_seconds).exp() - 1.0)
-  voices = perfect_glide(sample_rate, cue, to, run_up - early, block.size)
-  heard = block[half..].map(sample => F64(sample))
+  voices = perfect_glide(sample_rate, cue, to, run_up - early, samples.size)
+  heard = samples[half..]
   var strays = List.filled_by(half, i => heard[i] - voices.sum(voice => voice.points[half + i].x))
 
   // A level that a falling note brings into hearing starts at any phase, which is no false tone.

@@ -3,9 +3,8 @@ import crc
 import ./course { Aim, Course, Move }
 import ./drawing { Drawing }
 import ./helpers { AnyDrawing, AnyMove, take_of }
-import ./listening { decibels, faded_at_ends, hertz_near, power, strength }
+import ./listening { decibels, faded_at_ends, hertz_near, power, samples_of, strength }
 import ./mixdown { file_of }
-import ./performer { Performer }
 import ./presets { Preset }
 import ./roles { Pace, Semitones, Zoom }
 import ./score { Score }
@@ -19,10 +18,7 @@ fn in_tune(drawing: Drawing, zoom: Zoom) -> Course {
 
 // What's heard of a walk that makes these moves. A tick has 80 samples.
 fn walk(start: Course, moves: [(Int, Move)], ticks: Int) -> List<F64> {
-  var performer = Performer(sample_rate, take_of(start, moves, ticks).playback(0), 100)
-  var samples = List.filled(80 * ticks, F32(0.0))
-  performer.fill(edit samples)
-  samples.map(sample => F64(sample))
+  samples_of(take_of(start, moves, ticks), sample_rate, 80 * ticks)
 }
 
 fn cents_between(hertz: F64, other: F64) -> F64 { 1200.0 * (hertz / other).log2().abs() }

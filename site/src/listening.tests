@@ -1,15 +1,30 @@
 // Plays the synthesizer as the page does, and measures its samples, for the tests that listen.
 import math { pi, tau }
 import ./drawing { Drawing }
+import ./performer { Performer }
 import ./point { Point }
 import ./presets { Preset }
 import ./roles { Pace, Semitones, Zoom }
 import ./score { Score }
 import ./synth { Cue, Synth }
+import ./takes { Take }
 import ./timbre { SampleRate }
 import ./traveler { Traveler }
 
 const frame_seconds = 1.0 / 62.5
+
+// The next samples of a synthesizer or a performer.
+pub fn samples_from(size: Size, fill: fn(edit [F32])) -> List<F64> {
+  var block = List.filled(size, F32(0.0))
+  fill(edit block)
+  block.map(sample => F64(sample))
+}
+
+// The first samples of a take, at full volume and with no echo.
+pub fn samples_of(kept: Take, sample_rate: SampleRate, size: Size) -> List<F64> {
+  var performer = Performer(sample_rate, kept.playback(0), 100)
+  samples_from(size, (edit block) => performer.fill(edit block))
+}
 
 pub fn walking(drawing: Drawing, zoom: Zoom) -> Cue {
   pace = Pace { in_drawing: drawing.segment_count(), zoom }
@@ -46,16 +61,13 @@ pub fn Player.play(edit self, seconds: F64) -> List<F64> {
 pub fn Player.scroll_to(edit self, zoom: Zoom, seconds: F64) -> List<F64> {
   frames = (seconds / frame_seconds).round().to_int_clamped(1, 9999)
   per_frame = (zoom - @cue.score.pace.zoom) / F64(frames)
+  frame_size = (frame_seconds * @sample_rate).round().to_int_clamped()
   var samples = List<F64>()
   for frames_left in reverse 0..frames {
     @cue.score.pace.zoom = zoom - per_frame * F64(frames_left)
     @synth.follow(@cue)
-    var block = List.filled((frame_seconds * @sample_rate).round().to_int_clamped(), F32(0.0))
-    @synth.fill(edit block)
-    samples.append(block.map(sample => F64(sample)))
-    if @cue.is_walking {
-      @cue.score.traveler.walk(@cue.score.pace, F64(block.size) / @sample_rate)
-    }
+    samples.append(samples_from(frame_size, (edit block) => @synth.fill(edit block)))
+    if @cue.is_walking { @cue.score.traveler.walk(@cue.score.pace, F64(frame_size) / @sample_rate) }
   }
 
   samples

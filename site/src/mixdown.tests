@@ -1,7 +1,7 @@
 import math { tau }
 import ./course { Course, Move }
 import ./helpers { AnyDrawing, AnyMove, drawing_of, ramp, take_of }
-import ./listening { channels_of, decibels, loudest_click, peak, pitch, power }
+import ./listening { channels_of, decibels, loudest_click, peak, pitch, power, samples_of }
 import ./point { Point }
 import ./presets { Preset }
 import ./reverb { at_speakers }
@@ -18,9 +18,7 @@ fn sound_of(kept: Take, sample_rate: u32) -> (List<F64>, List<F64>) {
 
 test "a file is the take with the speakers' echo, all turned up alike" {
   kept = take_of(Course(ramp(), 8.0), [(100, :rest), (150, :walk(5))], 300)
-  var performer = Performer(4000.0, kept.playback(0), 100), dry = List.filled(20_000, F32(0.0))
-  performer.fill(edit dry)
-  model = at_speakers(dry.map(it => F64(it)), 4000.0)
+  model = at_speakers(samples_of(kept, 4000.0, 20_000), 4000.0)
   gain = 0.89124 / peak(model.0 + model.1)
 
   (left, right) = sound_of(kept, 4000)

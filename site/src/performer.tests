@@ -1,14 +1,13 @@
 import ./course { Course, Move }
 import ./helpers { AnyDrawing, AnyMove, ramp, take_of }
-import ./listening { decibels, loudest_click, peak, pitch, power, stray_power }
+import ./listening { decibels, loudest_click, peak, pitch, power, samples_from, stray_power }
 import ./presets { Preset }
 import ./session { Session }
 import ./takes { Take }
 
 fn Performer.listen(edit self, ticks: Int) -> List<F64> {
-  var block = List.filled((F64(ticks) * @sample_rate / 100.0).to_int_clamped(), F32(0.0))
-  @fill(edit block)
-  block.map(sample => F64(sample))
+  size = (F64(ticks) * @sample_rate / 100.0).to_int_clamped()
+  samples_from(size, (edit block) => @fill(edit block))
 }
 
 test "a take's notes and rests come at their ticks" {

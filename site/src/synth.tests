@@ -1,23 +1,21 @@
 // These tests listen to the samples themselves.
 import ./helpers { AnyDrawing, drawing_of, koch, lead_over, ramp }
 import ./listening {
-  Change, Player, loudest_click, peak, pitch, power, stray_power, strength, walking,
+  Change, Player, loudest_click, peak, pitch, power, samples_from, stray_power, strength, walking,
   zoom_for_period,
 }
 import ./presets { Preset }
 
-fn Synth.record(edit self, seconds: F64) -> List<F64> {
-  var block = List.filled((seconds * @sample_rate).round().to_int_clamped(0, 999_999), F32(0.0))
-  @fill(edit block)
-  block.map(sample => F64(sample))
+fn Synth.listen(edit self, seconds: F64) -> List<F64> {
+  samples_from((seconds * @sample_rate).round().to_int_clamped(), (edit block) => @fill(edit block))
 }
 
 test "a buzz has no false tones: all of its power is in harmonics of 128 Hz that can be heard" {
   // Neither rate is a multiple of 128, so a tone that was folded down would miss the harmonics.
   sample_rate: SampleRate = each(8000.0, 44_100.0)
   var synth = Synth(sample_rate, walking(ramp(), 0.0))
-  _ = synth.record(0.2)
-  samples = synth.record(0.25)
+  _ = synth.listen(0.2)
+  samples = synth.listen(0.25)
   var power = samples.sum(it => it * it) / F64(samples.size)
   expect power > 0.005
   for hertz in 128..min(16_000, (sample_rate / 2.0).to_int_clamped()) by 128 {
@@ -29,7 +27,7 @@ test "a buzz has no false tones: all of its power is in harmonics of 128 Hz that
 
 test "the buzz slows into a beat, which follows the drawing's heights" {
   var synth = Synth(8000.0, walking(ramp(), 6.0))
-  beats = List.filled_by(4, _ => synth.record(0.125))
+  beats = List.filled_by(4, _ => synth.listen(0.125))
   strikes = beats.map(beat => peak(beat[..400]))
   expect strikes[3] < strikes[0] < strikes[1] < strikes[2]
   for beat in beats { expect peak(beat[850..930]) < peak(beat[..400]) / 2.0 }
@@ -37,7 +35,7 @@ test "the buzz slows into a beat, which follows the drawing's heights" {
 
 test "the beat opens out into a tune, whose notes are in the sound" {
   var synth = Synth(8000.0, walking(ramp(), 8.0))
-  for note in [0, 4, 9, -5] { expect pitch(synth.record(0.5), 8000.0) == note }
+  for note in [0, 4, 9, -5] { expect pitch(synth.listen(0.5), 8000.0) == note }
 }
 
 // The pitch of level 1, which is two octaves under level 2's.
@@ -94,17 +92,17 @@ test "a jump of the zoom is heard as a glide, which is over in a fifth of a seco
 test "the sound dies away when the key is let go, and at no volume" {
   cue = walking(koch(), 10.0)
   var synth = Synth(8000.0, cue)
-  expect peak(synth.record(0.2)) > 0.05
+  expect peak(synth.listen(0.2)) > 0.05
   synth.follow(each(Cue { ..cue, is_walking: false }, Cue { ..cue, volume: 0 }))
-  _ = synth.record(0.8)
-  expect peak(synth.record(0.1)) < 1e-20
+  _ = synth.listen(0.8)
+  expect peak(synth.listen(0.1)) < 1e-20
 }
 
 test "a straight coast is silent until it's redrawn" {
   var synth = Synth(8000.0, walking(drawing_of([(100, 0), (200, 0)]), 0.0))
-  expect peak(synth.record(0.1)) == 0.0
+  expect peak(synth.listen(0.1)) == 0.0
   synth.follow(walking(koch(), 0.0))
-  expect peak(synth.record(0.1)) > 0.1
+  expect peak(synth.listen(0.1)) > 0.1
 }
 
 test "a coast that's straightened during a rest is silent from the start" {
@@ -123,14 +121,14 @@ test "after a rest, a walk sounds just as it would on a fresh page" (
   to: Zoom,
 ) {
   var synth = Synth(4000.0, walking(first.drawing(), from))
-  _ = synth.record(0.05)
+  _ = synth.listen(0.05)
   synth.follow(Cue { ..synth.cue, is_walking: false })
-  _ = synth.record(0.8)
+  _ = synth.listen(0.8)
 
   cue = walking(second.drawing(), to)
   synth.follow(cue)
   var fresh = Synth(4000.0, cue)
-  expect synth.record(0.05) == fresh.record(0.05)
+  expect synth.listen(0.05) == fresh.listen(0.05)
 }
 
 test "nothing clicks while the levels are handed from role to role" {
@@ -139,7 +137,7 @@ test "nothing clicks while the levels are handed from role to role" {
   for frame in 0..45 {
     cue.score.pace.zoom = F64(frame) / 3.0
     synth.follow(cue)
-    samples.append(synth.record(1.0 / 60.0))
+    samples.append(synth.listen(1.0 / 60.0))
     cue.score.traveler.walk(cue.score.pace, 1.0 / 60.0)
   }
 
@@ -198,7 +196,7 @@ test "the sound's traveler keeps to the map's, even while its zoom is still catc
   cue.score.pace.zoom = each(12.0, 17.0)
   for _ in 0..40 {
     synth.follow(cue)
-    _ = synth.record(0.1)
+    _ = synth.listen(0.1)
     cue.score.traveler.walk(cue.score.pace, 0.1)
     lag = lead_over(cue.score.traveler, synth.score.traveler, cue.score.pace)
     expect lag is some(seconds) and seconds.abs() < 1e-5
@@ -212,24 +210,24 @@ test "no drawing or zoom is loud enough to clip" (
   to: Zoom,
 ) {
   var synth = Synth(4000.0, walking(first.drawing(), from))
-  expect synth.record(0.08).all(sample => sample.abs() < 0.9)
+  expect synth.listen(0.08).all(sample => sample.abs() < 0.9)
   synth.follow(walking(second.drawing(), to))
-  expect synth.record(0.08).all(sample => sample.abs() < 0.9)
+  expect synth.listen(0.08).all(sample => sample.abs() < 0.9)
 }
 
 test "a new key, or a level to follow, changes the pitch of a buzz that's already playing" {
   var cue = walking(ramp(), 0.0)
   var synth = Synth(8000.0, cue)
-  expect strength(synth.record(0.25), 128.0, 8000.0) > 0.1
+  expect strength(synth.listen(0.25), 128.0, 8000.0) > 0.1
 
   cue.score.pace.semitones = 12
   synth.follow(cue)
-  raised = synth.record(0.25)
+  raised = synth.listen(0.25)
   expect strength(raised, 256.0, 8000.0) > 0.1 and strength(raised, 128.0, 8000.0) < 0.01
 
   cue.score.first_level = 2
   synth.follow(cue)
-  followed = synth.record(0.25)
+  followed = synth.listen(0.25)
   expect strength(followed, 1024.0, 8000.0) > 0.05 and strength(followed, 256.0, 8000.0) < 0.01
 }
 
