@@ -96,3 +96,16 @@ test "Delete still removes a dot that was clicked, and End still turns up a clic
   tab.press("end")
   expect bends_shown(tab)[0] == (132, 68) and tab.value("Volume") == "100"
 }
+
+test "plus, equals and minus zoom too, and Backspace removes a dot that was clicked" {
+  set_time_limit(120s)
+  tab = open_page()
+  for (name, rate) in [("+", "3.20 s"), ("=", "4.53 s"), ("-", "3.20 s")] {
+    tab.press(name)
+    expect settled_rates(tab)[1] == rate
+  }
+
+  tab.click("Bend 1")
+  tab.press("backspace")
+  expect tab.address() == "/?coast=132_68_178_14_226_-30"
+}

@@ -1,5 +1,5 @@
 import test_tabs { css, role, wait }
-import ./page_helpers { level_circle, lit_keys, open_page }
+import ./page_helpers { bends_shown, level_circle, lit_keys, open_page }
 
 with test_tabs
 
@@ -54,6 +54,16 @@ test "wherever Tab leads, Space walks unless it has a button or the switch to pr
   }
 
   expect walked_on == ["Volume", "Bend 1", "Bend 2", "Bend 3", "Bend 4"]
+}
+
+test "a Tab with Alt gives Space to the focused button, but no arrows to the focused dot" {
+  tab = open_page()
+  tab.click("Bend 1")
+  tab.press("alt+tab")
+  tab.press_in("Bend 1", "up")
+  expect bends_shown(tab)[0] == (62, 34)
+  tab.press_in("Buzz", "space")
+  expect tab.attribute("Buzz", "aria-pressed") == "true"
 }
 
 test "a key doesn't stick when the tab is left" {

@@ -1,6 +1,7 @@
 import test_tabs { css, open_blank_tab, wait }
 import ./page_helpers {
-  hold_for, lit_keys, open_page, readout, record_space, record_walk_rest_walk,
+  bends_shown, hold_for, lit_keys, open_page, preset_shown, press_along, readout, record_space,
+  record_walk_rest_walk, start_replay,
 }
 
 with test_tabs
@@ -34,6 +35,39 @@ test "a take starts at once during a walk, which Escape stops and Finish doesn't
   by_escape = each(false, true)
   if by_escape { tab.press("escape") } else { tab.click("Finish") }
   expect readout(tab) == "Your take 0:02.0" and lit_keys(tab).is_empty() == by_escape
+}
+
+test "leaving the window stops the walk, and the recording goes on" {
+  tab = open_page()
+  tab.click("Record")
+  tab.key_down("a")
+  wait(1s)
+  tab.hide()
+  wait(1s)
+  tab.show()
+  expect lit_keys(tab).is_empty() and readout(tab).starts_with("Recording")
+  hold_for(tab, "k", 1s)
+  tab.click("Finish")
+  expect readout(tab) == "Your take 0:03.0"
+}
+
+test "Escape during a drag finishes the take with that drag in it, and then puts the dot back" {
+  set_time_limit(120s)
+  tab = open_page()
+  tab.click("Record")
+  tab.key_down("a")
+  wait(500ms)
+  press_along(tab, [(62, 34), (62, 0)])
+  wait(1500ms)
+  tab.press("escape")
+  expect readout(tab) == "Your take 0:02.0" and lit_keys(tab).is_empty()
+  expect preset_shown(tab) == ["Headland"] and tab.is_disabled("Undo")
+
+  tab.pointer_up()
+  start_replay(tab)
+  expect bends_shown(tab)[0] == (62, 34)
+  wait(1s)
+  expect bends_shown(tab)[0] == (62, 0)
 }
 
 test "a take ends by itself at two minutes, and the walk goes on" {

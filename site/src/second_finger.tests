@@ -52,6 +52,20 @@ test "a second finger zooms and finishes a take while the first holds the map" {
   expect tab.attribute("Buzz", "aria-pressed") == "true"
 }
 
+test "a second finger changes the switch as it lands, and presses a button as it lifts" {
+  tab = open_page()
+  tab.finger_down("A", 10.0, 10.0)
+  tab.finger_down("In tune", 5.0, 5.0, finger: 2)
+  expect tab.is_checked("In tune")
+  tab.finger_up(finger: 2)
+  expect tab.is_checked("In tune")
+
+  tab.finger_down("Buzz", 10.0, 10.0, finger: 2)
+  expect tab.attribute("Buzz", "aria-pressed") == "false"
+  tab.finger_up(finger: 2)
+  expect tab.attribute("Buzz", "aria-pressed") == "true"
+}
+
 // The buttons that a second finger can press.
 fn every_button() -> List<Text> {
   zooms: List<Text> = ["Zoom in", "Zoom out", "Beat", "Buzz", "Tune"]

@@ -209,6 +209,12 @@ test "after a coast, a take is refused however little is left of it, and another
   expect tab.is_visible(refusal) == is_refused and preset_shown(tab) == ["Breakers"]
 }
 
+test "a stray fragment is called a damaged take, unless the address has a coast" {
+  (page, is_refused) = each(("/", true), (headland_link, false))
+  tab = open_page("{page}#top")
+  expect tab.is_visible(refusal) == is_refused and preset_shown(tab) == ["Headland"]
+}
+
 test "a take opens without a complaint, even if the coast before it is damaged" {
   tab = open_page(snowflake_take_link(page: "/?coast=1_2_3"))
   expect is_open(tab) and not tab.has_text(css("body"), "couldn't be read")
