@@ -5,7 +5,11 @@
 //     stet build && SITE=site/tmp/site slow/longest_take.mjs
 import assert from "node:assert/strict"
 import { setTimeout as sleep } from "node:timers/promises"
-import { openTab, serve } from "../test/support/chromium.mjs"
+import { serve } from "../test/support/chromium.mjs"
+import {
+  beforeEachPage, clickAsPerson, clickByScript, evaluate, load, readoutMatches, tab, until,
+  widenWindow,
+} from "../test/support/page.mjs"
 
 // This runs in the page, before its own code. A sound's outline is its loudness every 10 ms.
 function watchPage() {
@@ -63,26 +67,7 @@ function watchPage() {
 }
 
 const site = await serve(process.env.SITE)
-const tab = await openTab()
-
-async function evaluate(expression) {
-  const options = { expression, returnByValue: true, userGesture: true }
-  const reply = await tab.send("Runtime.evaluate", options)
-  assert.equal(reply.exceptionDetails, undefined)
-  return reply.result.value
-}
-
-async function until(expression) {
-  const deadline = Date.now() + 180_000
-  while (!(await evaluate(`!!(${expression})`))) {
-    assert(Date.now() < deadline, `not ok: ${expression}`)
-    await sleep(200)
-  }
-}
-
-const button = label =>
-  `[...document.querySelectorAll("button")].find(it => it.innerText === "${label}")`
-const click = label => evaluate(`${button(label)}.click()`)
+const patienceMs = 180_000
 
 function correlation(one, other) {
   const centered = values => {
@@ -110,32 +95,29 @@ function expectInTime(what, heard, file) {
 }
 
 try {
-  await tab.send("Page.enable")
+  await widenWindow()
   await tab.send("Page.setBypassCSP", { enabled: true })
-  await tab.send("Page.setDownloadBehavior", { behavior: "deny" })
-  await tab.send("Emulation.setFocusEmulationEnabled", { enabled: true })
-  await tab.send("Page.addScriptToEvaluateOnNewDocument", { source: `(${watchPage})()` })
-  await tab.send("Page.navigate", { url: site })
-  await until(button("Record"))
+  await beforeEachPage(`(${watchPage})()`)
+  await load(site)
 
   // This wakes the sound, so that the walk is heard from its start.
-  await click("Play it for me")
-  await click("Stop")
+  await clickAsPerson("Play it for me")
+  await clickByScript("Stop")
   await sleep(4000)
   await evaluate("heard.length = 0")
-  await click("Record")
-  await click("Play it for me")
-  await until(button("Record"))
+  await clickByScript("Record")
+  await clickByScript("Play it for me")
+  await readoutMatches(/^Your take/, patienceMs)
   const walk = await evaluate("heard")
-  await click("Stop")
+  await clickByScript("Stop")
 
-  await click("Copy a link to this take")
-  await until("window.copied")
+  await clickByScript("Copy a link to this take")
+  await until("its link is copied", "window.copied", Boolean)
   assert((await evaluate("copied")).length <= 8000)
 
   const began = Date.now()
-  await click("Save sound")
-  await until("window.saved")
+  await clickByScript("Save sound")
+  await until("its sound is saved", "window.saved", Boolean, patienceMs)
   const { peak, outline } = await evaluate("saved")
   assert.deepEqual([peak, outline.length], [29_204, 12_200])
   console.log(`ok: the file of 122 s took ${(Date.now() - began) / 1000} s to make`)
@@ -143,9 +125,9 @@ try {
 
   await sleep(3000)
   await evaluate("heard.length = 0")
-  await click("Replay")
-  await until(button("Stop replay"))
-  await until(button("Replay"))
+  await clickByScript("Replay")
+  await readoutMatches(/^Replaying/)
+  await readoutMatches(/^Your take/, patienceMs)
   expectInTime("the replay", await evaluate("heard"), outline)
 } finally {
   await tab.close()

@@ -5,8 +5,8 @@ import { setTimeout as sleep } from "node:timers/promises"
 import { serve } from "./support/chromium.mjs"
 import { startListening } from "./support/ear.mjs"
 import {
-  button, caption, click, evaluate, keyDown, keyUp, keys, load, middleOf, mouse, press, readout, tab,
-  touch, until,
+  button, caption, clickAsPerson, clickByScript, evaluate, keyDown, keyUp, keys, load, middleOf,
+  mouse, readoutMatches, tab, touch, until, widenWindow,
 } from "./support/page.mjs"
 
 let isConnected = true
@@ -23,7 +23,7 @@ async function holdSpaceTwice() {
   await keyDown(keys.space)
   await blamesConnection()
   await keyUp(keys.space)
-  await press("Snowflake")
+  await clickAsPerson("Snowflake")
 
   isConnected = true
   await keyDown(keys.space)
@@ -47,26 +47,26 @@ const ways = {
     async () => mouse("mouseReleased", await middleOf(map)),
   ],
   "a finger on a key": [async () => touch("touchStart", await middleOf(button("A"))), () => touch("touchEnd")],
-  "Play it for me": [() => click("Play it for me"), () => click("Stop")],
-  "Replay": [() => click("Replay"), () => keyDown(keys.escape)],
+  "Play it for me": [() => clickByScript("Play it for me"), () => clickByScript("Stop")],
+  "Replay": [() => clickByScript("Replay"), () => keyDown(keys.escape)],
 }
 
 async function recordBuzz() {
-  await click("Record")
-  await press("Play it for me")
+  await clickByScript("Record")
+  await clickAsPerson("Play it for me")
   await sleep(2000)
   await keyDown(keys.escape)
-  await until("there's a take", readout, shown => shown.startsWith("Your take"))
+  await readoutMatches(/^Your take/)
 }
 
 async function expectItsShown(way) {
-  if (way === "Replay") await until("the replay is still shown", readout, shown => shown.startsWith("Replaying"))
+  if (way === "Replay") await readoutMatches(/^Replaying/)
 }
 
 async function failTwiceAndRecover(way, [start, stop]) {
   await load(site)
   isConnected = false
-  await press("Buzz")
+  await clickAsPerson("Buzz")
   await blamesConnection()
   await start()
   await expectItsShown(way)
@@ -97,6 +97,7 @@ async function blameTheBrowser(lack) {
 }
 
 try {
+  await widenWindow()
   await startListening()
   await holdSpaceTwice()
   await recordBuzz()

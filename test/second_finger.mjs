@@ -4,7 +4,7 @@ import assert from "node:assert/strict"
 import { setTimeout as sleep } from "node:timers/promises"
 import { serve } from "./support/chromium.mjs"
 import { startListening } from "./support/ear.mjs"
-import { button, evaluate, load, middleOf, tab, touch, until } from "./support/page.mjs"
+import { button, evaluate, load, middleOf, tab, touch, until, widenWindow } from "./support/page.mjs"
 
 const levelTwo = "document.querySelectorAll('.rung')[1]"
 
@@ -17,6 +17,7 @@ async function tap(element, rate) {
 }
 
 try {
+  await widenWindow()
   await startListening()
   await load(await serve(process.env.SITE))
   await touch("touchStart", { id: 1, ...await middleOf(button("A")) })

@@ -4,20 +4,21 @@ import assert from "node:assert/strict"
 import { setTimeout as sleep } from "node:timers/promises"
 import { serve } from "./support/chromium.mjs"
 import { startListening } from "./support/ear.mjs"
-import { click, evaluate, keyDown, keyUp, keys, load, press, readout, tab, until } from "./support/page.mjs"
+import {
+  clickAsPerson, clickByScript, evaluate, keyDown, keyUp, keys, load, readout, readoutMatches, tab,
+  widenWindow,
+} from "./support/page.mjs"
 
 // This says whether the sound's script arrives, once it has taken its time.
 let soundArrives = () => true
 const site = await serve(process.env.SITE, path => !path.includes("/audio-") || soundArrives())
 
-const pageShows = start => until(`the page says "${start}"`, readout, shown => shown.startsWith(start))
-
 // Gives the link to six taps of A at Buzz. Each is 200 ms long, and starts 600 ms after the last.
 async function recordSixNotes() {
   await load(site)
-  await click("Buzz")
+  await clickByScript("Buzz")
   await sleep(2500)
-  await click("Record")
+  await clickByScript("Record")
   const start = Date.now() / 1000
   for (let note = 0; note < 6; note++) {
     for (const [send, at] of [[keyDown, 0.6 * note], [keyUp, 0.6 * note + 0.2]]) {
@@ -25,9 +26,9 @@ async function recordSixNotes() {
       await send({ ...keys.a, timestamp: start + at })
     }
   }
-  await click("Finish")
+  await clickByScript("Finish")
   await evaluate("navigator.clipboard.writeText = async text => { window.copied = text }")
-  await click("Copy a link to this take")
+  await clickByScript("Copy a link to this take")
   return evaluate("copied")
 }
 
@@ -42,11 +43,11 @@ async function expectWholeNotes(what, count) {
 async function waitForTheSound(link) {
   soundArrives = () => sleep(4000, true)
   await load(link)
-  await press("Replay")
+  await clickAsPerson("Replay")
   await sleep(3000)
   const shown = await evaluate(readout)
-  await pageShows("Replaying")
-  await pageShows("Shared take")
+  await readoutMatches(/^Replaying/)
+  await readoutMatches(/^Shared take/)
   await expectWholeNotes("a replay whose sound took 4 s to load", 6)
   assert.equal(shown.trim(), "Waiting for the sound")
 }
@@ -54,7 +55,7 @@ async function waitForTheSound(link) {
 async function escapeFromTheWait(link) {
   soundArrives = () => sleep(4000, true)
   await load(link)
-  await press("Replay")
+  await clickAsPerson("Replay")
   await sleep(1000)
   await keyDown(keys.escape)
   for (const end = Date.now() + 4500; Date.now() < end; await sleep(100)) {
@@ -67,22 +68,23 @@ async function escapeFromTheWait(link) {
 async function soundComesMidway(link, why, start) {
   await load(link)
   await start()
-  await pageShows("Replaying 0:01.")
+  await readoutMatches(/^Replaying 0:01\./)
   await expectWholeNotes(`a replay that ${why}, so far,`, 0)
   soundArrives = () => true
-  await press("Copy a link to this take")
-  await pageShows("Shared take")
+  await clickAsPerson("Copy a link to this take")
+  await readoutMatches(/^Shared take/)
   await expectWholeNotes(`a replay that ${why} at first`, 6)
 }
 
 try {
+  await widenWindow()
   await startListening()
   const link = await recordSixNotes()
   await waitForTheSound(link)
   await escapeFromTheWait(link)
   soundArrives = () => sleep(500, false)
-  await soundComesMidway(link, "couldn't load its sound", () => press("Replay"))
-  await soundComesMidway(link, "the browser held back", () => click("Replay"))
+  await soundComesMidway(link, "couldn't load its sound", () => clickAsPerson("Replay"))
+  await soundComesMidway(link, "the browser held back", () => clickByScript("Replay"))
 } finally {
   await tab.close()
 }

@@ -6,12 +6,13 @@ import assert from "node:assert/strict"
 import { setTimeout as sleep } from "node:timers/promises"
 import { serve } from "./support/chromium.mjs"
 import {
-  button, click, evaluate, keyDown, keyUp, keys, middleOf, mouse, pageSays, tab, touch, until,
+  beforeEachPage, button, clickByScript, evaluate, keyDown, keyUp, keys, load, middleOf, mouse,
+  readoutMatches, tab, touch, until,
 } from "./support/page.mjs"
 
 // The ramp's corners are the notes 0, 4, 9 and -5. The notch is the loudest drawing that's known.
-const ramp = "75_30_150_60_225_-30"
-const notch = "37_-30_74_-30_111_0_148_0_185_0_222_0_259_0"
+const ramp = "?coast=75_30_150_60_225_-30"
+const notch = "?coast=37_-30_74_-30_111_0_148_0_185_0_222_0_259_0"
 
 // This runs in the page, before its own code. It copies whatever is connected to the speakers.
 function tapSpeakers() {
@@ -71,11 +72,6 @@ const site = await serve(process.env.SITE)
 
 const hear = (what, isRight) => until(what, "listen()", isRight)
 
-async function visit(coast) {
-  await tab.send("Page.navigate", { url: `${site}?coast=${coast}` })
-  await until("the page opens", "document.querySelector('#map') !== null", Boolean)
-}
-
 async function pressOnVolume(key) {
   await evaluate("document.querySelector('[aria-label=Volume]').focus({ preventScroll: true })")
   await keyDown(key)
@@ -91,7 +87,7 @@ async function scrollIn(octaves) {
 }
 
 async function zoomToBuzz() {
-  await click("Buzz")
+  await clickByScript("Buzz")
   await levelOneReaches("128 Hz")
 }
 
@@ -112,7 +108,7 @@ function struck(times) {
 }
 
 async function playTheRamp() {
-  await visit(ramp)
+  await load(site + ramp)
   await zoomToBuzz()
   await keyDown(keys.space)
   await hear("Space plays a buzz at 128 Hz", it => it.pitch === 0 && it.peak > 0.12)
@@ -147,7 +143,7 @@ const hearHertz = (what, hertz) =>
 
 async function playInTune() {
   const flipSwitch = () => evaluate("document.querySelector('[role=switch]').click()")
-  await visit(ramp)
+  await load(site + ramp)
   await zoomToBuzz()
   await keyDown(keys.space)
   await hearHertz("the buzz starts out flat", 128)
@@ -164,7 +160,7 @@ async function playInTune() {
 }
 
 async function playTheNotch() {
-  await visit(notch)
+  await load(site + notch)
   await zoomToBuzz()
   await pressOnVolume(keys.end)
   await scrollIn(4.8)
@@ -180,14 +176,14 @@ async function playTheNotch() {
 // Each way starts on a fresh page, since it has to wake the sound too.
 async function holdTheMap() {
   const place = await middleOfMap()
-  await visit(ramp)
+  await load(site + ramp)
   await zoomToBuzz()
   await mouse("mousePressed", place)
   await hear("holding the map by mouse plays", it => it.peak > 0.1)
   await mouse("mouseReleased", place)
   await hear("it dies away when the button is let go", it => it.peak < 1e-4)
 
-  await visit(notch)
+  await load(site + notch)
   await zoomToBuzz()
   await touch("touchStart", place)
   await touch("touchEnd")
@@ -199,37 +195,36 @@ async function holdTheMap() {
 
 // The keys reach the page after they were pressed, as they do when it's busy painting.
 async function recordAndReplay() {
-  await visit(ramp)
+  await load(site + ramp)
   await zoomToBuzz()
   await sleep(1000)
-  await click("Record")
-  await pageSays("Waiting for a walk ")
+  await clickByScript("Record")
+  await readoutMatches(/^Waiting for a walk $/)
   const start = Date.now() / 1000
   const steps = [[keyDown, keys.space, 0], [keyDown, keys.g, 3], [keyUp, keys.space, 4], [keyUp, keys.g, 6]]
   for (const [send, key, at] of steps) {
     await sleep(Math.max(1000 * (start + at) + 300 - 40 * at - Date.now(), 0))
     await send({ ...key, timestamp: start + at })
   }
-  await click("Finish")
-  await pageSays("Your take 0:06.0")
+  await clickByScript("Finish")
+  await readoutMatches(/^Your take 0:06\.0$/)
   await hear("the walk dies away", it => it.peak < 1e-4)
 
-  await click("Replay")
+  await clickByScript("Replay")
   await hear("a replay plays Space's buzz", it => it.pitch === 0 && it.peak > 0.12)
   await hear("and then G's", it => it.pitch === 7)
-  await pageSays("Your take 0:06.0")
+  await readoutMatches(/^Your take 0:06\.0$/)
   await hear("and then dies away", it => it.peak < 1e-4)
 
-  await click("Replay")
+  await clickByScript("Replay")
   await hear("it can be replayed again", it => it.pitch === 0)
   await pressOnVolume(keys.home)
   await hear("the volume slider silences a replay", it => it.peak < 1e-4)
-  await pageSays("Your take 0:06.0")
+  await readoutMatches(/^Your take 0:06\.0$/)
   await pressOnVolume(keys.end)
   await sleep(500)
 
-  await tab.send("Page.setDownloadBehavior", { behavior: "deny" })
-  await click("Save sound")
+  await clickByScript("Save sound")
   await until("saving makes no sound", `[listen().peak, !!${button("Save sound")}]`, ([peak, isDone]) => {
     assert(peak < 1e-4, `not ok: saving was heard at ${peak}`)
     return isDone
@@ -237,9 +232,7 @@ async function recordAndReplay() {
 }
 
 try {
-  await tab.send("Page.enable")
-  await tab.send("Emulation.setFocusEmulationEnabled", { enabled: true })
-  await tab.send("Page.addScriptToEvaluateOnNewDocument", { source: `(${tapSpeakers})()` })
+  await beforeEachPage(`(${tapSpeakers})()`)
   await playTheRamp()
   await playInTune()
   await playTheNotch()

@@ -1,5 +1,5 @@
 // Listens to the synthesizer from its first sample, without the echo, and misses none.
-import { tab } from "./page.mjs"
+import { beforeEachPage, tab } from "./page.mjs"
 
 // This runs in the page, before its own code. `peaks` gets the sound's peak in each 10 ms.
 function addEar() {
@@ -46,9 +46,6 @@ function addEar() {
 }
 
 export async function startListening() {
-  await tab.send("Page.enable")
   await tab.send("Page.setBypassCSP", { enabled: true })
-  await tab.send("Emulation.setFocusEmulationEnabled", { enabled: true })
-  await tab.send("Emulation.setDeviceMetricsOverride", { width: 1000, height: 700, deviceScaleFactor: 1, mobile: false })
-  await tab.send("Page.addScriptToEvaluateOnNewDocument", { source: `(${addEar})()` })
+  await beforeEachPage(`(${addEar})()`)
 }

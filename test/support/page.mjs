@@ -3,9 +3,17 @@ import assert from "node:assert/strict"
 import { setTimeout as sleep } from "node:timers/promises"
 import { openTab } from "./chromium.mjs"
 
-const patienceMs = 30_000
-
 export const tab = await openTab()
+await tab.send("Page.enable")
+await tab.send("Page.setDownloadBehavior", { behavior: "deny" })
+await tab.send("Emulation.setFocusEmulationEnabled", { enabled: true })
+
+// The window starts narrow, and then the page has to be scrolled to reach some of its buttons.
+export const widenWindow = () =>
+  tab.send("Emulation.setDeviceMetricsOverride", { width: 1000, height: 700, deviceScaleFactor: 1, mobile: false })
+
+// Runs this in each page that's loaded from now on, before the page's own code.
+export const beforeEachPage = source => tab.send("Page.addScriptToEvaluateOnNewDocument", { source })
 
 export async function evaluate(expression) {
   const reply = await tab.send("Runtime.evaluate", { expression, returnByValue: true })
@@ -13,7 +21,7 @@ export async function evaluate(expression) {
   return reply.result.value
 }
 
-export async function until(what, expression, isRight) {
+export async function until(what, expression, isRight, patienceMs = 30_000) {
   const deadline = Date.now() + patienceMs
   for (let value; !isRight(value = await evaluate(expression)); await sleep(20)) {
     assert(Date.now() < deadline, `not ok: ${what}. It ended with ${JSON.stringify(value)}`)
@@ -34,10 +42,10 @@ export const keyUp = key => tab.send("Input.dispatchKeyEvent", { type: "keyUp", 
 
 export const button = label =>
   `[...document.querySelectorAll("button")].find(it => it.innerText === "${label}")`
-export const click = label => evaluate(`${button(label)}.click()`)
 
 export const readout = "[...document.querySelectorAll('.readout span')].map(it => it.innerText).join(' ')"
-export const pageSays = text => until(`the page says "${text}"`, readout, shown => shown === text)
+export const readoutMatches = (pattern, patienceMs) =>
+  until(`the readout matches ${pattern}`, readout, shown => pattern.test(shown), patienceMs)
 
 export const caption = "document.querySelector('.caption').innerText.replace(/\\s+/g, ' ')"
 
@@ -53,13 +61,16 @@ export async function middleOf(element) {
   return { x: box.x + box.width / 2, y: box.y + box.height / 2 }
 }
 
-// Unlike `click`, these are a person's own, so the browser lets them start the sound.
+// The browser takes these for a person's, as it does the keys, so it lets them start the sound.
 export const mouse = (type, place) =>
   tab.send("Input.dispatchMouseEvent", { type, button: "left", clickCount: 1, ...place })
 export const touch = (type, ...touchPoints) => tab.send("Input.dispatchTouchEvent", { type, touchPoints })
 
-export async function press(label) {
+export async function clickAsPerson(label) {
   const place = await middleOf(button(label))
   await mouse("mousePressed", place)
   await mouse("mouseReleased", place)
 }
+
+// This gives the page no right to make sound.
+export const clickByScript = label => evaluate(`${button(label)}.click()`)
