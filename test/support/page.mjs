@@ -52,6 +52,9 @@ export const caption = "document.querySelector('.caption').innerText.replace(/\\
 // Loads the page afresh, even if only the fragment differs.
 export async function load(url) {
   await tab.send("Page.navigate", { url: "about:blank" })
+
+  // On a busy machine, Chromium may never answer a navigation that overtakes another.
+  await until("the tab is blank", "location.href === 'about:blank' && document.readyState === 'complete'", Boolean)
   await tab.send("Page.navigate", { url })
   await until("the page opens", "document.querySelector('#map') !== null", Boolean)
 }
