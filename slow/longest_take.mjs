@@ -6,51 +6,23 @@
 import assert from "node:assert/strict"
 import { setTimeout as sleep } from "node:timers/promises"
 import { serve } from "../test/support/chromium.mjs"
+import { listenWithMeter } from "../test/support/ear.mjs"
 import {
   beforeEachPage, clickAsPerson, clickByScript, evaluate, load, readoutMatches, tab, until,
   widenWindow,
 } from "../test/support/page.mjs"
 
-// This runs in the page, before its own code. A sound's outline is its loudness every 10 ms.
-function watchPage() {
-  const ear = `registerProcessor("ear", class extends AudioWorkletProcessor {
-    sum = 0
-    count = 0
-    process([[samples = new Float32Array(128)]]) {
-      for (const sample of samples) {
-        this.sum += sample * sample
-        if (++this.count < sampleRate / 100) continue
-        this.port.postMessage(Math.sqrt(this.sum))
-        this.sum = this.count = 0
-      }
-      return true
-    }
-  })`
-  window.heard = []
-  const connect = AudioNode.prototype.connect
-  let tap
-  AudioNode.prototype.connect = function (target, ...rest) {
-    if (target instanceof AudioDestinationNode) {
-      if (!tap) {
-        tap = new GainNode(this.context)
-        const script = URL.createObjectURL(new Blob([ear], { type: "text/javascript" }))
-        this.context.audioWorklet.addModule(script).then(() => {
-          const node = new AudioWorkletNode(this.context, "ear", { numberOfOutputs: 0 })
-          node.port.onmessage = event => heard.push(event.data)
-          connect.call(tap, node)
-        })
-      }
-      connect.call(this, tap)
-    }
-    return connect.call(this, target, ...rest)
-  }
-
+// These two run in the page.
+function slowDownPainting() {
   const clearRect = CanvasRenderingContext2D.prototype.clearRect
   CanvasRenderingContext2D.prototype.clearRect = function (...box) {
     for (const start = performance.now(); performance.now() < start + 200; ) {}
     clearRect.apply(this, box)
   }
+}
 
+// The file's outline is its loudness every 10 ms, as the meter's is.
+function catchLinkAndFile() {
   navigator.clipboard.writeText = async text => { window.copied = text }
   const createObjectURL = URL.createObjectURL
   URL.createObjectURL = blob => {
@@ -96,19 +68,20 @@ function expectInTime(what, heard, file) {
 
 try {
   await widenWindow()
-  await tab.send("Page.setBypassCSP", { enabled: true })
-  await beforeEachPage(`(${watchPage})()`)
+  await listenWithMeter("speakers")
+  await beforeEachPage(slowDownPainting)
+  await beforeEachPage(catchLinkAndFile)
   await load(site)
 
   // This wakes the sound, so that the walk is heard from its start.
   await clickAsPerson("Play it for me")
   await clickByScript("Stop")
   await sleep(4000)
-  await evaluate("heard.length = 0")
+  await evaluate("outline.length = 0")
   await clickByScript("Record")
   await clickByScript("Play it for me")
   await readoutMatches(/^Your take/, patienceMs)
-  const walk = await evaluate("heard")
+  const walk = await evaluate("outline")
   await clickByScript("Stop")
 
   await clickByScript("Copy a link to this take")
@@ -124,11 +97,11 @@ try {
   expectInTime("the walk", walk, outline)
 
   await sleep(3000)
-  await evaluate("heard.length = 0")
+  await evaluate("outline.length = 0")
   await clickByScript("Replay")
   await readoutMatches(/^Replaying/)
   await readoutMatches(/^Your take/, patienceMs)
-  expectInTime("the replay", await evaluate("heard"), outline)
+  expectInTime("the replay", await evaluate("outline"), outline)
 } finally {
   await tab.close()
 }

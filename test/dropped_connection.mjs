@@ -3,7 +3,7 @@
 import assert from "node:assert/strict"
 import { setTimeout as sleep } from "node:timers/promises"
 import { serve } from "./support/chromium.mjs"
-import { startListening } from "./support/ear.mjs"
+import { listenWithMeter } from "./support/ear.mjs"
 import {
   button, caption, clickAsPerson, clickByScript, evaluate, keyDown, keyUp, keys, load, middleOf,
   mouse, readoutMatches, tab, touch, until, widenWindow,
@@ -98,7 +98,7 @@ async function blameTheBrowser(lack) {
 
 try {
   await widenWindow()
-  await startListening()
+  await listenWithMeter("synth")
   await holdSpaceTwice()
   await recordBuzz()
   for (const [way, steps] of Object.entries(ways)) await failTwiceAndRecover(way, steps)

@@ -3,7 +3,7 @@
 import assert from "node:assert/strict"
 import { setTimeout as sleep } from "node:timers/promises"
 import { serve } from "./support/chromium.mjs"
-import { startListening } from "./support/ear.mjs"
+import { listenWithMeter } from "./support/ear.mjs"
 import { button, evaluate, load, middleOf, tab, touch, until, widenWindow } from "./support/page.mjs"
 
 const levelTwo = "document.querySelectorAll('.rung')[1]"
@@ -18,7 +18,7 @@ async function tap(element, rate) {
 
 try {
   await widenWindow()
-  await startListening()
+  await listenWithMeter("synth")
   await load(await serve(process.env.SITE))
   await touch("touchStart", { id: 1, ...await middleOf(button("A")) })
   await tap("document.querySelector('[aria-label=\"Zoom in\"]')", "4.53 s")

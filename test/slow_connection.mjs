@@ -3,7 +3,7 @@
 import assert from "node:assert/strict"
 import { setTimeout as sleep } from "node:timers/promises"
 import { serve } from "./support/chromium.mjs"
-import { startListening } from "./support/ear.mjs"
+import { listenWithMeter } from "./support/ear.mjs"
 import {
   clickAsPerson, clickByScript, evaluate, keyDown, keyUp, keys, load, readout, readoutMatches, tab,
   widenWindow,
@@ -78,7 +78,7 @@ async function soundComesMidway(link, why, start) {
 
 try {
   await widenWindow()
-  await startListening()
+  await listenWithMeter("synth")
   const link = await recordSixNotes()
   await waitForTheSound(link)
   await escapeFromTheWait(link)

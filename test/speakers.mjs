@@ -5,36 +5,24 @@
 import assert from "node:assert/strict"
 import { setTimeout as sleep } from "node:timers/promises"
 import { serve } from "./support/chromium.mjs"
+import { listenWith } from "./support/ear.mjs"
 import {
-  beforeEachPage, button, clickByScript, evaluate, keyDown, keyUp, keys, load, middleOf, mouse,
-  readoutMatches, tab, touch, until,
+  button, clickByScript, evaluate, keyDown, keyUp, keys, load, middleOf, mouse, readoutMatches, tab,
+  touch, until,
 } from "./support/page.mjs"
 
 // The ramp's corners are the notes 0, 4, 9 and -5. The notch is the loudest drawing that's known.
 const ramp = "?coast=75_30_150_60_225_-30"
 const notch = "?coast=37_-30_74_-30_111_0_148_0_185_0_222_0_259_0"
 
-// This runs in the page, before its own code. It copies whatever is connected to the speakers.
-function tapSpeakers() {
-  const connect = AudioNode.prototype.connect
-  let tap, ears
-  AudioNode.prototype.connect = function (target, ...rest) {
-    if (target instanceof AudioDestinationNode) {
-      if (!tap) {
-        tap = new GainNode(this.context, { channelCount: 2, channelCountMode: "explicit" })
-        const splitter = connect.call(tap, new ChannelSplitterNode(this.context))
-        ears = [0, 1].map(side =>
-          connect.call(splitter, new AnalyserNode(this.context, { fftSize: 32768 }), side))
-      }
-      connect.call(this, tap)
-    }
-    return connect.call(this, target, ...rest)
-  }
+// This ear needs no script of its own, so the page keeps its content policy.
+function analyser() {
+  let sampleRate, sides
 
   const peak = samples => samples.reduce((most, it) => Math.max(most, Math.abs(it)), 0)
 
   function strength(samples, semitones) {
-    const turn = 2 * Math.PI * 128 * 2 ** (semitones / 12) / tap.context.sampleRate
+    const turn = 2 * Math.PI * 128 * 2 ** (semitones / 12) / sampleRate
     const along = wave => samples.reduce((sum, it, i) => sum + it * wave(turn * i), 0)
     return Math.hypot(along(Math.cos), along(Math.sin))
   }
@@ -42,12 +30,12 @@ function tapSpeakers() {
   function lastTenth(ear) {
     const samples = new Float32Array(ear.fftSize)
     ear.getFloatTimeDomainData(samples)
-    return samples.slice(-tap.context.sampleRate / 10)
+    return samples.slice(-sampleRate / 10)
   }
 
   // How many cents the strongest pitch near this one is above it.
   window.centsFrom = hertz => {
-    const heard = tap ? lastTenth(ears[0]) : []
+    const heard = sides ? lastTenth(sides[0]) : []
     if (peak(heard) < 0.05) return null
     const samples = heard.map((it, i) => it * Math.sin(Math.PI * i / heard.length) ** 4)
     const semitones = 12 * Math.log2(hertz / 128)
@@ -57,14 +45,20 @@ function tapSpeakers() {
 
   // Measures the last tenth of a second. The pitch is in semitones above 128 Hz.
   window.listen = () => {
-    if (!tap) return { peak: 0, echo: 0, pitch: null }
-    const [left, right] = ears.map(lastTenth)
+    if (!sides) return { peak: 0, echo: 0, pitch: null }
+    const [left, right] = sides.map(lastTenth)
     const strengths = Array.from({ length: 25 }, (_, i) => strength(left, i - 12))
     return {
       peak: Math.max(peak(left), peak(right)),
       echo: peak(left.map((it, i) => it - right[i])),  // Only the echo differs between the ears.
       pitch: peak(left) > 0.05 ? strengths.indexOf(Math.max(...strengths)) - 12 : null,
     }
+  }
+
+  return context => {
+    const splitter = context.taps.speakers.connect(new ChannelSplitterNode(context))
+    sampleRate = context.sampleRate
+    sides = [0, 1].map(side => splitter.connect(new AnalyserNode(context, { fftSize: 32768 }), side))
   }
 }
 
@@ -232,7 +226,7 @@ async function recordAndReplay() {
 }
 
 try {
-  await beforeEachPage(`(${tapSpeakers})()`)
+  await listenWith(analyser)
   await playTheRamp()
   await playInTune()
   await playTheNotch()

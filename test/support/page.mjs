@@ -12,8 +12,10 @@ await tab.send("Emulation.setFocusEmulationEnabled", { enabled: true })
 export const widenWindow = () =>
   tab.send("Emulation.setDeviceMetricsOverride", { width: 1000, height: 700, deviceScaleFactor: 1, mobile: false })
 
-// Runs this in each page that's loaded from now on, before the page's own code.
-export const beforeEachPage = source => tab.send("Page.addScriptToEvaluateOnNewDocument", { source })
+// Runs this function in each page that's loaded from now on, before the page's own code. It and its
+// arguments get there as source code.
+export const beforeEachPage = (run, ...sources) =>
+  tab.send("Page.addScriptToEvaluateOnNewDocument", { source: `(${run})(${sources})` })
 
 export async function evaluate(expression) {
   const reply = await tab.send("Runtime.evaluate", { expression, returnByValue: true })
