@@ -1,12 +1,12 @@
 #!/usr/bin/env node
-// Cuts the built page's connection before it has loaded its sound, which a page test can't do.
+// Cuts the built page's connection before it has loaded what makes its sound, which a page test can't do.
 import assert from "node:assert/strict"
 import { setTimeout as sleep } from "node:timers/promises"
 import { serve } from "./support/chromium.mjs"
 import { listenWithMeter } from "./support/ear.mjs"
 import {
   button, caption, clickAsPerson, clickByScript, evaluate, keyDown, keyUp, keys, load, middleOf,
-  mouse, readoutMatches, tab, touch, until, widenWindow,
+  mouse, noticeSays, readoutMatches, recordSpace, tab, touch, until, widenWindow,
 } from "./support/page.mjs"
 
 let isConnected = true
@@ -82,6 +82,19 @@ async function failTwiceAndRecover(way, [start, stop]) {
   await stop()
 }
 
+async function saveTwice() {
+  await load(site)
+  await recordSpace()
+  await evaluate("URL.createObjectURL = file => { window.savedBytes = file.size; return 'blob:' }")
+  isConnected = false
+  await clickByScript("Save sound")
+  await noticeSays("The sound couldn't be made. Check the connection.")
+
+  isConnected = true
+  await clickByScript("Save sound")
+  await until("Save sound gives the file once the connection is back", "window.savedBytes", size => size > 500_000)
+}
+
 // A page with no https has no audio worklet.
 async function blameTheBrowser(lack) {
   await load(site)
@@ -105,6 +118,7 @@ try {
   for (const lack of ["window.AudioContext", "BaseAudioContext.prototype.audioWorklet"]) {
     await blameTheBrowser(lack)
   }
+  await saveTwice()
 } finally {
   await tab.close()
 }

@@ -49,6 +49,9 @@ export const readout = "[...document.querySelectorAll('.readout span')].map(it =
 export const readoutMatches = (pattern, patienceMs) =>
   until(`the readout matches ${pattern}`, readout, shown => pattern.test(shown), patienceMs)
 
+export const noticeSays = text =>
+  until(`a notice says "${text}"`, "document.body.innerText", shown => shown.includes(text))
+
 export const caption = "document.querySelector('.caption').innerText.replace(/\\s+/g, ' ')"
 
 // Loads the page afresh, even if only the fragment differs.
@@ -69,7 +72,9 @@ export async function middleOf(element) {
 // The browser takes these for a person's, as it does the keys, so it lets them start the sound.
 export const mouse = (type, place) =>
   tab.send("Input.dispatchMouseEvent", { type, button: "left", clickCount: 1, ...place })
-export const touch = (type, ...touchPoints) => tab.send("Input.dispatchTouchEvent", { type, touchPoints })
+export const touchAt = (timestamp, type, ...touchPoints) =>
+  tab.send("Input.dispatchTouchEvent", { type, touchPoints, timestamp })
+export const touch = (...details) => touchAt(undefined, ...details)
 
 export async function clickAsPerson(label) {
   const place = await middleOf(button(label))
@@ -79,3 +84,13 @@ export async function clickAsPerson(label) {
 
 // This gives the page no right to make sound.
 export const clickByScript = label => evaluate(`${button(label)}.click()`)
+
+// Records a second of Space.
+export async function recordSpace() {
+  await clickByScript("Record")
+  await keyDown(keys.space)
+  await sleep(1000)
+  await keyUp(keys.space)
+  await clickByScript("Finish")
+  await readoutMatches(/^Your take/)
+}
