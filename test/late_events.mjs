@@ -12,7 +12,6 @@ import {
 // The times here are in seconds.
 const delay = 0.8
 const now = () => Date.now() / 1000
-const sleepUntil = time => sleep(Math.max(1000 * (time - now()), 0))
 
 const site = await serve(process.env.SITE)
 
@@ -63,13 +62,15 @@ async function startTake() {
 // The steps are taken from 1 s into a take. Each has its name, what it does, what then shows, and
 // whether it only counts from when the page hears of it.
 async function expectInReplay(start, ...steps) {
-  const timeOf = index => 1 + 0.5 * index
-  for (const [index, [, act]] of steps.entries()) {
-    await sleepUntil(start + timeOf(index) + delay)
-    await act(start + timeOf(index))
+  const times = []
+  await sleep(1000 * (1 + delay))
+  for (const [, act] of steps) {
+    const timestamp = now() - delay
+    times.push(timestamp - start)
+    await act(timestamp)
+    await sleep(500)
   }
 
-  await sleep(500)
   await clickByScript("Finish")
   await keyUp(keys.a)
   await evaluate(`(${watchReplay})(${steps.map(([, , shows]) => `() => ${shows}`)})`)
@@ -81,8 +82,8 @@ async function expectInReplay(start, ...steps) {
   for (const [index, [what, , , isLate]] of steps.entries()) {
     const first = frames.findIndex(it => it.shown[index])
     assert(first > 0, `not ok: the replay doesn't have ${what}`)
-    const [from, to, time] = [frames[first - 1].time, frames[first].time, timeOf(index)]
-    const report = `${what} at ${time.toFixed(1)} s is replayed between ${from} and ${to} s`
+    const [from, to, time] = [frames[first - 1].time, frames[first].time, times[index]]
+    const report = `${what} at ${time.toFixed(2)} s is replayed between ${from} and ${to} s`
     assert(isLate ? to >= time + delay - 0.05 : from <= time + 0.05 && to >= time - 0.05, `not ok: ${report}`)
     console.log(`ok: ${report}`)
     frames = frames.slice(first)
@@ -106,7 +107,7 @@ async function dragAndCancelLate() {
 // These two count from when the page hears of them.
 async function escapeAndReplayLate() {
   const start = await startTake()
-  await sleepUntil(start + 1 + delay)
+  await sleep(1000 * (1 + delay))
   await keyDown({ ...keys.escape, timestamp: start + 1 })
   await readoutMatches(/^Your take/)
   const shown = await evaluate(readout)
