@@ -12,14 +12,11 @@ import ./wording { time_text }
 // Record and Finish are one button, so a double click would make a scrap of a take and keep it.
 const double_click_ms = 500.0
 
-live is_recording = journey.mode is :waiting | :recording
-live is_replaying = journey.mode is :cued | :replaying
-
 pub view Deck() {
   // While nothing has the focus, Stet hands the page copies of the keys' events, which have lost
   // the time that they were pressed.
   task hold_focus {
-    run while @is_recording
+    run while journey.is_recording_on
 
     loop {
       if document.active_element?.tag_name == "BODY" {
@@ -50,8 +47,8 @@ view RecordButton() {
   fn press(time_stamp: F64) {
     if @last_press is some(last) and time_stamp - last < double_click_ms { return }
     @last_press = time_stamp
-    if @is_recording { return recorder.finish() }
-    journey.record()
+    if journey.is_recording_on { return recorder.finish() }
+    journey.start_recording()
 
     // Otherwise someone who had tabbed here would finish the take by trying to walk.
     keys.take_back_space()
@@ -59,23 +56,23 @@ view RecordButton() {
 
   <TapButton
     class="record"
-    class.on={@is_recording}
-    disabled={@is_replaying}
+    class.on={journey.is_recording_on}
+    disabled={journey.is_replay_on}
     on.press={press(value)}
   >
-    <Icon name={if @is_recording { icons.square } else { icons.circle }}/>
-    if @is_recording { "Finish" } else { "Record" }
+    <Icon name={if journey.is_recording_on { icons.square } else { icons.circle }}/>
+    if journey.is_recording_on { "Finish" } else { "Record" }
   </TapButton>
 }
 
 view ReplayButton() {
   <button
     class="replay"
-    disabled={@is_recording or (recorder.offered is none and not @is_replaying)}
-    on.click={if @is_replaying { journey.stop_replay() } else { recorder.replay() }}
+    disabled={journey.is_recording_on or (recorder.offered is none and not journey.is_replay_on)}
+    on.click={if journey.is_replay_on { journey.stop_replay() } else { recorder.replay() }}
   >
-    <Icon name={if @is_replaying { icons.square } else { icons.play }}/>
-    if @is_replaying { "Stop replay" } else { "Replay" }
+    <Icon name={if journey.is_replay_on { icons.square } else { icons.play }}/>
+    if journey.is_replay_on { "Stop replay" } else { "Replay" }
   </button>
 }
 
@@ -98,21 +95,21 @@ view SaveButton() {
 
 fn status() -> Str {
   match journey.mode {
-    :waiting => "Waiting for a walk"
+    :waiting_for_walk => "Waiting for a walk"
     :recording => "Recording"
-    :cued => "Waiting for the sound"
+    :waiting_for_sound => "Waiting for the sound"
     :replaying => "Replaying"
-    :playing if recorder.offered is none => "No take yet"
-    :playing if recorder.is_received => "Shared take"
-    :playing => if recorder.is_unsaved { "Until you reload" } else { "Your take" }
+    :free_play if recorder.offered is none => "No take yet"
+    :free_play if recorder.is_received => "Shared take"
+    :free_play => if recorder.is_unsaved { "Until you reload" } else { "Your take" }
   }
 }
 
 fn clock() -> Text {
   match journey.mode {
-    :waiting | :cued => ""
+    :waiting_for_walk | :waiting_for_sound => ""
     :recording | :replaying => time_text(journey.elapsed)
-    :playing => recorder.offered.map(it => time_text(it.ticks)) else ""
+    :free_play => recorder.offered.map(it => time_text(it.ticks)) else ""
   }
 }
 

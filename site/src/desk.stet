@@ -44,7 +44,7 @@ pub fn drag(place: Point) {
 
 pub fn finish() {
   match @gesture.take() {
-    some(:dragging(_, _, before)) => record(before)
+    some(:dragging(_, _, before)) => keep_for_undo(before)
     some(:sketching(stroke)) => finish_stroke(stroke)
     none => {}
   }
@@ -71,7 +71,7 @@ pub fn nudge_bend(index: Size, offset: Point) {
   before = journey.drawing
   if not has_bend(index) { return }
   move_bend(index, before.bends[index].point() + offset)
-  record(before)
+  keep_for_undo(before)
 }
 
 // A replay may have taken a bend away since the paper was last drawn.
@@ -97,10 +97,10 @@ fn attempt(change: fn(Drawing) -> Drawing fails Flaw) {
   journey.take_over()
   before = journey.drawing
   journey.redraw(change(before)) catch flaw { @complaint = explain(flaw) }
-  record(before)
+  keep_for_undo(before)
 }
 
-pub fn record(before: Drawing) {
+pub fn keep_for_undo(before: Drawing) {
   if journey.drawing != before { @history.record(before) }
 }
 

@@ -36,7 +36,7 @@ pub fn AnyDrawing.drawing(self) -> Drawing {
 // Its corners' heights are 1/3, 2/3, 1 and 0, so no two of its four notes are the same.
 pub fn ramp() -> Drawing { drawing_of([(75, 30), (150, 60), (225, -30)]) }
 
-pub data AnyMoment { sample: AnyDrawing, depth: u8, semitones: Semitones, ticks: u16 }
+pub data AnyMoment { sample: AnyDrawing, depth: u8, semitones: Semitones, walked: u16 }
 
 // One place on the coast, at each fiftieth of an octave, as a zoom takes a level right through the
 // handover that begins at this octave. That level is deep enough to have slower ones in every role.
@@ -44,7 +44,7 @@ pub fn AnyMoment.handover(self, begins: F64) -> List<Score> {
   var traveler = Traveler(@sample.drawing())
   var pace = Pace { in_drawing: traveler.drawing.segment_count(), zoom: 0.0, semitones: @semitones }
   pace.zoom = pace.octave(Int(@depth) + 15) - (begins + 1.01)
-  traveler.walk(pace, F64(@ticks) / 997.0)
+  traveler.walk(pace, F64(@walked) / 997.0)
   List.filled_by(52, i => Score {
     traveler,
     pace: Pace { ..pace, zoom: pace.zoom + F64(i) / 50.0 },

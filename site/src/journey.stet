@@ -33,6 +33,8 @@ var spare_notches = 0.0
 pub live heard = @session.heard
 pub live time = @session.time
 pub live mode = @session.mode()
+pub live is_recording_on = @mode.is_recording_on
+pub live is_replay_on = @mode.is_replay_on
 pub live elapsed = @session.elapsed()
 pub live replay_ticks = @session.replay_ticks()
 pub live is_walking = @session.shown.course.is_walking
@@ -69,7 +71,7 @@ fn catch_up() { @session.reach(@event_time else now()) }
 // Whatever a replay has reached becomes the player's. Undo can bring their earlier drawing back.
 pub fn take_over() {
   catch_up()
-  if @session.take_over() is some(earlier) { desk.record(earlier) }
+  if @session.take_over() is some(earlier) { desk.keep_for_undo(earlier) }
 }
 
 fn make(move: Move) {
@@ -129,21 +131,21 @@ pub fn follow(level: Level) { make(:follow(level)) }
 
 pub fn tune(is_on: Bool) { make(:tune(is_on)) }
 
-pub fn record() {
+pub fn start_recording() {
   catch_up()
-  @session.record()
+  @session.start_recording()
 }
 
 pub fn finish_recording() -> Take? {
   catch_up()
-  @session.finish()
+  @session.finish_recording()
 }
 
-pub fn cue_replay() {
-  if @mode != :playing { return }
+pub fn wait_for_sound() {
+  if @mode != :free_play { return }
   release_all()
   catch_up()
-  @session.cue()
+  @session.wait_for_sound()
 }
 
 pub fn replay(kept: Take, has_sound: Bool) {

@@ -18,7 +18,7 @@ const long_address = "https://example.com/" + "folder/".repeat(20)
 test "a minute with 200 key presses and ten seconds of the wildest scrolling fits in a link" {
   var session = Session(Course(Preset.ramparts.drawing(), 500.0)), chance = random.new(1)
   session.make(:tune(each(false, true)))
-  session.record()
+  session.start_recording()
   for tick in 0..6000 {
     session.reach(F64(tick))
     if tick % 30 == 0 { session.make(:walk(chance.below(13))) }
@@ -30,7 +30,7 @@ test "a minute with 200 key presses and ten seconds of the wildest scrolling fit
     }
   }
 
-  kept = session.finish() else panic("there was a walk")
+  kept = session.finish_recording() else panic("there was a walk")
   whole = to_take(long_address, kept) else panic("it didn't fit")
   expect whole.size <= 8000 and parse_take(whole[long_address.size + 1..]) == kept
 }

@@ -23,7 +23,7 @@ test "at five frames a second, a dive and a deep zoom sound the same live as in 
   (sample_rate, is_tuned) = (12_800.0, each(false, true))
   var session = Session(Course(ramp(), 10.5))
   var first = Performer(sample_rate, session.heard, 100), heard = List<F64>()
-  session.record()
+  session.start_recording()
   for frame in 0..30 {
     now = F64(20 * frame)
     session.reach(now)
@@ -45,7 +45,7 @@ test "at five frames a second, a dive and a deep zoom sound the same live as in 
   }
 
   session.reach(600.0)
-  kept = session.finish() else panic("there was a walk")
+  kept = session.finish_recording() else panic("there was a walk")
   var again = Performer(sample_rate, kept.playback(0), 100)
   expect peak(heard) > 0.1 and again.listen(600) == heard
 }
@@ -114,7 +114,7 @@ test "a replay starts and ends without a click, and its last note dies away at i
   var samples = List.filled(100, 0.0) + performer.listen(4)
   session.reach(4.0)
   ending = each(Ending.runs_out, :stopped, :taken_over)
-  session.cue()
+  session.wait_for_sound()
   session.replay(take_of(Course(ramp(), 0.0), [], if ending == :runs_out { 20 } else { 100 }))
   performer.play(session.heard, 4.0)
   samples.append(performer.listen(20))
@@ -131,7 +131,7 @@ test "a replay starts and ends without a click, and its last note dies away at i
 fn replay_heard(kept: Take, late: Int, is_known: Bool) -> List<F64> {
   var session = Session(Course(ramp(), 10.5))
   var performer = Performer(12_800.0, session.heard, 100), samples = List<F64>()
-  session.cue()
+  session.wait_for_sound()
   session.replay(kept)
   var sent = copy session.heard
   performer.play(sent, if is_known { F64(late) } else { 0.0 })

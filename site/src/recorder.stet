@@ -28,7 +28,7 @@ pub fn finish() {
 
 // Ends any recording, and says whether that made a take. This leaves the address alone.
 pub fn keep_recording() -> ignorable Bool {
-  was_recording = journey.mode is :waiting | :recording
+  was_recording = journey.is_recording_on
   recorded = journey.finish_recording() else {
     if was_recording { toasts.show("There was no walk, so nothing was recorded.") }
     return false
@@ -58,7 +58,7 @@ pub action replay() {
   chosen = @offered else return
   speaker.wake()
   desk.cancel()
-  journey.cue_replay()
+  journey.wait_for_sound()
   await until not speaker.is_loading
 
   // A browser that's holding the sound back never says so, and then the replay is only seen.

@@ -49,11 +49,11 @@ test "the note and the loudness stay in range" (
   sample: AnyDrawing,
   zoom: Zoom,
   semitones: Semitones,
-  ticks: u16,
+  walked: u16,
 ) {
   var traveler = Traveler(sample.drawing())
   pace = Pace { in_drawing: traveler.drawing.segment_count(), zoom, semitones }
-  traveler.walk(pace, F64(ticks) / 997.0)
+  traveler.walk(pace, F64(walked) / 997.0)
   score = Score { traveler, pace }
   expect -12 <= score.note() <= 24 and 0.0 <= score.loudness() <= 1.0
 }

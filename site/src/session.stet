@@ -11,9 +11,28 @@ const longest_delay = 2 * ticks_a_second
 // The player's own course is put aside until the replay ends.
 data Replay { own: Course, began: Int, ticks: Int }
 
-// A recording is `waiting` until there's a walk, and a replay is `cued` until there's sound.
-pub type Mode = playing | waiting | recording | cued | replaying
-type Activity = playing | waiting | recording(Recording) | cued | replaying(Replay)
+// A recording is on from when it's asked for, though it waits for a walk. So is a replay, though it
+// waits for the sound. In free play, neither is.
+pub table Mode      | is_recording_on: Bool | is_replay_on: Bool {
+  free_play         | false                 | false
+  waiting_for_walk  | true                  | false
+  recording         | true                  | false
+  waiting_for_sound | false                 | true
+  replaying         | false                 | true
+}
+
+// The claims below read this column as the code does, so they wouldn't notice a slip in it.
+claim every mode: Mode {
+  mode.is_replay_on == (mode is :waiting_for_sound | :replaying)
+}
+
+// The mode, with what it has to remember.
+type Activity =
+  | free_play
+  | waiting_for_walk
+  | recording(Recording)
+  | waiting_for_sound
+  | replaying(Replay)
 
 pub type Session {
   // No move can come before this one's tick any more.
@@ -25,7 +44,7 @@ pub type Session {
   pub readonly heard: Playback,
   // How many times the traveler has been put somewhere without walking there.
   pub readonly jumps: Int = 0,
-  activity: Activity = :playing,
+  activity: Activity = :free_play,
 }
 
 pub fn Session.new(take course: Course) -> Session {
@@ -39,10 +58,10 @@ pub fn Session.score(self) -> Score { @shown.course.score_after(@time - @time.fl
 
 pub fn Session.mode(self) -> Mode {
   match @activity {
-    :playing => :playing
-    :waiting => :waiting
+    :free_play => :free_play
+    :waiting_for_walk => :waiting_for_walk
     :recording(_) => :recording
-    :cued => :cued
+    :waiting_for_sound => :waiting_for_sound
     :replaying(_) => :replaying
   }
 }
@@ -50,7 +69,7 @@ pub fn Session.mode(self) -> Mode {
 // How many ticks of a take have gone by.
 pub fn Session.elapsed(self) -> Int {
   match @activity {
-    :playing | :waiting | :cued => 0
+    :free_play | :waiting_for_walk | :waiting_for_sound => 0
     :recording(recording) => @shown.tick - recording.began
     :replaying(replay) => @shown.tick - replay.began
   }
@@ -87,7 +106,7 @@ pub fn Session.reach(edit self, time: F64) {
 
 pub fn Session.make(edit self, move: Move) {
   // The player has to take over from a replay first.
-  require @mode() is not :cued | :replaying
+  require not @mode().is_replay_on
 
   @settled.make(move)
   @heard = @settled
@@ -98,13 +117,13 @@ pub fn Session.make(edit self, move: Move) {
 
 // Makes the replay's course the player's. If their drawing was another, this gives it back.
 pub fn Session.take_over(edit self) -> Drawing? {
-  claim @mode() is not :cued | :replaying
+  claim not @mode().is_replay_on
   claim identical(@own_course().traveler, old @settled.course.traveler)
   claim result == if @own_drawing() == old @own_drawing() { none } else { some(old @own_drawing()) }
 
-  if @mode() is not :cued | :replaying { return none }
+  if not @mode().is_replay_on { return none }
   earlier = @own_drawing()
-  @activity = :playing
+  @activity = :free_play
   @make(:rest)
   if earlier == @own_drawing() { none } else { earlier }
 }
@@ -122,60 +141,56 @@ fn Session.jump_to(edit self, take playback: Playback) {
 }
 
 pub fn Session.start_at(edit self, take course: Course) {
-  @activity = :playing
+  @activity = :free_play
   @jump_to(Playback(course, @shown.tick))
 }
 
-pub fn Session.record(edit self) {
-  claim if old @mode() is :cued | :replaying { identical(self, old self) }
+pub fn Session.start_recording(edit self) {
+  claim if old @mode().is_replay_on { identical(self, old self) }
 
-  if @activity is :playing { @activity = :waiting }
+  if @activity is :free_play { @activity = :waiting_for_walk }
   @record_if_walking()
 }
 
 fn Session.record_if_walking(edit self) {
-  if @activity is :waiting and @settled.course.is_walking {
+  if @activity is :waiting_for_walk and @settled.course.is_walking {
     @activity = :recording(Recording(@settled.course, @settled.tick))
   }
 }
 
 // Stops recording, and gives the take if it has a walk in it.
-pub fn Session.finish(edit self) -> Take? {
+pub fn Session.finish_recording(edit self) -> Take? {
   claim if old @mode() != :recording { result is none }
 
-  if @mode() is :cued | :replaying { return none }
-  :recording(recording) = replace(edit @activity, :playing) else return none
+  if @mode().is_replay_on { return none }
+  :recording(recording) = replace(edit @activity, :free_play) else return none
   recording.finish(@settled.tick)
 }
 
 // Stops the player's walk, and stands by for a replay.
-pub fn Session.cue(edit self) {
+pub fn Session.wait_for_sound(edit self) {
   // It never interrupts a recording, and it keeps the player's drawing, place, zoom and switch.
-  claim @mode() == if old @mode() == :playing { Mode.cued } else { old @mode() }
+  claim @mode() == if old @mode() == :free_play { Mode.waiting_for_sound } else { old @mode() }
   claim identical(@own_course().traveler, old @own_course().traveler)
   claim @own_course().zoom == old @own_course().zoom and @own_course().aim == old @own_course().aim
   claim @own_course().is_in_tune == old @own_course().is_in_tune
 
-  if @activity is not :playing { return }
+  if @activity is not :free_play { return }
   @make(:rest)
-  @activity = :cued
+  @activity = :waiting_for_sound
 }
 
-// Starts the replay that's cued, or takes the one that's playing back to its first moment.
+// Starts the replay that's waiting, or takes the one that's playing back to its first moment.
 pub fn Session.replay(edit self, kept: Take, has_sound: Bool = true) {
   // Once a replay or its wait has been ended, it can't start.
-  claim if old @mode() is :cued | :replaying {
-    @mode() == :replaying
-  } else {
-    identical(self, old self)
-  }
+  claim if old @mode().is_replay_on { @mode() == :replaying } else { identical(self, old self) }
 
   claim identical(@own_course(), old @own_course())
 
   // A sound that came later would have only the end of the take, so it's given none of it.
   claim if not has_sound { identical(@heard, old @heard) }
 
-  if @mode() is not :cued | :replaying { return }
+  if not @mode().is_replay_on { return }
   began = @shown.tick
   @activity = :replaying(Replay { own: @own_course(), began, ticks: kept.ticks })
   @jump_to(kept.playback(began))
@@ -183,15 +198,15 @@ pub fn Session.replay(edit self, kept: Take, has_sound: Bool = true) {
 }
 
 pub fn Session.stop_replay(edit self) {
-  claim @mode() is not :cued | :replaying and identical(@own_course(), old @own_course())
+  claim not @mode().is_replay_on and identical(@own_course(), old @own_course())
 
-  if @activity is :cued { @activity = :playing }
+  if @activity is :waiting_for_sound { @activity = :free_play }
   :replaying(replay) = @activity else return
   own = Playback(replay.own, @shown.tick)
 
   // The take's last note dies away as it was, and not with the pitch of the player's own course.
   @heard = @shown
   @heard.make(:rest)
-  @activity = :playing
+  @activity = :free_play
   @jump_to(own)
 }

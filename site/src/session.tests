@@ -33,12 +33,12 @@ fn Session.make_at(edit self, tick: Int, move: Move) {
 
 fn Session.finish_at(edit self, tick: Int) -> Take? {
   @reach(F64(tick))
-  @finish()
+  @finish_recording()
 }
 
 fn armed() -> Session {
   var session = Session(Course(koch(), 10.5))
-  session.record()
+  session.start_recording()
   session
 }
 
@@ -52,14 +52,14 @@ test "a take runs from its first walk to the end of its last" {
   session.make_at(1100, :aim(0))
   start = Course { ..Course(koch(), 10.5), first_level: 3 }
   expect session.finish_at(1300) == take_of(start, [(400, :rest), (500, :walk(12))], 700)
-  expect session.activity is :playing
+  expect session.activity is :free_play
 }
 
 test "a take starts at once if a walk is under way, and finishing it doesn't stop the walk" {
   var session = Session(Course(koch(), 10.5))
   session.make_at(0, :walk(4))
   session.reach(250.0)
-  session.record()
+  session.start_recording()
   start = copy session.shown.course
   expect session.finish_at(400) == take_of(start, [], 150) and session.shown.course.is_walking
 }
@@ -74,7 +74,7 @@ test "there's no take without a walk" {
     }
   }
 
-  expect session.finish_at(500) is none and session.activity is :playing
+  expect session.finish_at(500) is none and session.activity is :free_play
 }
 
 test "a take that's finished late still ends at two minutes" {
@@ -95,7 +95,7 @@ test "a take comes to exactly the same place as the walk did, at every tick" (
   }
 
   session.make(:walk(0))
-  session.record()
+  session.start_recording()
   began = tick
   var played = List<(Int, Course)>()
   for any_move in moves {
@@ -136,7 +136,7 @@ test "after a replay ends or is stopped, the player's own course is back, at res
   }
 
   own = Course { ..session.shown.course, is_walking: false, is_diving: false }
-  session.cue()
+  session.wait_for_sound()
   session.replay(two_coasts())
   expect session.shown.course == two_coasts().start
   session.show(F64(tick + stop_after))
@@ -148,7 +148,7 @@ test "after a replay ends or is stopped, the player's own course is back, at res
 
 test "taking over keeps the replay's place, and gives back the earlier drawing if it differs" {
   var session = Session(Course(ramp(), 10.5))
-  session.cue()
+  session.wait_for_sound()
   session.replay(two_coasts())
   tick = each(50, 150)
   session.reach(F64(tick))
@@ -161,26 +161,26 @@ test "taking over keeps the replay's place, and gives back the earlier drawing i
 test "recording and replaying never run together" {
   var session = armed()
   if each(false, true) { session.make(:walk(0)) }
-  session.cue()
+  session.wait_for_sound()
   session.replay(two_coasts())
-  expect session.mode() is :waiting | :recording
-  _ = session.finish()
-  session.cue()
+  expect session.mode() is :waiting_for_walk | :recording
+  _ = session.finish_recording()
+  session.wait_for_sound()
   session.replay(two_coasts())
-  session.record()
-  expect session.finish() is none and session.mode() == :replaying
+  session.start_recording()
+  expect session.finish_recording() is none and session.mode() == :replaying
 }
 
-test "a replay that's cued can't be recorded over or finished" {
+test "a replay that's waiting for the sound can't be recorded over or finished" {
   var session = Session(Course(ramp(), 10.5))
-  session.cue()
-  session.record()
-  expect session.finish() is none and session.mode() == :cued
+  session.wait_for_sound()
+  session.start_recording()
+  expect session.finish_recording() is none and session.mode() == :waiting_for_sound
 }
 
 test "a replay that began without sound starts over with it, and still gives my course back" {
   var session = Session(Course(ramp(), 10.5))
-  session.cue()
+  session.wait_for_sound()
   session.replay(two_coasts(), has_sound: false)
   session.reach(150.0)
   expect session.shown.course.is_walking and not session.heard.course.is_walking

@@ -10,9 +10,9 @@ import ./timbre { SampleRate, harmonic_count, harmonics, waves }
 const fewest_steps_a_second = 680.0
 const longest_step = 64
 
-// The loudness is read once a tick. With fewer ticks, its sharp corners would fold down into false
-// tones.
-const ticks_in_step = 8
+// The loudness is read once a substep. With fewer of those, its sharp corners would fold down into
+// false tones.
+const substeps_in_step = 8
 
 // These are how long each thing takes to get most of the way to a new value.
 const glide_seconds = 0.012
@@ -98,9 +98,9 @@ fn Synth.step(edit self, edit output: [F32]) {
   var samples = List.filled(output.size, 0.0)
   for edit oscillator in @oscillators { oscillator.add_to(edit samples) }
 
-  tick_size = max(samples.size / ticks_in_step, 1)
-  for start in 0..samples.size by tick_size {
-    @apply_loudness(edit samples[start..min(start + tick_size, samples.size)])
+  substep_size = max(samples.size / substeps_in_step, 1)
+  for start in 0..samples.size by substep_size {
+    @apply_loudness(edit samples[start..min(start + substep_size, samples.size)])
   }
 
   for index, sample in samples { output[index] = F32(sample) }

@@ -301,8 +301,11 @@ test "nothing is heard of a level's tone once a zoom has made it a beat" {
 // The loudness that a fresh synthesizer gives each of its first samples, for a model to use.
 pub fn envelope(sample_rate: SampleRate, cue: Cue, size: Size) -> List<F64> {
   var synth = Synth(sample_rate, cue), gains = List.filled(size, 1.0)
-  tick_size = max(step_size_at(sample_rate) / ticks_in_step, 1)
-  for start in 0..size by tick_size { synth.apply_loudness(edit gains[start..start + tick_size]) }
+  substep_size = max(step_size_at(sample_rate) / substeps_in_step, 1)
+  for start in 0..size by substep_size {
+    synth.apply_loudness(edit gains[start..start + substep_size])
+  }
+
   gains
 }
 
