@@ -63,7 +63,7 @@ view Page() {
     on.keydown={journey.as_of(event.time_stamp, () => press_key(event))}
     on.keyup={journey.as_of(event.time_stamp, () => keys.lift(event))}
     on.pointerdown={
-      if not event.touch or speaker.has_failed { speaker.wake() }
+      speaker.wake_on_press(event.touch)
       keys.take_back_space()
     }
     on.pointerup={speaker.wake()}

@@ -25,10 +25,10 @@ var has_touch_screen = Window.matches_media("(pointer: coarse)")
 live caption = choose_caption()
 
 fn choose_caption() -> Caption {
-  if speaker.status == :unavailable { return :no_sound }
+  if speaker.status == :refused { return :no_sound }
   if journey.mode == :waiting_for_sound { return :waiting }
   if recorder.is_received and not journey.has_walked { return :shared }
-  if speaker.has_failed { return :not_loaded }
+  if speaker.status == :not_loaded { return :not_loaded }
   if journey.drawing.bends.all(bend => bend.y == 0) { return :straight }
   if not journey.is_walking {
     return if @has_touch_screen { :touch } else { :keys }

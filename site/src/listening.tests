@@ -67,7 +67,9 @@ pub fn Player.scroll_to(edit self, zoom: Zoom, seconds: F64) -> List<F64> {
     @cue.score.pace.zoom = zoom - per_frame * F64(frames_left)
     @synth.follow(@cue)
     samples.append(samples_from(frame_size, (edit block) => @synth.fill(edit block)))
-    if @cue.is_walking { @cue.score.traveler.walk(@cue.score.pace, F64(frame_size) / @sample_rate) }
+    if @cue.is_walking {
+      @cue.score.traveler.walk(@cue.score.pace, F64(frame_size) / @sample_rate)
+    }
   }
 
   samples

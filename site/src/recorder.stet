@@ -59,14 +59,11 @@ pub action replay() {
   speaker.wake()
   desk.cancel()
   journey.wait_for_sound()
-  await until not speaker.is_loading
-
-  // A browser that's holding the sound back never says so, and then the replay is only seen.
-  await race(() => await sleep(2s), () => await until not speaker.is_starting)
-  if not speaker.is_playing {
-    // If the sound does come, the replay starts over, so that no note is missed.
+  await speaker.wait_for_start()
+  if speaker.status != :ready {
+    // The replay is only seen. If the sound does come, it starts over, so that no note is missed.
     journey.replay(chosen, has_sound: false)
-    await until speaker.is_playing
+    await until speaker.status == :ready
   }
 
   journey.replay(chosen, has_sound: true)

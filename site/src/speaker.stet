@@ -10,44 +10,74 @@ import ./synth { Volume }
 import ./takes { Playback }
 import ./timbre { SampleRate }
 
-pub type Status = asleep | awake | unavailable
+// How far the synthesizer has got. `wake` leads from asleep to loading, and from failed to
+// retrying. Each of those ends in loaded, which is for good, or else in failed.
+type Stage = asleep | loading(AudioContext) | failed | retrying(AudioContext) | loaded(AudioContext)
 
-pub var status = Status.asleep
-var audio: AudioContext? = none
+var stage = Stage.asleep
+
+// Whether the browser said no when it was last asked for sound, which it can at any stage.
+var is_refused = false
+
 var volume: Volume = 90
-var is_connected = false
 
-// Whether the last try at loading the sound failed.
-pub var has_failed = false
+// What the rest of the page needs to know. Until it's ready, whatever starts may lose its first
+// notes.
+pub type Status = asleep | starting | ready | not_loaded | refused
 
-pub live is_loading = @audio is not none and not @is_connected
-pub live is_starting = resume.running
+pub live status = if @is_refused { Status.refused } else { status_at(@stage, resume.running) }
 
-// Whatever starts before this is true may lose its first notes.
-pub live is_playing = @is_connected and not @is_starting and @status == :awake
+fn status_at(reached: Stage, is_resuming: Bool) -> Status {
+  match reached {
+    :asleep => :asleep
+    :loading(_) => :starting
+    :failed | :retrying(_) => :not_loaded
+    :loaded(_) => if is_resuming { :starting } else { :ready }
+  }
+}
+
+live audio = match @stage {
+  :asleep | :failed => none
+  :loading(context) | :retrying(context) | :loaded(context) => some(context)
+}
 
 // A browser only lets sound start in a click, a key press or the end of a touch.
 pub fn wake() {
-  if @audio is none and window.supports("AudioContext") { @audio = AudioContext() }
+  if @audio is none and window.supports("AudioContext") {
+    @stage = if @stage is :failed { :retrying(AudioContext()) } else { :loading(AudioContext()) }
+  }
 
   // A page with no https has no audio worklet.
   if @audio is some(context) and context.supports("audioWorklet") {
     resume(context)
   } else {
-    @status = :unavailable
+    @is_refused = true
   }
+}
+
+// The first touch is too soon to ask until it lifts, and the caption says so while the sound is
+// asleep. After a failure the page has been used already, so a finger can try again as it lands.
+pub fn wake_on_press(is_touch: Bool) {
+  if not is_touch or @stage is :failed | :retrying(_) { wake() }
+}
+
+// Waits until the sound that's been woken is ready, or it's plain that it won't be soon.
+pub fn wait_for_start() {
+  await until @stage is not :loading(_) | :retrying(_)
+
+  // A browser that's holding the sound back never says so.
+  await race(() => await sleep(2s), () => await until not resume.running)
 }
 
 action resume(context: AudioContext) {
   overlap if running
 
-  if @status == :asleep { @status = :awake }
   await context.resume() catch _ {
-    @status = :unavailable
+    @is_refused = true
     return
   }
 
-  @status = :awake
+  @is_refused = false
 }
 
 // A context remembers that a script failed to load, so the next `wake` needs a new one.
@@ -55,14 +85,19 @@ action give_up(context: AudioContext) {
   overlap if running
 
   resume.stop()
-  (@audio, @has_failed) = (none, true)
+  @stage = :failed
   await context.close()
 }
 
 task play {
-  run while @audio is not none
+  loop {
+    await until @audio is not none
+    if @audio is some(context) { await load_and_play(context) }
+  }
+}
 
-  context = @audio else return
+// This only returns if the synthesizer can't be loaded.
+fn load_and_play(context: AudioContext) {
   sample_rate = SampleRate.of(context.sample_rate) else panic("Web Audio has no such sample rate")
   first = journey.heard
   var (node, kept) = await sound.keep(
@@ -72,7 +107,7 @@ task play {
   ) else return give_up(context)
 
   connect(context, node)
-  (@is_connected, @has_failed) = (true, false)
+  @stage = :loaded(context)
   var sent: Playback? = none
   loop {
     (playback, level, time, now) = (journey.heard, @volume, journey.time, journey.now())
