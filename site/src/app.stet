@@ -5,6 +5,7 @@ import widgets/toasts
 import widgets/tooltips
 import ./deck { Deck }
 import ./desk
+import ./focus
 import ./guide { Guide }
 import ./journey
 import ./keys { Keys }
@@ -14,8 +15,9 @@ import ./panel { Panel }
 import ./recorder
 import ./ruler { Measurements, ZoomButtons }
 import ./sharing
-import ./speaker { VolumeSlider }
+import ./speaker
 import ./tuner { TuneSwitch }
+import ./volume { VolumeSlider }
 
 const config = site.Config { base: "./" }
 
@@ -64,7 +66,7 @@ view Page() {
     on.keyup={journey.as_of(event.time_stamp, () => keys.lift(event))}
     on.pointerdown={
       speaker.wake_on_press(event.touch)
-      keys.take_back_space()
+      focus.take_back_space()
     }
     on.pointerup={speaker.wake()}
     // While someone is playing, the wheel zooms wherever the pointer happens to be.

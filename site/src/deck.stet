@@ -1,8 +1,8 @@
 // The row of buttons for the take.
 import browser
 import icons { Icon }
+import ./focus
 import ./journey
-import ./keys
 import ./recorder
 import ./saving
 import ./sharing
@@ -51,7 +51,7 @@ view RecordButton() {
     journey.start_recording()
 
     // Otherwise someone who had tabbed here would finish the take by trying to walk.
-    keys.take_back_space()
+    focus.take_back_space()
   }
 
   <TapButton

@@ -1,5 +1,5 @@
 // The keys that send the traveler, both on the keyboard and on the screen.
-import browser
+import ./focus
 import ./journey
 import ./roles { Semitones }
 
@@ -17,25 +17,12 @@ table PaceKey | letter: Str | semitones: Semitones {
   octave      | "K"         | 12
 }
 
-// Someone who has tabbed to a button or the switch expects Space to press it. Someone who has
-// clicked one doesn't.
-var is_tabbing = false
-
-pub fn take_back_space() { @is_tabbing = false }
-
-// A dot or the volume keeps the focus after the pointer has used it, but gives up its arrows until
-// Tab is next pressed.
-pub var focus_has_arrows = true
-
-pub fn take_back_arrows() { @focus_has_arrows = false }
-
 pub fn press(event: KeyEvent) {
-  if event.key == "Tab" { @is_tabbing = true }
+  focus.notice_key(event)
 
   // A Mac doesn't report the keys that are let go while Command is down.
   if event.meta { journey.release_keyboard() }
   if event.ctrl or event.meta or event.alt { return }
-  if event.key == "Tab" { @focus_has_arrows = true }
 
   match event.key {
     "ArrowUp" | "+" | "=" => journey.zoom_by(octaves_per_press)
@@ -60,11 +47,7 @@ pub fn lift(event: KeyEvent) {
 }
 
 fn is_for_walking(event: KeyEvent) -> Bool {
-  if event.code == "Space" {
-    return not @is_tabbing or document.query_selector("button:focus, [role=switch]:focus") is none
-  }
-
-  event.code.starts_with("Key")
+  if event.code == "Space" { not focus.keeps_space() } else { event.code.starts_with("Key") }
 }
 
 pub view Keys() {

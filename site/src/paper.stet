@@ -3,8 +3,8 @@ import extra/gestures
 import ./coast { Segment }
 import ./desk
 import ./drawing { Bend, reach, width }
+import ./focus
 import ./journey
-import ./keys
 import ./point { Point }
 
 const margin = 14
@@ -33,7 +33,7 @@ pub view Paper() {
   live copies = [Point {}] + @parts.flat_map(part => part.split(@corners)).map(part => part.end())
 
   fn press(event: PointerEvent) {
-    keys.take_back_arrows()
+    focus.take_back_arrows()
     if event.button != 0 or (desk.gesture is not none and @pointer != event.id) { return }
     @pointer = event.id
 
@@ -82,7 +82,7 @@ pub view Paper() {
 
 view Handle(index: Size, bend: Bend) {
   fn press_key(event: KeyEvent) {
-    if event.key.starts_with("Arrow") and not keys.focus_has_arrows { return }
+    if event.key.starts_with("Arrow") and not focus.keeps_arrows() { return }
     match event.key {
       "ArrowLeft" => desk.nudge_bend(index, Point { x: -nudge })
       "ArrowRight" => desk.nudge_bend(index, Point { x: nudge })

@@ -1,9 +1,7 @@
 // Connects the synthesizer to the browser's audio.
 import browser
-import icons { Icon }
 import sound
 import ./journey
-import ./keys
 import ./performer { Performer }
 import ./reverb
 import ./synth { Volume }
@@ -19,7 +17,7 @@ var stage = Stage.asleep
 // Whether the browser said no when it was last asked for sound, which it can at any stage.
 var is_refused = false
 
-var volume: Volume = 90
+pub var volume: Volume = 90
 
 // What the rest of the page needs to know. Until it's ready, whatever starts may lose its first
 // notes.
@@ -40,6 +38,8 @@ live audio = match @stage {
   :asleep | :failed => none
   :loading(context) | :retrying(context) | :loaded(context) => some(context)
 }
+
+pub fn set_volume(level: Volume) { @volume = level }
 
 // A browser only lets sound start in a click, a key press or the end of a touch.
 pub fn wake() {
@@ -134,25 +134,4 @@ fn connect(context: AudioContext, source: AudioNode) {
   source.connect(cove)
   cove.connect(echo)
   echo.connect(context.destination)
-}
-
-pub view VolumeSlider() {
-  fn press_key(event: KeyEvent) {
-    if not event.key.starts_with("Arrow") { return }
-
-    // An arrow changes either the volume or the zoom, and never both.
-    if keys.focus_has_arrows { event.stop_propagation() } else { event.prevent_default() }
-  }
-
-  <label on.pointerdown={keys.take_back_arrows()}>
-    <Icon name={if @volume == 0 { icons.volume_x } else { icons.volume_2 }}/>
-    <input
-      type="range"
-      aria-label="Volume"
-      min="0"
-      max="100"
-      value={edit @volume}
-      on.keydown={press_key(event)}
-    />
-  </label>
 }
