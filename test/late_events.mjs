@@ -142,6 +142,8 @@ try {
     ["a click on level 3", click(`${levelThree}.querySelector("b")`), `${levelThree}.ariaPressed === "true"`],
     ["pressing G", timestamp => keyDown({ ...keys.g, timestamp }), isPressed("G")],
     ["letting go of G", timestamp => keyUp({ ...keys.g, timestamp }), isPressed("A")],
+    ["the mouse on H", mouseOn(button("H"), "mousePressed"), isPressed("H")],
+    ["letting go of H", mouseOn(button("H"), "mouseReleased"), isPressed("A")],
     ["deleting a dot", deleteFirstDot, hasBends(3)],
     ["dragging the map", dragUp(map), `!(${isPressed("Tune")})`],
     ["a finger on K", finger(1, "touchStart", button("K")), isPressed("K")],
