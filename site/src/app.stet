@@ -7,6 +7,7 @@ import ./deck { Deck }
 import ./desk
 import ./focus
 import ./guide { Guide }
+import ./input
 import ./journey
 import ./keys { Keys }
 import ./ladder { Ladder }
@@ -62,8 +63,8 @@ view Page() {
     class="dark"
     class.shared={sharing.opened_take}
     on.mount={listen_for_escape()}
-    on.keydown={journey.as_of(event.time_stamp, () => press_key(event))}
-    on.keyup={journey.as_of(event.time_stamp, () => keys.lift(event))}
+    on.keydown={input.timed_key(event, press_key)}
+    on.keyup={input.timed_key(event, keys.lift)}
     on.pointerdown={
       speaker.wake_on_press(event.touch)
       focus.take_back_space()

@@ -1,5 +1,6 @@
 // A few words on what's being heard and what to try next, and a button that does it all hands-free.
 import icons { Icon }
+import ./input { MoveButton }
 import ./journey
 import ./recorder
 import ./roles { main_role }
@@ -54,9 +55,9 @@ pub view Guide() {
       <h2>{@caption.title}</h2>
       <p>{@caption.text}</p>
     </div>
-    <button class="primary" on.click={journey.as_of(event.time_stamp, () => toggle_dive())}>
+    <MoveButton class="primary" on.press={toggle_dive()}>
       <Icon name={if journey.is_diving { icons.square } else { icons.play }}/>
       if journey.is_diving { "Stop" } else { "Play it for me" }
-    </button>
+    </MoveButton>
   </div>
 }

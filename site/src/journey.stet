@@ -59,7 +59,7 @@ fn ticks_in(milliseconds: F64) -> F64 { milliseconds * F64(ticks_a_second) / 100
 
 pub fn now() -> F64 { ticks_in(window.performance.now()) }
 
-// A slow frame holds up the page's handlers, so each says when its event really happened.
+// Whatever `act` does counts from this time. The handlers reach this by way of input.stet.
 pub fn as_of(time_stamp: F64, act: fn()) {
   @event_time = ticks_in(time_stamp)
   act()

@@ -1,5 +1,6 @@
 // The keys that send the traveler, both on the keyboard and on the screen.
 import ./focus
+import ./input
 import ./journey
 import ./roles { Semitones }
 
@@ -62,15 +63,11 @@ view Key(pace_key: PaceKey) {
     class="plain"
     tabindex="-1"
     aria-pressed={journey.is_walking and journey.pace.semitones == pace_key.semitones}
-    on.pointerdown={
-      if event.button == 0 {
-        journey.as_of(event.time_stamp, () => journey.hold(:pointer(event.id), pace_key.semitones))
-      }
-    }
+    on.pointerdown={if event.button == 0 { input.hold(event, pace_key.semitones) }}
     // With this handler, the button still hears of a release after the pointer has slid off it.
     on.pointermove={}
-    on.pointerup={journey.as_of(event.time_stamp, () => journey.release(:pointer(event.id)))}
-    on.pointercancel={journey.as_of(event.time_stamp, () => journey.release(:pointer(event.id)))}
+    on.pointerup={input.let_go(event)}
+    on.pointercancel={input.let_go(event)}
     on.contextmenu.prevent={}
   >
     {pace_key.letter}

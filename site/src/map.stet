@@ -1,6 +1,7 @@
 // The map of the coast. Pressing it walks, and dragging, pinching or scrolling it zooms.
 import browser
 import extra/gestures
+import ./input
 import ./journey
 import ./painting { paint_map }
 import ./point { Point }
@@ -18,15 +19,14 @@ pub fn zoom_by_wheel(event: PointerEvent) {
   // A pinch on a trackpad has a scale, and a scroll has a distance. That's geared well below a
   // map's usual speed, or one swipe would pass from the buzz to the tune before either was heard.
   motion = gestures.wheel(event)
-  octaves = motion.scale.log2() * octaves_per_pinch + motion.dy / scroll_per_octave
-  journey.as_of(event.time_stamp, () => journey.zoom_by(octaves))
+  input.zoom(event, motion.scale.log2() * octaves_per_pinch + motion.dy / scroll_per_octave)
 }
 
-fn zoom_by_gesture(motion: gestures.Motion) {
+fn octaves_in(motion: gestures.Motion) -> F64 {
   if motion.pointer_count == 1 {
-    journey.zoom_by(-motion.dy / drag_per_octave)
+    -motion.dy / drag_per_octave
   } else {
-    journey.zoom_by(motion.scale.log2() * octaves_per_pinch)
+    motion.scale.log2() * octaves_per_pinch
   }
 }
 
@@ -46,12 +46,12 @@ pub view CoastMap() {
     @pointers.press(event)
 
     // A finger that's only here to zoom shouldn't take the pace from a key that's already down.
-    journey.hold(:pointer(event.id), if journey.is_held { journey.pace.semitones } else { 0 })
+    input.hold(event, if journey.is_held { journey.pace.semitones } else { 0 })
   }
 
   fn lift(event: PointerEvent) {
     @pointers.cancel(event)
-    journey.release(:pointer(event.id))
+    input.let_go(event)
   }
 
   task paint {
@@ -71,14 +71,12 @@ pub view CoastMap() {
     role="img"
     aria-label="Map of the coast"
     on.mount={watch_size(element)}
-    on.pointerdown={journey.as_of(event.time_stamp, () => press(event))}
+    on.pointerdown={press(event)}
     on.pointermove={
-      if @pointers.move(event) is some(motion) {
-        journey.as_of(event.time_stamp, () => zoom_by_gesture(motion))
-      }
+      if @pointers.move(event) is some(motion) { input.zoom(event, octaves_in(motion)) }
     }
-    on.pointerup={journey.as_of(event.time_stamp, () => lift(event))}
-    on.pointercancel={journey.as_of(event.time_stamp, () => lift(event))}
+    on.pointerup={lift(event)}
+    on.pointercancel={lift(event)}
     on.contextmenu={if journey.is_held { event.prevent_default() }}
     on.wheel={
       event.stop_propagation()

@@ -2,6 +2,7 @@
 import icons { Icon }
 import ./coast { side_count }
 import ./desk
+import ./input { MoveButton }
 import ./journey
 import ./paper { Paper }
 import ./presets { Preset }
@@ -17,32 +18,32 @@ pub view Panel() {
     <div class="drawing">
       <div class="heading">
         <h2>"Draw a few bends"</h2>
-        <button
+        <MoveButton
           class="ghost icon small"
           aria-label="Add a bend"
           data-tip="Add a bend"
-          on.click={journey.as_of(event.time_stamp, () => desk.add_bend())}
+          on.press={desk.add_bend()}
         >
           <Icon name={icons.plus}/>
-        </button>
-        <button
+        </MoveButton>
+        <MoveButton
           class="ghost icon small"
           aria-label="Undo"
           data-tip="Undo"
           disabled={not desk.history.can_undo()}
-          on.click={journey.as_of(event.time_stamp, () => desk.undo_change())}
+          on.press={desk.undo_change()}
         >
           <Icon name={icons.undo_2}/>
-        </button>
-        <button
+        </MoveButton>
+        <MoveButton
           class="ghost icon small"
           aria-label="Redo"
           data-tip="Redo"
           disabled={not desk.history.can_redo()}
-          on.click={journey.as_of(event.time_stamp, () => desk.redo_change())}
+          on.press={desk.redo_change()}
         >
           <Icon name={icons.redo_2}/>
-        </button>
+        </MoveButton>
       </div>
       <Paper/>
       <p class="hint" class.complaint={desk.complaint is not none} role="status">

@@ -4,6 +4,7 @@ import ./coast { Segment }
 import ./desk
 import ./drawing { Bend, reach, width }
 import ./focus
+import ./input
 import ./journey
 import ./point { Point }
 
@@ -44,6 +45,10 @@ pub view Paper() {
     desk.press(place_of(event))
   }
 
+  fn drag(event: PointerEvent) {
+    if @contact.move(event) is not none { desk.drag(place_of(event)) }
+  }
+
   fn lift(event: PointerEvent) {
     if @pointer != event.id { return }
     if @contact.lift(event) and desk.gesture is some(:dragging(index, _, _)) {
@@ -59,13 +64,9 @@ pub view Paper() {
     viewBox="{-margin} {-reach - margin} {sheet_width} {sheet_height}"
     role="group"
     aria-label="Your drawing"
-    on.pointerdown={journey.as_of(event.time_stamp, () => press(event))}
-    on.pointermove={
-      if @contact.move(event) is not none {
-        journey.as_of(event.time_stamp, () => desk.drag(place_of(event)))
-      }
-    }
-    on.pointerup={journey.as_of(event.time_stamp, () => lift(event))}
+    on.pointerdown={input.timed(event, press)}
+    on.pointermove={input.timed(event, drag)}
+    on.pointerup={input.timed(event, lift)}
     on.pointercancel={if @pointer == event.id { desk.cancel() }}
   >
     <polygon class="ground" points="-20,200 -20,0 {svg_points(@copies)} 320,0 320,200"/>
@@ -105,6 +106,6 @@ view Handle(index: Size, bend: Bend) {
     tabindex="0"
     aria-label="Bend {index + 1}"
     aria-description="Arrow keys move it, and Delete removes it."
-    on.keydown={journey.as_of(event.time_stamp, () => press_key(event))}
+    on.keydown={input.timed_key(event, press_key)}
   />
 }

@@ -1,6 +1,7 @@
 // A button that can be pressed as someone plays. While one finger is walking, most browsers make no
 // click of another's tap.
 import browser
+import ./input
 import ./journey
 import ./point { Point }
 
@@ -14,7 +15,7 @@ pub view TapButton(children: view(), on.press: F64, disabled: Bool = false, ...b
   var landed = Point {}
   var is_second = false
 
-  fn press(time_stamp: F64) { journey.as_of(time_stamp, () => on.press(time_stamp)) }
+  fn press(event: PointerEvent) { input.timed(event, it => on.press(it.time_stamp)) }
 
   fn land(event: PointerEvent) {
     if not event.touch { return }
@@ -25,7 +26,7 @@ pub view TapButton(children: view(), on.press: F64, disabled: Bool = false, ...b
     if @finger != event.id { return }
     @is_second = @is_second or journey.is_held_by_pointer
     if @is_second and not disabled and (place_of(event) - @landed).length() <= longest_tap {
-      press(event.time_stamp)
+      press(event)
     }
   }
 
@@ -41,7 +42,7 @@ pub view TapButton(children: view(), on.press: F64, disabled: Bool = false, ...b
     on.mount={keep_from_browser(element)}
     on.pointerdown={land(event)}
     on.pointerup={lift(event)}
-    on.click={press(event.time_stamp)}
+    on.click={press(event)}
   >
     children()
   </button>
