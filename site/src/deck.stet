@@ -5,8 +5,8 @@ import ./focus
 import ./journey
 import ./recorder
 import ./saving
+import ./second_finger { TapButton }
 import ./sharing
-import ./tap_button { TapButton }
 import ./wording { time_text }
 
 // Record and Finish are one button, so a double click would make a scrap of a take and keep it.

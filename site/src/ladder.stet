@@ -4,7 +4,7 @@ import ./journey
 import ./labels { Label, with_room }
 import ./roles { Level, Role, fade_begins, main_role, melody_begins, rhythm_begins, tone_begins }
 import ./scope { Scope }
-import ./tap_button { TapButton }
+import ./second_finger { TapButton }
 import ./wording { count_text, rate_text }
 
 const slowest_octave = -8.0

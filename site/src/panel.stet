@@ -6,8 +6,8 @@ import ./input { MoveButton }
 import ./journey
 import ./paper { Paper }
 import ./presets { Preset }
+import ./second_finger { TapButton }
 import ./sharing
-import ./tap_button { TapButton }
 import ./thumbnail { Thumbnail }
 import ./wording { count_text }
 

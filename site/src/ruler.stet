@@ -3,7 +3,7 @@ import icons { Icon }
 import ./journey
 import ./measures { coast_meters, dimension, ruler_meters }
 import ./roles { Zoom, deepest_zoom }
-import ./tap_button { TapButton }
+import ./second_finger { TapButton }
 import ./wording { length_text }
 
 // The zooms where level 1 plays each of its roles.

@@ -2,20 +2,13 @@
 import browser
 import ./input
 import ./journey
+import ./second_finger
 import ./tuning { Tuning }
 
 live keynote = Tuning(journey.pace, journey.score.first_level).name()
 
-// While one finger is walking, most browsers make no click of another's tap.
-fn listen_for_second_finger(label: HTMLElement) {
-  label.on_touchstart(event => if journey.is_held and event.touches.size > 1 {
-    event.prevent_default()
-    input.flip_switch(event.time_stamp)
-  })
-}
-
 pub view TuneSwitch() {
-  <label on.mount={listen_for_second_finger(element)}>
+  <label on.mount={second_finger.listen_on_switch(element)}>
     <input
       type="checkbox"
       role="switch"

@@ -1,5 +1,8 @@
-// A button that can be pressed as someone plays. While one finger is walking, most browsers make no
-// click of another's tap.
+// While one finger is walking, most browsers make no click of another's tap. So the controls that
+// are used during a walk listen for that finger themselves, by one of two rules:
+// - The switch changes as the finger lands, if there's a walk and any other finger is down.
+// - A button is pressed as the finger lifts, unless it has slid away, if a pointer was holding the
+//   walk when it landed or is when it lifts.
 import browser
 import ./input
 import ./journey
@@ -7,6 +10,13 @@ import ./point { Point }
 
 // A finger that lifts further than this many pixels from where it landed has slid, and not tapped.
 const longest_tap = 16.0
+
+pub fn listen_on_switch(label: HTMLElement) {
+  label.on_touchstart(event => if journey.is_held and event.touches.size > 1 {
+    event.prevent_default()
+    input.flip_switch(event.time_stamp)
+  })
+}
 
 // `on.press` is given the time of the click or the tap, and its moves count from then.
 pub view TapButton(children: view(), on.press: F64, disabled: Bool = false, ...button) {
