@@ -23,7 +23,7 @@ import ./volume { VolumeSlider }
 const config = site.Config { base: "./" }
 
 // Nothing but the end of a recording can change the take that the browser keeps.
-claim never uses Storage.set except [recorder.keep_recording]
+claim never uses Storage.set except [recorder.finish]
 
 type Shortcut = undo | redo
 
@@ -49,10 +49,7 @@ fn listen_for_escape() {
   window.on_keydown(
     event => if event.key == "Escape" {
       event.prevent_default()
-      recorder.finish()
-      journey.stop_replay()
-      desk.cancel()
-      journey.release_all()
+      recorder.stop_everything()
     },
     capture: true,
   )

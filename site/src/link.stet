@@ -32,5 +32,14 @@ pub fn to_take(page_address: Str, kept: Take) -> Text? {
 // This reads what follows the #.
 pub fn parse_take(fragment: Str) -> Take? { unpack(try fragment.strip_prefix("take=")) }
 
-// Whether what follows the # starts as a take does, for as far as it goes.
-pub fn is_meant_as_take(fragment: Str) -> Bool { "take=".starts_with(fragment.first_bytes(5)) }
+// Whether what follows the # should have been a take, so that it's worth saying if it's not.
+pub fn is_meant_as_take(fragment: Str, coast: Str?) -> Bool {
+  if fragment.is_empty() { return false }
+
+  // With no coast, a take is all that the link could have held, however damaged its start is.
+  if coast is none { return true }
+
+  // A coast's link is whole without one, and some sites add a fragment of their own, such as "_=_".
+  // So this one has to start as a take does, for as far as it goes.
+  "take=".starts_with(fragment.first_bytes(5))
+}

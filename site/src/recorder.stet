@@ -1,11 +1,11 @@
 // The state of the one take: recording it, keeping it through a reload and replaying it.
 import storage
 import widgets/toasts
+import ./address
 import ./course { ticks_a_second }
 import ./desk
 import ./journey
 import ./packing { pack, unpack }
-import ./sharing
 import ./speaker
 import ./takes { Take, longest_take }
 
@@ -22,25 +22,35 @@ pub live is_unsaved = @packed.has_failed
 
 pub fn offer(take from_link: Take?) { @received = from_link }
 
-pub fn finish() {
-  if keep_recording() { sharing.drop_take_link() }
-}
+// Ends any recording, and keeps its take. That takes the place of a link's, in the address too,
+// unless the recording is ending because a new address has arrived.
+pub fn finish(keeps_address: Bool = false) {
+  claim never uses Storage.set except [keep]
 
-// Ends any recording, and says whether that made a take. This leaves the address alone.
-pub fn keep_recording() -> ignorable Bool {
   was_recording = journey.is_recording_on
   recorded = journey.finish_recording() else {
     if was_recording { toasts.show("There was no walk, so nothing was recorded.") }
-    return false
+    return
   }
 
-  @packed.set(pack(recorded))
+  keep(recorded)
   @received = none
+  if not keeps_address { address.drop_take_link() }
+}
+
+fn keep(recorded: Take) {
+  @packed.set(pack(recorded))
   if @packed.has_failed {
     toasts.show("This browser can't keep the take, so a reload will lose it.", kind: :warning)
   }
+}
 
-  true
+// Ends any recording, replay, drag or walk. The take comes first, so it has none of the tidying up.
+pub fn stop_everything(keeps_address: Bool = false) {
+  finish(keeps_address: keeps_address)
+  journey.stop_replay()
+  desk.cancel()
+  journey.release_all()
 }
 
 // A hidden tab has no frames, but its timers still run.
