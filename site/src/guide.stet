@@ -10,7 +10,7 @@ table Caption | title: Str      | text: Str {
   keys        | "Hold Space"    | "It sends a traveler along the coast. Scroll as you hold it, to change the size of their ruler."
   touch       | "Hold the map"  | "It sends a traveler along the coast. Slide up or down to change the size of their ruler."
   shared      | "A shared take" | "Someone sent you a take of their walk. Press Replay, below, to hear it."
-  waiting     | "One moment"    | "The replay is waiting for the sound, and will start from the beginning."
+  one_moment  | "One moment"    | "The replay is waiting for the sound, and will start from the beginning."
   buzz        | "A buzz"        | "Your bends rush by so fast that they are the waveform. Zoom in to slow them down."
   beat        | "A beat"        | "The same bends now pulse the loudness, and smaller copies have taken over the tone."
   tune        | "A tune"        | "Each large bend is a note. Zoom out to speed them into a beat, or in to go deeper."
@@ -27,7 +27,7 @@ live caption = choose_caption()
 
 fn choose_caption() -> Caption {
   if speaker.status == :refused { return :no_sound }
-  if journey.mode == :waiting_for_sound { return :waiting }
+  if journey.mode == :waiting_for_sound { return :one_moment }
   if recorder.is_received and not journey.has_walked { return :shared }
   if speaker.status == :not_loaded { return :not_loaded }
   if journey.drawing.bends.all(bend => bend.y == 0) { return :straight }
